@@ -1,0 +1,78 @@
+// The loose sand, as a stack of cells on each column of level ground.
+
+pub const column_count = 41
+pub const middle = 20
+pub const max_depth = 12
+pub const total_cells = 140
+
+// Packed sand stands in a wall this many cells high. Any more, and the wall caves in.
+const steepest_wall = 2
+
+// He begins with a low, dished mound, and the rest of his sand spread round it. These are the
+// depths from the middle column out to either edge.
+const first_depths = [4, 4, 4, 4, 4, 5, 5, 4, 3, 3, 3, 3, 3, 3, 3, 3, 3, 3, 3, 3, 2]
+
+pub type Column = Int where 0 <= it < column_count
+pub type Depth = Int where 0 <= it <= max_depth
+
+pub data Move { from: Column, to: Column }
+
+pub type Sand { pub readonly depths: List<Depth> }
+  claim @depths.size == column_count
+  // No cell of sand is ever created or lost.
+  claim @depths.sum() == total_cells
+
+pub fn Sand.new() -> Sand {
+  Sand { depths: List.filled_by(column_count, column => first_depths[(column - middle).abs()]) }
+}
+
+pub fn Sand.depth(self, column: Column) -> Depth { @depths[column] }
+
+pub fn Sand.allows(self, move: Move) -> Bool {
+  move.from != move.to and @depth(move.from) > 0 and @depth(move.to) < max_depth
+}
+
+// Takes the top cell off one column, and puts it on another.
+pub fn Sand.shift(edit self, move: Move) {
+  require @allows(move)
+  claim @depth(move.from) == old @depth(move.from) - 1
+  claim @depth(move.to) == old @depth(move.to) + 1
+  claim every column in 0..column_count {
+    column == move.from or column == move.to or @depths[column] == old @depths[column]
+  }
+
+  @depths[move.from] -= 1
+  @depths[move.to] += 1
+}
+
+// What a kick really does, once walls have caved in and the loose cell has stopped rolling. It's
+// none if there's no sand to kick, or if the cell would end up where it began.
+pub fn Sand.settle(self, kick: Move) -> Move? {
+  claim if result is some(move) { @allows(move) }
+
+  settled = Move { from: @caving_into(kick.from), to: @rolling_from(kick.to) }
+  if @allows(settled) { settled } else { none }
+}
+
+// The column that gets shorter when sand is dug from this one.
+fn Sand.caving_into(self, dug: Column) -> Column {
+  var column = dug
+  loop {
+    wall = neighbors(column).first_where(side => @depth(side) >= @depth(column) + steepest_wall)
+    column = wall else return column
+  }
+}
+
+// The column where a cell comes to rest when it's dropped on this one.
+fn Sand.rolling_from(self, dropped: Column) -> Column {
+  var column = dropped
+  loop {
+    column = neighbors(column).first_where(side => @depth(side) < @depth(column)) else return column
+  }
+}
+
+// The one nearer the middle comes first, so that both sides of the mound behave alike.
+fn neighbors(column: Column) -> List<Column> {
+  inward = if column < middle { 1 } else { -1 }
+  [column + inward, column - inward].filter_map(side => Column.of(side))
+}
