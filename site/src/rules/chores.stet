@@ -1,0 +1,46 @@
+// His two everyday jobs, which choose where to kick so that the player needn't aim.
+import ./sand { Column, Move, Sand, column_count, middle }
+
+// The crown is the mound's flat top, over the eggs. Past the mound's foot is the apron, where he
+// spreads sand to warm or cool. Both are measured from the middle.
+const crown_reach = 3
+const foot_reach = 8
+
+const columns: List<Column> = List.filled_by(column_count, column => column)
+const mound = columns.filter(column => distance(column) <= foot_reach)
+const apron = columns.filter(column => distance(column) > foot_reach)
+
+pub type Chore = scrape | rake
+
+// It's none once the job is done, which includes when the sand would only roll back.
+pub fn Chore.next_move(self, sand: Sand) -> Move? {
+  kick = match self {
+    :scrape => try outward_kick(sand)
+    :rake => try inward_kick(sand)
+  }
+
+  move = try sand.settle(kick)
+  is_inward = self == :rake
+  if mound.has(move.to) == is_inward and apron.has(move.from) == is_inward { move } else { none }
+}
+
+fn outward_kick(sand: Sand) -> Move? {
+  covered = mound.filter(column => sand.depth(column) > 0)
+  Move {
+    from: try covered.max_by(column => (sand.depth(column) - flank(column), -distance(column))),
+    to: try apron.min_by(column => (sand.depth(column), -distance(column))),
+  }
+}
+
+fn inward_kick(sand: Sand) -> Move? {
+  covered = apron.filter(column => sand.depth(column) > 0)
+  Move {
+    from: try covered.max_by(column => (sand.depth(column), distance(column))),
+    to: try mound.min_by(column => (sand.depth(column) + flank(column), -distance(column))),
+  }
+}
+
+fn distance(column: Column) -> Int { (column - middle).abs() }
+
+// How far a column is beyond the crown. A heap falls by that much, and a crater's wall rises by it.
+fn flank(column: Column) -> Int { max(distance(column) - crown_reach, 0) }

@@ -1,0 +1,87 @@
+// The temperature of every cell. Heat only passes between cells that touch, which is why whatever
+// happens at the surface takes hours to reach the eggs.
+import ./ground { Cell, Material, ground_rows, material_at, row_count }
+import ./sand { Sand, column_count, middle }
+import ./weather { Weather }
+
+pub const cell_count = column_count * row_count
+
+// These are the shares of a difference in temperature that cross in one tick. A cell is wider than
+// it's tall, so less crosses sideways.
+const upward_rate = 0.15
+const sideways_rate = 0.09
+const surface_rate = 0.2
+
+// Full sun holds the surface this many degrees above the air.
+const sun_degrees = 34.0
+
+// The freshest, dampest leaves gain this much heat in a tick.
+const rot_per_tick = 0.23
+const deep_earth_degrees = 24.0
+
+const materials: List<Material> = List.filled_by(cell_count, index => material_at(cell_at(index)))
+
+pub type Heat { degrees: List<F64> }
+  claim @degrees.size == cell_count
+
+fn index_of(cell: Cell) -> Int { cell.column * row_count + cell.row }
+
+fn cell_at(index: Int) -> Cell { Cell { column: index / row_count, row: index % row_count } }
+
+// The leaves have been rotting since winter, so their warmth has already spread.
+pub fn Heat.new() -> Heat {
+  Heat.of(cell => {
+    distance = (F64(cell.column - middle) / 11.0).hypot((F64(cell.row) - 3.5) / 5.2)
+    17.0 + 22.0 * (-distance * distance).exp()
+  })
+}
+
+pub fn Heat.of(degrees_at: fn(Cell) -> F64) -> Heat {
+  Heat { degrees: List.filled_by(cell_count, index => degrees_at(cell_at(index))) }
+}
+
+pub fn Heat.at(self, cell: Cell) -> F64 { @degrees[index_of(cell)] }
+
+// A cell of sand takes its warmth with it.
+pub fn Heat.carry(edit self, from: Cell, to: Cell) { @degrees[index_of(to)] = @at(from) }
+
+// Lets one tick pass. `vigor` is how hard the leaves are rotting, from 0 to 1.
+pub fn Heat.flow(edit self, sand: Sand, weather: Weather, vigor: F64) {
+  var gains = @conducted(sand)
+  outside = weather.air + sun_degrees * weather.sunshine
+  for column, depth in sand.depths {
+    bottom = column * row_count
+    top = bottom + ground_rows + depth - 1
+    gains[top] += surface_rate * (outside - @degrees[top])
+    gains[bottom] += upward_rate * 0.1 * (deep_earth_degrees - @degrees[bottom])
+    for index in bottom..=top {
+      if materials[index] == :leaves { gains[index] += rot_per_tick * vigor }
+      @degrees[index] += gains[index] / materials[index].capacity
+    }
+  }
+}
+
+// The heat that each cell gains from those that it touches.
+fn Heat.conducted(self, sand: Sand) -> List<F64> {
+  var gains = List.filled(cell_count, 0.0)
+  for column, depth in sand.depths {
+    height = ground_rows + depth
+    next_height = if column + 1 < column_count { ground_rows + sand.depths[column + 1] } else { 0 }
+    for row in 0..height {
+      index = column * row_count + row
+      if row + 1 < height { @exchange(edit gains, index, index + 1, upward_rate) }
+      if row < next_height {
+        @exchange(edit gains, index, index + row_count, sideways_rate)
+      }
+    }
+  }
+
+  gains
+}
+
+fn Heat.exchange(self, edit gains: [F64], one: Int, other: Int, rate: F64) {
+  conductivity = min(materials[one].conductivity, materials[other].conductivity)
+  passed = rate * conductivity * (@degrees[one] - @degrees[other])
+  gains[one] -= passed
+  gains[other] += passed
+}

@@ -1,0 +1,42 @@
+// The mound: its sand, its leaves, and the heat in both.
+import ./compost { Compost }
+import ./ground { Cell, chamber_heart, ground_rows }
+import ./heat { Heat }
+import ./reading { Reading, reading_of }
+import ./sand { Column, Move, Sand, middle }
+import ./weather { Weather }
+
+pub data Mound { sand: Sand, heat: Heat, compost: Compost }
+
+pub fn Mound.new() -> Mound { Mound { sand: Sand(), heat: Heat(), compost: Compost {} } }
+
+// The highest cell of a column, which is part of the ground if the column is bare.
+pub fn Mound.top(self, column: Column) -> Cell {
+  Cell { column, row: ground_rows + @sand.depth(column) - 1 }
+}
+
+pub fn Mound.reading_at(self, cell: Cell) -> Reading { reading_of(@heat.at(cell)) }
+
+pub fn Mound.chamber(self) -> Reading { @reading_at(chamber_heart) }
+
+// How many cells of sand lie over the heart of the chamber.
+pub fn Mound.cover(self) -> Int { @sand.depth(middle) }
+
+pub fn Mound.shift(edit self, move: Move) {
+  require @sand.allows(move)
+
+  // The cell lands as warm as it left.
+  claim identical(@heat.at(@top(move.to)), old @heat.at(@top(move.from)))
+
+  source = @top(move.from)
+  @sand.shift(move)
+  @heat.carry(source, @top(move.to))
+}
+
+pub fn Mound.pass_tick(edit self, weather: Weather) {
+  // Only digging moves sand.
+  claim identical(@sand, old @sand)
+
+  @compost = @compost.after_tick(weather.is_raining, @cover())
+  @heat.flow(@sand, weather, @compost.vigor())
+}

@@ -1,0 +1,75 @@
+import ./calendar { at, ticks_per_hour }
+import ./chores { Chore }
+import ./weather { Climate }
+
+const clear_days = Climate { skies: [] }
+
+fn worked(take mound: Mound, chore: Chore, cells: Int) -> Mound {
+  for _ in 0..cells { mound.shift(chore.next_move(mound.sand) else break) }
+  mound
+}
+
+fn waited(take mound: Mound, from: Int, hours: Int) -> Mound {
+  for tick in from..from + hours * ticks_per_hour { mound.pass_tick(clear_days.weather(tick)) }
+  mound
+}
+
+fn spent_mound(degrees: F64) -> Mound {
+  Mound { ..Mound(), heat: Heat.of(_ => degrees), compost: Compost { fuel: 0.0 } }
+}
+
+test "nothing changes when everything is as warm as the air" {
+  var mound = spent_mound(24.0)
+  mound.pass_tick(Weather { air: 24.0 })
+  expect mound.heat == Heat.of(_ => 24.0)
+}
+
+test "baring the chamber to the sun is hardly felt in half an hour, and is hours later" {
+  morning = waited(Mound(), at(1, 6), 4)
+  bared = worked(morning, :scrape, 48)
+  var (left, opened) = (copy morning, copy bared)
+  for tick in at(1, 10)..at(1, 10) + 3 {
+    left.pass_tick(clear_days.weather(tick))
+    opened.pass_tick(clear_days.weather(tick))
+  }
+
+  expect 0 <= opened.chamber() - left.chamber() < 15
+  expect waited(bared, at(1, 10), 4).chamber() - waited(morning, at(1, 10), 4).chamber() > 100
+}
+
+test "the noon sun reaches the chamber at nine in the evening" {
+  hottest =
+    List.filled_by(24, hours => hours).max_by(hours => waited(Mound(), at(1, 6), hours).chamber())
+  expect hottest == 15
+}
+
+test "in spring the heat comes from the leaves" {
+  dead = Mound { ..Mound(), compost: Compost { dampness: 0.0 } }
+  expect waited(Mound(), at(1, 6), 48).chamber() > 350
+  expect waited(dead, at(1, 6), 48).chamber() < 290
+}
+
+test "in summer the heat comes from the sun, and a high pile keeps it out" {
+  low = spent_mound(34.0)
+  expect waited(low, at(10, 6), 12).chamber() > 380
+  expect waited(worked(low, :rake, 48), at(10, 6), 12).chamber() < 360
+}
+
+test "in autumn, sand that's been warmed and raked in does more than a pile that's left shut" {
+  shut = waited(worked(spent_mound(33.0), :rake, 24), at(19, 9), 24)
+  sunned = waited(worked(shut, :scrape, 48), at(20, 9), 6)
+  raked = waited(worked(sunned, :rake, 48), at(20, 15), 9)
+  expect raked.chamber() > waited(shut, at(20, 9), 15).chamber() + 30
+}
+
+test "scraping opens a crater, and raking builds a flat-topped heap" {
+  expect worked(Mound(), :scrape, 40).sand.depths[12..=28]
+    == [3, 4, 4, 3, 1, 0, 0, 0, 0, 0, 0, 0, 1, 3, 4, 4, 3]
+  expect worked(Mound(), :rake, 25).sand.depths[12..=28]
+    == [3, 4, 5, 5, 6, 7, 7, 7, 7, 7, 7, 7, 6, 5, 5, 4, 3]
+}
+
+test "each chore comes to an end" (chore: Chore) {
+  sand = worked(Mound(), chore, 140).sand
+  expect chore.next_move(sand) is none
+}
