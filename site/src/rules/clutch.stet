@@ -1,0 +1,81 @@
+// All the eggs that have been laid this year, and the hen who lays them.
+import ./calendar { Tick, day_of, strikes }
+import ./egg { Egg }
+import ./ground { Cell }
+import ./mound { Mound }
+import ./reading { Reading }
+import ./sand { middle }
+
+pub const coolest_accepted = 320
+pub const warmest_accepted = 360
+pub const visiting_hour = 12
+pub const last_laying_day = 18
+
+// The hen uses the first of these that's free. Those in the lower row lie on the leaves.
+pub const hollows: List<Cell> = [
+  Cell { column: middle - 1, row: 6 },
+  Cell { column: middle + 1, row: 6 },
+  Cell { column: middle, row: 5 },
+  Cell { column: middle - 3, row: 6 },
+  Cell { column: middle + 3, row: 6 },
+  Cell { column: middle - 2, row: 5 },
+  Cell { column: middle + 2, row: 5 },
+]
+
+pub type Verdict = laid | too_cold | too_hot | no_room
+
+pub data Visit { at: Tick, reading: Reading, verdict: Verdict }
+
+pub type Clutch { pub readonly eggs: List<Egg> }
+  // No two growing eggs lie in the same place.
+  claim every later in 0..@eggs.size {
+    every earlier in 0..later {
+      @eggs[earlier].stage != :growing or not lies_in(@eggs[later], @eggs[earlier].cell)
+    }
+  }
+
+pub fn Clutch.new() -> Clutch { Clutch { eggs: [] } }
+
+fn lies_in(egg: Egg, cell: Cell) -> Bool { egg.stage == :growing and egg.cell == cell }
+
+pub fn is_visiting_time(now: Tick) -> Bool {
+  strikes(now, visiting_hour) and day_of(now) <= last_laying_day
+}
+
+pub fn Clutch.chick_count(self) -> Int { @eggs.count(egg => egg.stage == :away) }
+
+// The hen tests the chamber, and lays if she likes it.
+pub fn Clutch.host_hen(edit self, now: Tick, mound: Mound) -> Visit {
+  spec has_room = any hollow in hollows { not (old @eggs).any(egg => lies_in(egg, hollow)) }
+  claim (result.verdict == :laid) == (320 <= mound.chamber() <= 360 and has_room)
+  claim @eggs.size == old @eggs.size + (if result.verdict == :laid { 1 } else { 0 })
+  claim every number in 0..old @eggs.size { @eggs[number] == old @eggs[number] }
+
+  reading = mound.chamber()
+  verdict: Verdict = if reading < coolest_accepted {
+    :too_cold
+  } else if reading > warmest_accepted {
+    :too_hot
+  } else if @free_hollow() is some(cell) {
+    @eggs.push(Egg { cell, laid: now })
+    :laid
+  } else {
+    :no_room
+  }
+
+  Visit { at: now, reading, verdict }
+}
+
+fn Clutch.free_hollow(self) -> Cell? {
+  hollows.first_where(hollow => not @eggs.any(egg => lies_in(egg, hollow)))
+}
+
+pub fn Clutch.pass_tick(edit self, now: Tick, mound: Mound) {
+  claim @eggs == (old @eggs).map(egg => developed(egg, now, mound))
+
+  @eggs = @eggs.map(egg => developed(egg, now, mound))
+}
+
+fn developed(egg: Egg, now: Tick, mound: Mound) -> Egg {
+  egg.after_tick(now, mound.reading_at(egg.cell), mound.top(egg.cell.column).row)
+}

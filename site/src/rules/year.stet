@@ -1,0 +1,122 @@
+// One year's nesting, from the first day of spring until the last egg's fate is known.
+import ./calendar {
+  Tick, at, day_of, is_daytime, last_day, roosting_hour, strikes, ticks_per_hour, waking_hour,
+}
+import ./clutch { Clutch, Visit, is_visiting_time, last_laying_day }
+import ./egg { growth_rate }
+import ./mound { Mound }
+import ./sand { Move }
+import ./weather { Climate, Weather }
+
+pub const daily_effort = 120
+pub const test_cost = 6
+
+// After a test, he can follow the mound's heat for this long.
+pub const sensing_hours = 6
+
+pub type Effort = Int where 0 <= it <= daily_effort
+
+pub type Refusal = year_over | asleep | worn_out | no_sand | just_tested
+
+pub type Year {
+  pub readonly climate: Climate,
+  pub readonly now: Tick,
+  pub readonly mound: Mound,
+  pub readonly clutch: Clutch,
+  pub readonly effort: Effort,
+  pub readonly last_test: Tick,
+  pub readonly visits: List<Visit>,
+}
+
+// The year opens just after his first test, so there's something to see.
+pub fn Year.new(climate: Climate) -> Year {
+  now = at(1, waking_hour)
+  Year {
+    climate,
+    now,
+    mound: Mound(),
+    clutch: Clutch(),
+    effort: daily_effort,
+    last_test: now,
+    visits: [],
+  }
+}
+
+pub fn Year.day(self) -> Int { day_of(@now) }
+
+pub fn Year.weather(self) -> Weather { @climate.weather(@now) }
+
+pub fn Year.senses_heat(self) -> Bool { @now - @last_test <= sensing_hours * ticks_per_hour }
+
+pub fn Year.is_over(self) -> Bool {
+  // No chick is left buried.
+  claim if result {
+    every egg in @clutch.eggs { egg.stage is not :digging(_) }
+  }
+
+  if @clutch.eggs.any(egg => egg.stage is :digging(_)) { return false }
+  has_hope = @clutch.eggs.any(egg => egg.stage == :growing)
+  @now >= at(if has_hope { last_day } else { last_laying_day }, roosting_hour)
+}
+
+// Why he can't do something that costs this much, if there's a reason.
+pub fn Year.obstacle(self, cost: Int) -> Refusal? {
+  if @is_over() { return :year_over }
+  if not is_daytime(@now) { return :asleep }
+  if @effort < cost { :worn_out } else { none }
+}
+
+// Kicks one cell of sand, and returns the move that it really made.
+pub fn Year.kick(edit self, kick: Move) -> Move {
+  claim if fails { identical(self, old self) }
+  claim if succeeds { is_daytime(@now) and @effort == old @effort - 1 }
+  claim if succeeds {
+    @mound.sand.depth(result.from) == old @mound.sand.depth(result.from) - 1
+      and @mound.sand.depth(result.to) == old @mound.sand.depth(result.to) + 1
+  }
+
+  claim identical(self, Year { ..old self, mound: @mound, effort: @effort })
+
+  if @obstacle(1) is some(refusal) { fail refusal }
+  move = @mound.sand.settle(kick) else fail Refusal.no_sand
+  @mound.shift(move)
+  @effort -= 1
+  move
+}
+
+pub fn Year.test_with_beak(edit self) {
+  claim if fails { identical(self, old self) }
+  claim if succeeds {
+    is_daytime(@now)
+      and identical(self, Year { ..old self, effort: old @effort - 6, last_test: @now })
+  }
+
+  if @obstacle(test_cost) is some(refusal) { fail refusal }
+  if @last_test == @now { fail Refusal.just_tested }
+  @effort -= test_cost
+  @last_test = @now
+}
+
+pub fn Year.pass_tick(edit self) {
+  // The hen lays only when the chamber tests within her range.
+  claim @clutch.eggs.size == old @clutch.eggs.size
+    or (@clutch.eggs.size == old @clutch.eggs.size + 1 and 320 <= @mound.chamber() <= 360)
+
+  // Each egg develops from the temperature at its own position.
+  claim every number, egg in old @clutch.eggs {
+    if egg.stage == :growing and not old @is_over() {
+      @clutch.eggs[number].growth == egg.growth + growth_rate(@mound.reading_at(egg.cell))
+    }
+  }
+
+  // His effort only comes back at dawn.
+  claim @effort == old @effort or strikes(@now, 6)
+  claim identical(@mound.sand, old @mound.sand)
+
+  if @is_over() { return }
+  @mound.pass_tick(@weather())
+  @now += 1
+  @clutch.pass_tick(@now, @mound)
+  if is_visiting_time(@now) { @visits.push(@clutch.host_hen(@now, @mound)) }
+  if strikes(@now, waking_hour) { @effort = daily_effort }
+}
