@@ -1,0 +1,39 @@
+// Puts the whole picture together, from back to front.
+import browser
+import ../rules/calendar { hour_of }
+import ../rules/ground { row_count }
+import ../rules/sand { column_count }
+import ../rules/year { Year }
+import ./layout { height, width }
+import ./pen { Pen, new_layer }
+import ./scrub { draw_scrub }
+import ./section { draw_heat_map, draw_section, draw_strata }
+import ./sky { draw_nightfall, draw_rain, draw_sky }
+
+pub type Easel { pen: Pen, scrub: Pen, strata: Pen, heat_map: Pen, pub readonly pixels_across: Int }
+
+// Sizes the canvas, and prepares the layers that never change.
+pub fn Easel.set_up(canvas: HTMLCanvasElement, pixels_across: Int) -> Easel? {
+  scale = F64(pixels_across) / width
+  pixels_down = (height * scale).to_int_clamped(1)
+  canvas.width = pixels_across
+  canvas.height = pixels_down
+  pen = try canvas.get_context("2d")
+  scrub = try new_layer(pixels_across, pixels_down)
+  strata = try new_layer(pixels_across, pixels_down)
+  for layer in [pen, scrub, strata] { layer.scale(scale, scale) }
+  draw_scrub(scrub)
+  draw_strata(strata)
+  Easel { pen, scrub, strata, heat_map: try new_layer(column_count, row_count), pixels_across }
+}
+
+pub fn Easel.draw(self, year: Year, seconds: F64) {
+  hour = hour_of(year.now)
+  draw_sky(@pen, hour, year.climate.sky(year.day()))
+  @pen.draw_image(@scrub.canvas, 0, 0, width, height)
+  if year.weather().is_raining { draw_rain(@pen, seconds) }
+  draw_heat_map(@heat_map, year.mound)
+  depths = year.mound.sand.depths.map(depth => F64(depth))
+  draw_section(@pen, depths, @strata, @heat_map, if year.senses_heat() { 1.0 } else { 0.0 })
+  draw_nightfall(@pen, hour)
+}
