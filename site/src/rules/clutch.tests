@@ -27,7 +27,7 @@ test "eggs in the same chamber fare differently" {
   var clutch = Clutch()
   mound = Mound { ..Mound(), heat: Heat.of(cell => 34.0 + 6.0 * F64(cell.column - 20)) }
   for _ in 0..3 { _ = clutch.host_hen(0, mound) }
-  for now in 1..=600 { clutch.pass_tick(now, mound) }
+  for now in 1..=603 { clutch.pass_tick(now, mound) }
   expect clutch.eggs.map(egg => egg.stage) == [:lost(:chilled), :lost(:overheated), :away]
   expect clutch.chick_count() == 1
 }

@@ -26,7 +26,7 @@ test "nothing changes when everything is as warm as the air" {
 
 test "baring the chamber to the sun is hardly felt in half an hour, and is hours later" {
   morning = waited(Mound(), at(1, 6), 4)
-  bared = worked(morning, :scrape, 48)
+  bared = worked(morning, :scrape, 60)
   var (left, opened) = (copy morning, copy bared)
   for tick in at(1, 10)..at(1, 10) + 3 {
     left.pass_tick(clear_days.weather(tick))
@@ -37,20 +37,21 @@ test "baring the chamber to the sun is hardly felt in half an hour, and is hours
   expect waited(bared, at(1, 10), 4).chamber() - waited(morning, at(1, 10), 4).chamber() > 100
 }
 
-test "the noon sun reaches the chamber at nine in the evening" {
+test "under four cells of sand, the noon sun reaches the chamber at eight in the evening" {
+  low = worked(Mound(), :scrape, 18)
   hottest =
-    List.filled_by(24, hours => hours).max_by(hours => waited(Mound(), at(1, 6), hours).chamber())
-  expect hottest == 15
+    List.filled_by(24, hours => hours).max_by(hours => waited(low, at(1, 6), hours).chamber())
+  expect hottest == 14
 }
 
 test "in spring the heat comes from the leaves" {
   dead = Mound { ..Mound(), compost: Compost { dampness: 0.0 } }
   expect waited(Mound(), at(1, 6), 48).chamber() > 350
-  expect waited(dead, at(1, 6), 48).chamber() < 290
+  expect waited(dead, at(1, 6), 48).chamber() < 300
 }
 
 test "in summer the heat comes from the sun, and a high pile keeps it out" {
-  low = spent_mound(34.0)
+  low = worked(spent_mound(34.0), :scrape, 18)
   expect waited(low, at(10, 6), 12).chamber() > 380
   expect waited(worked(low, :rake, 48), at(10, 6), 12).chamber() < 360
 }
@@ -63,9 +64,9 @@ test "in autumn, sand that's been warmed and raked in does more than a pile that
 }
 
 test "scraping opens a crater, and raking builds a flat-topped heap" {
-  expect worked(Mound(), :scrape, 40).sand.depths[12..=28]
+  expect worked(Mound(), :scrape, 58).sand.depths[12..=28]
     == [3, 4, 4, 3, 1, 0, 0, 0, 0, 0, 0, 0, 1, 3, 4, 4, 3]
-  expect worked(Mound(), :rake, 25).sand.depths[12..=28]
+  expect worked(Mound(), :rake, 7).sand.depths[12..=28]
     == [3, 4, 5, 5, 6, 7, 7, 7, 7, 7, 7, 7, 6, 5, 5, 4, 3]
 }
 

@@ -8,9 +8,9 @@ pub const total_cells = 140
 // Packed sand stands in a wall this many cells high. Any more, and the wall caves in.
 const steepest_wall = 2
 
-// He begins with a low, dished mound, and the rest of his sand spread round it. These are the
+// He begins with a modest mound, and the rest of his sand spread round it. These are the
 // depths from the middle column out to either edge.
-const first_depths = [4, 4, 4, 4, 4, 5, 5, 4, 3, 3, 3, 3, 3, 3, 3, 3, 3, 3, 3, 3, 2]
+const first_depths = [6, 6, 6, 6, 6, 5, 5, 4, 3, 3, 3, 2, 2, 2, 2, 2, 2, 2, 2, 2, 2]
 
 pub type Column = Int where 0 <= it < column_count
 pub type Depth = Int where 0 <= it <= max_depth

@@ -11,13 +11,13 @@ test "a kick on level sand goes where it's aimed" {
   expect Sand().settle(Move { from: 20, to: 5 }) == Move { from: 20, to: 5 }
 }
 
-test "a cell that's dropped on the rim rolls to the foot of the slope" {
+test "a cell that's dropped on the mound's side rolls to the foot of the slope" {
   expect Sand().settle(Move { from: 5, to: 26 }) == Move { from: 5, to: 28 }
 }
 
 test "digging in one place makes a crater, whose walls cave in" {
   sand = after(List.filled(8, Move { from: 20, to: 5 }))
-  expect sand.depths[18..23] == [4, 2, 0, 2, 4]
+  expect sand.depths[18..23] == [6, 4, 2, 4, 6]
 }
 
 test "a kick that would change nothing is refused" {
