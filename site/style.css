@@ -1,5 +1,56 @@
 @import "stet/look";
 
-/* The build works out the page's colors from this one. `stet doc PAGE-PARTS.look` has the other settings, and the classes. */
-@palette { color: #2a5bd7 }
-canvas { display: block; width: 100%; aspect-ratio: 984 / 500; }
+@palette { color: #e8a34a; gray: warm }
+
+:root {
+  --night: #1b1412;
+  --panel: #28201c;
+  --sand: #ecc388;
+  --cold: #82b9ee;
+  --good: #8fdc86;
+  --hot: #ff9457;
+  --radius: 10px;
+  --font-heading: "Iowan Old Style", "Palatino Linotype", Palatino, Georgia, serif;
+}
+
+:root, body, main { background: var(--night); }
+
+main {
+  display: grid;
+  grid-template-columns: minmax(0, 1fr) 320px;
+  align-items: start;
+  gap: 10px 14px;
+  /* On a short window the page narrows, so that the chart stays in view under the picture. */
+  max-width: clamp(1060px, 197vh - 330px, 1560px);
+  margin: 0 auto;
+  padding: 10px 16px;
+}
+
+main > header { grid-column: 1 / -1; display: flex; align-items: center; gap: 4px; }
+h1 { margin-right: auto; color: var(--sand); font-size: 1.6rem; font-weight: 500; }
+
+.board { overflow: hidden; border-radius: 14px; background: var(--panel); }
+.scene { position: relative; }
+
+.scene > p {
+  position: absolute;
+  padding: 5px 12px;
+  border-radius: 16px;
+  background: #1b1412c8;
+  font-variant-numeric: tabular-nums;
+  pointer-events: none;
+}
+
+.when { top: 10px; left: 10px; }
+.notice { bottom: 8px; left: 50%; width: max-content; max-width: 94%; translate: -50%; text-align: center; }
+.scene > .notice:empty { padding: 0; }
+
+@media (width < 960px) {
+  main { grid-template-columns: minmax(0, 1fr); }
+}
+
+@media (width < 640px) {
+  main { padding: 6px; }
+  h1 { padding-left: 4px; font-size: 1.2rem; }
+  .scene > p { padding: 2px 8px; font-size: 0.75rem; }
+}

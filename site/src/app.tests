@@ -1,21 +1,52 @@
-import test_tabs { BrowserTab, css, open_tab, wait }
+import test_tabs { wait }
+import ./helpers { cover, open_game, text_of }
 
 with test_tabs
 
-fn when(tab: BrowserTab) -> Text { tab.texts(css(".when")).join("") }
-
 test "the clock runs only while it's playing, and stops at dawn" {
-  tab = open_tab("/")
-  tab.set_frame_rate(4)
+  tab = open_game()
   wait(2s)
-  expect when(tab) == "Spring · Day 1 · 06:00"
+  expect text_of(tab, ".when") == "Spring · Day 1 · 06:00"
   tab.click("Play")
   wait(3s)
   tab.click("Pause")
   wait(3s)
-  expect when(tab) == "Spring · Day 1 · 08:00"
+  expect text_of(tab, ".when") == "Spring · Day 1 · 08:00"
   tab.click("Fast")
   tab.click("Play")
   wait(10s)
-  expect when(tab) == "Spring · Day 2 · 06:00" and tab.is_visible("Play")
+  expect text_of(tab, ".when") == "Spring · Day 2 · 06:00" and tab.is_visible("Play")
+}
+
+test "scraping and raking change the cover, and cost only the cells that move" {
+  tab = open_game()
+  expect (cover(tab), text_of(tab, ".effort b")) == (6, "120")
+  for _ in 0..2 { tab.click("Scrape off") }
+  expect (cover(tab), text_of(tab, ".effort b")) == (3, "100")
+
+  // That's 20 cells to put back, and 18 more to reach the highest heap.
+  for _ in 0..5 { tab.click("Rake in") }
+  expect (cover(tab), text_of(tab, ".effort b")) == (8, "62")
+  expect text_of(tab, ".notice") == "He can’t rake it any higher."
+}
+
+test "he says why he won't work" {
+  tab = open_game()
+  tab.click("Test")
+  expect text_of(tab, ".notice") == "He has only just tested it."
+  for _ in 0..6 {
+    tab.click("Scrape off")
+    tab.click("Rake in")
+  }
+
+  tab.click("Scrape off")
+  expect (cover(tab), text_of(tab, ".effort b")) == (6, "0")
+  expect text_of(tab, ".notice") == "He’s too tired for that. His effort comes back at dawn."
+  tab.click("Fast")
+  tab.click("Play")
+  wait(7.5s)
+  tab.click("Rake in")
+  expect text_of(tab, ".notice") == "He’s asleep until dawn."
+  wait(2s)
+  expect text_of(tab, ".effort b") == "120"
 }

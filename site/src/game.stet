@@ -1,5 +1,9 @@
 // The game in progress: the year, its clock, and what the player can do to them.
 import ./rules/calendar { is_daytime, strikes, waking_hour }
+import ./picture/stage { Clod, Stage }
+import ./rules/chores { Chore }
+import ./rules/sand { Move, Sand }
+import ./words
 import ./rules/weather { Climate }
 import ./rules/year { Year }
 
@@ -8,7 +12,11 @@ const day_ticks_per_second = 4.0
 const night_ticks_per_second = 16.0
 const fast_forward = 3.0
 
+pub const cells_per_chore = 10
+
 pub var year = Year(Climate(Random.below(1_000_000)))
+pub var stage = Stage(@year)
+pub var notice = ""
 pub var is_running = false
 pub var is_fast = false
 
@@ -19,6 +27,37 @@ pub fn toggle_clock() { @is_running = not @is_running and not @year.is_over() }
 
 pub fn toggle_speed() { @is_fast = not @is_fast }
 
+action announce(news: Text) {
+  restart if running
+
+  @notice = news
+  await sleep(4s)
+  @notice = ""
+}
+
+pub fn test_with_beak() {
+  @year.test_with_beak() catch refusal { return announce(words.explain(refusal)) }
+  @stage.errands.push(:probe)
+}
+
+pub fn do_chore(chore: Chore) {
+  dig(cells_per_chore, words.chore_done(chore), sand => chore.next_move(sand))
+}
+
+// Moves up to `cells` cells. `excuse` is what to say if there isn't even one to move.
+fn dig(cells: Int, excuse: Str, choose: fn(Sand) -> Move?) {
+  if @year.obstacle(1) is some(refusal) { return announce(words.explain(refusal)) }
+  var clods = List<Clod>()
+  for _ in 0..cells {
+    kick = choose(@year.mound.sand) else break
+    move = @year.kick(kick) catch _ { break }
+    clods.push(Clod { move, degrees: @year.mound.heat.at(@year.mound.top(move.to)) })
+  }
+
+  if clods.is_empty() { return announce(excuse) }
+  @stage.add_kicks(clods)
+}
+
 task keep_time {
   var last_frame = await Window.next_frame()
   loop {
@@ -28,6 +67,7 @@ task keep_time {
     seconds = min(now - last_frame, 250.0) / 1000.0
     last_frame = now
     if @is_running { pass_time(seconds) }
+    @stage.advance(seconds, @year)
   }
 }
 

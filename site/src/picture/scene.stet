@@ -1,9 +1,11 @@
 // Puts the whole picture together, from back to front.
 import browser
-import ../rules/calendar { hour_of }
+import ../rules/calendar { hour_of, ticks_per_hour }
 import ../rules/ground { row_count }
 import ../rules/sand { column_count }
 import ../rules/year { Year }
+import ./cast { draw_clods, draw_cock }
+import ./stage { Stage }
 import ./layout { height, width }
 import ./pen { Pen, new_layer }
 import ./scrub { draw_scrub }
@@ -27,13 +29,14 @@ pub fn Easel.set_up(canvas: HTMLCanvasElement, pixels_across: Int) -> Easel? {
   Easel { pen, scrub, strata, heat_map: try new_layer(column_count, row_count), pixels_across }
 }
 
-pub fn Easel.draw(self, year: Year, seconds: F64) {
-  hour = hour_of(year.now)
+pub fn Easel.draw(self, year: Year, tick_share: F64, stage: Stage) {
+  hour = hour_of(year.now) + tick_share / F64(ticks_per_hour)
   draw_sky(@pen, hour, year.climate.sky(year.day()))
   @pen.draw_image(@scrub.canvas, 0, 0, width, height)
-  if year.weather().is_raining { draw_rain(@pen, seconds) }
-  draw_heat_map(@heat_map, year.mound)
-  depths = year.mound.sand.depths.map(depth => F64(depth))
-  draw_section(@pen, depths, @strata, @heat_map, if year.senses_heat() { 1.0 } else { 0.0 })
+  if year.weather().is_raining { draw_rain(@pen, stage.seconds) }
+  if stage.glow > 0.0 { draw_heat_map(@heat_map, year.mound) }
+  draw_cock(@pen, stage, year)
+  draw_section(@pen, stage.depths, @strata, @heat_map, stage.glow)
+  draw_clods(@pen, stage)
   draw_nightfall(@pen, hour)
 }

@@ -6,10 +6,10 @@ import ../picture/scene { Easel }
 fn paint(canvas: HTMLCanvasElement) {
   var easel: Easel? = none
   loop {
-    now = await Window.next_frame()
+    _ = await Window.next_frame()
     pixels = (F64(canvas.client_width) * window.device_pixel_ratio).to_int_clamped(300, 2000)
     if easel?.pixels_across != pixels { easel = Easel.set_up(canvas, pixels) }
-    if easel is some(ready) { ready.draw(game.year, now / 1000.0) }
+    if easel is some(ready) { ready.draw(game.year, game.tick_share, game.stage) }
   }
 }
 

@@ -1,0 +1,120 @@
+// What's moving in the picture. The rules move sand at once, and the stage acts that out afterward,
+// so nothing here can change the game.
+import ../rules/sand { Move, middle }
+import ../rules/year { Year }
+import ./layout { between, column_x }
+
+pub const flight_seconds = 0.5
+const running_speed = 900.0
+const strolling_speed = 170.0
+const perch_x = column_x(middle - 5)
+
+pub data Clod { move: Move, degrees: F64, age: F64 = 0.0 }
+
+pub type Errand = kick(Clod) | probe
+
+pub type Activity = standing | running | kicking | probing
+
+// `facing` is 1 for right and -1 for left. `busy_for` goes on down past 0 while he's idle.
+pub data Cock {
+  x: F64 = perch_x,
+  facing: F64 = 1.0,
+  activity: Activity = :standing,
+  busy_for: F64 = 0.0,
+}
+
+pub data Stage {
+  depths: List<F64>,
+  glow: F64,
+  cock: Cock = Cock {},
+  errands: List<Errand> = [],
+  clods: List<Clod> = [],
+  seconds: F64 = 0.0,
+}
+
+pub fn Stage.new(year: Year) -> Stage {
+  Stage { depths: year.mound.sand.depths.map(depth => F64(depth)), glow: full_glow(year) }
+}
+
+fn full_glow(year: Year) -> F64 {
+  if year.senses_heat() { 1.0 } else { 0.0 }
+}
+
+// He takes them in one sweep from the nearer end, and doesn't dash to and fro.
+pub fn Stage.add_kicks(edit self, clods: [Clod]) {
+  direction = if @cock.x < column_x(middle) { 1 } else { -1 }
+  for clod in clods.sorted_by(it => it.move.from * direction) { @errands.push(:kick(clod)) }
+}
+
+pub fn Stage.advance(edit self, seconds: F64, year: Year) {
+  @seconds += seconds
+  for edit clod in @clods { clod.age += seconds }
+  @clods.retain(clod => clod.age < flight_seconds)
+
+  // The further behind he is, the more he hurries.
+  @run_errands(seconds * (1.0 + F64(@errands.size) / 10.0))
+  if @errands.is_empty() and @cock.busy_for < -0.2 { @cock.idle(seconds) }
+
+  ease = 1.0 - (-14.0 * seconds).exp()
+  for column, depth in @settled_depths(year) {
+    @depths[column] = between(@depths[column], F64(depth), ease)
+  }
+
+  @glow += (full_glow(year) - @glow).clamp(-seconds, 2.5 * seconds)
+}
+
+// The sand that's lying still: it includes what he has yet to kick, and not what has yet to land.
+fn Stage.settled_depths(self, year: Year) -> List<Int> {
+  var depths: List<Int> = year.mound.sand.depths.map(depth => Int(depth))
+  for clod in @clods { depths[clod.move.to] -= 1 }
+  for errand in @errands {
+    :kick(clod) = errand else continue
+    depths[clod.move.from] += 1
+    depths[clod.move.to] -= 1
+  }
+
+  depths
+}
+
+fn Stage.run_errands(edit self, seconds: F64) {
+  if not @errands.is_empty() { @cock.busy_for = max(@cock.busy_for, 0.0) }
+  @cock.busy_for -= seconds
+  while @cock.busy_for < 0.0 and not @errands.is_empty() {
+    (x, reach) = match @errands[0] {
+      :kick(clod) => (column_x(clod.move.from), 30.0)
+      :probe => (column_x(middle) - 40.0, 1.0)
+    }
+
+    if not @cock.approach(x, reach, running_speed * seconds) { return }
+    @perform(@errands.remove(0))
+  }
+}
+
+fn Stage.perform(edit self, errand: Errand) {
+  match errand {
+    :probe => @cock = Cock { ..@cock, facing: 1.0, activity: :probing, busy_for: 0.7 }
+    :kick(clod) => {
+      // He kicks backward, so he faces away from where the sand is going.
+      facing = if clod.move.to < clod.move.from { 1.0 } else { -1.0 }
+      @cock = Cock { ..@cock, facing, activity: :kicking, busy_for: 0.09 }
+      @clods.push(clod)
+    }
+  }
+}
+
+// Takes a step toward `x` if it's out of reach, and returns whether he has arrived.
+fn Cock.approach(edit self, x: F64, reach: F64, step: F64) -> Bool {
+  if (x - @x).abs() > reach {
+    @facing = (x - @x).sign()
+    @activity = :running
+    @x += (x - @x).clamp(-step, step)
+  }
+
+  (x - @x).abs() <= reach
+}
+
+// After a moment's rest he strolls back to the rim, out of the hen's way.
+fn Cock.idle(edit self, seconds: F64) {
+  @activity = :standing
+  if @busy_for < -1.5 and @approach(perch_x, 1.0, strolling_speed * seconds) { @facing = 1.0 }
+}

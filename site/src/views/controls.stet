@@ -1,0 +1,60 @@
+// The buttons under the picture.
+import icons { Icon }
+import ../game
+import ../rules/year { daily_effort, test_cost }
+
+pub view Controls() {
+  <div class="controls">
+    <div class="group" role="group" aria-label="Time">
+      <button class="primary play" disabled={game.year.is_over()} on.click={game.toggle_clock()}>
+        if game.is_running {
+          <Icon name={icons.pause}/>"Pause"
+        } else {
+          <Icon name={icons.play}/>"Play"
+        }
+      </button>
+      <button
+        class="icon"
+        aria-label="Fast"
+        aria-pressed={game.is_fast}
+        on.click={game.toggle_speed()}
+      >
+        <Icon name={icons.fast_forward}/>
+      </button>
+    </div>
+    <div class="group jobs" role="group" aria-label="Work">
+      <Job
+        label="Scrape off"
+        cost={game.cells_per_chore}
+        least={1}
+        on.choose={game.do_chore(:scrape)}
+      >
+        <Icon name={icons.chevrons_left_right}/>
+      </Job>
+      <Job label="Rake in" cost={game.cells_per_chore} least={1} on.choose={game.do_chore(:rake)}>
+        <Icon name={icons.chevrons_right_left}/>
+      </Job>
+      <Job label="Test" cost={test_cost} least={test_cost} on.choose={game.test_with_beak()}>
+        <Icon name={icons.thermometer}/>
+      </Job>
+    </div>
+    <label class="effort">
+      <span>"Effort " <b>"{game.year.effort}"</b></span>
+      <progress max={daily_effort} value={game.year.effort}></progress>
+    </label>
+  </div>
+}
+
+// A job that he can't do is dimmed but not disabled, so that it keeps the focus through the night
+// and can say what's wrong. `least` is the effort that he needs to make a start.
+view Job(label: Str, cost: Int, least: Int, children: view(), on.choose) {
+  <button
+    aria-label={label}
+    class.unable={game.year.obstacle(least) is not none}
+    on.click={on.choose()}
+  >
+    children()
+    {label}
+    <small>"−{cost}"</small>
+  </button>
+}
