@@ -45,6 +45,14 @@ h1 { margin-right: auto; color: var(--sand); font-size: 1.6rem; font-weight: 500
 .notice { bottom: 8px; left: 50%; width: max-content; max-width: 94%; translate: -50%; text-align: center; }
 .scene > .notice:empty { padding: 0; }
 
+aside { display: grid; gap: 10px; }
+.panel { display: grid; align-content: start; gap: 8px; padding: 12px 16px; border-radius: 14px; background: var(--panel); }
+.panel h2 { display: flex; justify-content: space-between; align-items: baseline; font-size: 1.1rem; font-weight: 500; }
+
+.degrees { color: var(--good); font-variant-numeric: tabular-nums; }
+.cold { color: var(--cold); }
+.hot { color: var(--hot); }
+
 @media (width < 960px) {
   main { grid-template-columns: minmax(0, 1fr); }
 }

@@ -1,4 +1,6 @@
+import widgets/tooltips
 import ./game
+import ./views/clutch_view { ClutchView }
 import ./rules/calendar { clock, season_of }
 import ./views/controls { Controls }
 import ./views/mound_view { MoundView }
@@ -19,5 +21,7 @@ view Page() {
       </div>
       <Controls/>
     </section>
+    <aside><ClutchView/></aside>
+    <tooltips.Tooltips/>
   </main>
 }

@@ -1,5 +1,5 @@
-import test_tabs { wait }
-import ./helpers { cover, open_game, text_of }
+import test_tabs { css, wait }
+import ./helpers { color_at, cover, open_game, play_for, text_of }
 
 with test_tabs
 
@@ -49,4 +49,19 @@ test "he says why he won't work" {
   expect text_of(tab, ".notice") == "He’s asleep until dawn."
   wait(2s)
   expect text_of(tab, ".effort b") == "120"
+}
+
+test "the hen lays at noon if the chamber suits her, and the egg is drawn where it lies" {
+  tab = open_game()
+  expect color_at(tab, 468.0, 361.0) != (0xf9, 0xdc, 0xcb)
+  play_for(tab, hours: 7)
+  expect tab.texts(css(".clutch li"))[..2] == ["1 1%", "2"]
+  expect color_at(tab, 468.0, 361.0) == (0xf9, 0xdc, 0xcb)
+}
+
+test "the hen won't lay in a chamber that's been bared to the sun" {
+  tab = open_game()
+  for _ in 0..6 { tab.click("Scrape off") }
+  play_for(tab, hours: 7)
+  expect tab.texts(css(".clutch li"))[..2] == ["– too hot", "2"]
 }

@@ -77,10 +77,21 @@ fn pass_time(seconds: F64) {
   @tick_share += seconds * pace * (if @is_fast { fast_forward } else { 1.0 })
   while @tick_share >= 1.0 {
     @tick_share -= 1.0
-    @year.pass_tick()
+    pass_tick()
     if strikes(@year.now, waking_hour) or @year.is_over() {
       @is_running = false
       @tick_share = 0.0
     }
+  }
+}
+
+fn pass_tick() {
+  stages = @year.clutch.eggs.map(egg => egg.stage)
+  @year.pass_tick()
+  for number, before in stages {
+    egg = @year.clutch.eggs[number]
+    if egg.stage == before or (before is :digging(_) and egg.stage != :away) { continue }
+    announce(words.describe_egg(egg))
+    if egg.stage == :away { @stage.release_chick(egg.cell.column) }
   }
 }

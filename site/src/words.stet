@@ -1,6 +1,13 @@
 // What the page says about the things that happen.
 import ./rules/chores { Chore }
+import ./rules/clutch { Verdict }
+import ./rules/egg { Egg }
 import ./rules/year { Refusal }
+
+const chick_names = [
+  "Wattle", "Pip", "Mulga", "Dusty", "Ochre", "Yorrell", "Belah", "Sunny", "Ember", "Scuff", "Twig",
+  "Pebble", "Gum", "Sandy", "Opal", "Rusty", "Myall", "Tuck",
+]
 
 pub table explain(refusal: Refusal) -> Str {
   :year_over   => "The nesting year is over."
@@ -13,4 +20,24 @@ pub table explain(refusal: Refusal) -> Str {
 pub table chore_done(chore: Chore) -> Str {
   :scrape => "He can’t scrape any more off."
   :rake   => "He can’t rake it any higher."
+}
+
+pub table hens_remark(verdict: Verdict) -> Str {
+  :laid     => "just right"
+  :too_cold => "too cold"
+  :too_hot  => "too hot"
+  :no_room  => "no room"
+}
+
+pub fn chick_name(egg: Egg) -> Text { chick_names[(egg.day() - 1) % chick_names.size] }
+
+pub fn describe_egg(egg: Egg) -> Text {
+  match egg.stage {
+    :growing =>
+      "Egg {egg.day()} is {egg.percent_grown()}% grown, with {egg.percent_health()}% of its health."
+    :digging(_) => "Egg {egg.day()} has hatched, and the chick is digging its way up."
+    :away => "{chick_name(egg)} is out, and off into the scrub."
+    :lost(:overheated) => "Egg {egg.day()} was too hot for too long."
+    :lost(:chilled) => "Egg {egg.day()} was too cold for too long."
+  }
 }

@@ -4,11 +4,10 @@ import ../rules/calendar { is_daytime }
 import ../rules/year { Year }
 import ./birds { draw_adult }
 import ./color { blend, css, heat_color }
-import ./layout { Point, between, column_x, surface_y }
+import ./layout { Point, between, column_x }
+import ./nursery { draw_chick, draw_digger, draw_egg }
 import ./pen { Pen, oval, scatter }
 import ./stage { Stage, flight_seconds }
-
-fn on_sand(stage: Stage, x: F64) -> Point { Point { x, y: surface_y(stage.depths, x) } }
 
 pub fn draw_cock(pen: Pen, stage: Stage, year: Year) {
   pose = match stage.cock.activity {
@@ -19,12 +18,12 @@ pub fn draw_cock(pen: Pen, stage: Stage, year: Year) {
     :standing => birds.sleeping
   }
 
-  draw_adult(pen, on_sand(stage, stage.cock.x), stage.cock.facing, 1.15, pose)
+  draw_adult(pen, stage.on_sand(stage.cock.x), stage.cock.facing, 1.15, pose)
 }
 
 // A point on the arc that sand flies along, where `share` goes from 0 to 1.
 pub fn along_flight(stage: Stage, from: Int, to: Int, share: F64) -> Point {
-  (start, end) = (on_sand(stage, column_x(from)), on_sand(stage, column_x(to)))
+  (start, end) = (stage.on_sand(column_x(from)), stage.on_sand(column_x(to)))
   rise = 40.0 + 0.18 * (end.x - start.x).abs()
   Point {
     x: between(start.x, end.x, share),
@@ -43,5 +42,33 @@ pub fn draw_clods(pen: Pen, stage: Stage) {
       stray = 4.0 * F64(grain) * (scatter(grain, clod.move.to) - 0.5)
       oval(pen, color, at.x, at.y + stray, size, size * 0.8, tilt: share * 6.0)
     }
+  }
+}
+
+pub fn draw_young(pen: Pen, stage: Stage, year: Year) {
+  for egg in year.clutch.eggs {
+    if egg.stage == :growing { draw_egg(pen, egg, stage.seconds) }
+  }
+
+  for egg in year.clutch.eggs {
+    :digging(row) = egg.stage else continue
+
+    // He may have just dug the sand away from round it.
+    draw_digger(pen, egg, min(row, year.mound.top(egg.cell.column).row), stage.seconds)
+  }
+
+  for runner in stage.runners {
+    draw_chick(pen, stage.on_sand(runner.x), runner.facing, 1.15, stage.seconds)
+  }
+}
+
+// The chicks that have left potter about on the dunes, to either side of the mound.
+pub fn draw_distant_chicks(pen: Pen, stage: Stage, year: Year) {
+  for chick in 0..year.clutch.chick_count() - stage.runners.size {
+    home =
+      (if chick % 2 == 0 { 50.0 } else { 730.0 }) + (F64(chick / 2) * 77.0 + 100.0).floor_mod(210.0)
+    phase = stage.seconds * 0.4 + 6.0 * scatter(chick, 40)
+    feet = Point { x: home + 20.0 * phase.sin(), y: 266.0 + 12.0 * scatter(chick, 41) }
+    draw_chick(pen, feet, if phase.cos() < 0.0 { -1.0 } else { 1.0 }, 0.7, phase)
   }
 }

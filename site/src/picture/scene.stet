@@ -4,7 +4,8 @@ import ../rules/calendar { hour_of, ticks_per_hour }
 import ../rules/ground { row_count }
 import ../rules/sand { column_count }
 import ../rules/year { Year }
-import ./cast { draw_clods, draw_cock }
+import ./cast { draw_clods, draw_cock, draw_distant_chicks, draw_young }
+import ./hen { draw_hen }
 import ./stage { Stage }
 import ./layout { height, width }
 import ./pen { Pen, new_layer }
@@ -33,10 +34,13 @@ pub fn Easel.draw(self, year: Year, tick_share: F64, stage: Stage) {
   hour = hour_of(year.now) + tick_share / F64(ticks_per_hour)
   draw_sky(@pen, hour, year.climate.sky(year.day()))
   @pen.draw_image(@scrub.canvas, 0, 0, width, height)
+  draw_distant_chicks(@pen, stage, year)
   if year.weather().is_raining { draw_rain(@pen, stage.seconds) }
   if stage.glow > 0.0 { draw_heat_map(@heat_map, year.mound) }
+  draw_hen(@pen, stage, year, hour)
   draw_cock(@pen, stage, year)
   draw_section(@pen, stage.depths, @strata, @heat_map, stage.glow)
   draw_clods(@pen, stage)
   draw_nightfall(@pen, hour)
+  draw_young(@pen, stage, year)
 }

@@ -2,11 +2,12 @@
 // so nothing here can change the game.
 import ../rules/sand { Move, middle }
 import ../rules/year { Year }
-import ./layout { between, column_x }
+import ./layout { Point, between, column_x, surface_y, width }
 
 pub const flight_seconds = 0.5
 const running_speed = 900.0
 const strolling_speed = 170.0
+const chick_speed = 110.0
 const perch_x = column_x(middle - 5)
 
 pub data Clod { move: Move, degrees: F64, age: F64 = 0.0 }
@@ -23,12 +24,16 @@ pub data Cock {
   busy_for: F64 = 0.0,
 }
 
+// A chick that has surfaced, and is making for the scrub.
+pub data Runner { x: F64, facing: F64 }
+
 pub data Stage {
   depths: List<F64>,
   glow: F64,
   cock: Cock = Cock {},
   errands: List<Errand> = [],
   clods: List<Clod> = [],
+  runners: List<Runner> = [],
   seconds: F64 = 0.0,
 }
 
@@ -38,6 +43,12 @@ pub fn Stage.new(year: Year) -> Stage {
 
 fn full_glow(year: Year) -> F64 {
   if year.senses_heat() { 1.0 } else { 0.0 }
+}
+
+pub fn Stage.on_sand(self, x: F64) -> Point { Point { x, y: surface_y(@depths, x) } }
+
+pub fn Stage.release_chick(edit self, column: Int) {
+  @runners.push(Runner { x: column_x(column), facing: if column < middle { -1.0 } else { 1.0 } })
 }
 
 // He takes them in one sweep from the nearer end, and doesn't dash to and fro.
@@ -50,6 +61,8 @@ pub fn Stage.advance(edit self, seconds: F64, year: Year) {
   @seconds += seconds
   for edit clod in @clods { clod.age += seconds }
   @clods.retain(clod => clod.age < flight_seconds)
+  for edit runner in @runners { runner.x += runner.facing * chick_speed * seconds }
+  @runners.retain(runner => -30.0 < runner.x < width + 30.0)
 
   // The further behind he is, the more he hurries.
   @run_errands(seconds * (1.0 + F64(@errands.size) / 10.0))

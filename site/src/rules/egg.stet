@@ -1,5 +1,5 @@
 // An egg, from the day that it's laid until its chick has dug its own way out.
-import ./calendar { Tick, ticks_per_day, ticks_per_hour }
+import ./calendar { Tick, day_of, ticks_per_day, ticks_per_hour }
 import ./ground { Cell, Row }
 import ./reading { Reading }
 
@@ -26,6 +26,9 @@ pub type Loss = overheated | chilled
 pub type Stage = growing | digging(row: Row) | away | lost(Loss)
 
 pub data Egg { cell: Cell, laid: Tick, stage: Stage = :growing, growth: Int = 0, harm: Int = 0 }
+
+// The hen lays at most once a day, so an egg is known by the day that it was laid.
+pub fn Egg.day(self) -> Int { day_of(@laid) }
 
 pub fn Egg.has_hatched(self) -> Bool { @stage is :digging(_) | :away }
 

@@ -31,8 +31,8 @@ fn cell_at(index: Int) -> Cell { Cell { column: index / row_count, row: index % 
 // The leaves have been rotting since winter, so their warmth has already spread.
 pub fn Heat.new() -> Heat {
   Heat.of(cell => {
-    distance = (F64(cell.column - middle) / 11.0).hypot((F64(cell.row) - 3.5) / 5.2)
-    17.0 + 22.0 * (-distance * distance).exp()
+    distance = (F64(cell.column - middle) / 11.0).hypot((F64(cell.row) - 3.5) / 5.8)
+    18.0 + 21.0 * (-distance * distance).exp()
   })
 }
 

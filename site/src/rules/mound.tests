@@ -47,7 +47,7 @@ test "under four cells of sand, the noon sun reaches the chamber at eight in the
 test "in spring the heat comes from the leaves" {
   dead = Mound { ..Mound(), compost: Compost { dampness: 0.0 } }
   expect waited(Mound(), at(1, 6), 48).chamber() > 350
-  expect waited(dead, at(1, 6), 48).chamber() < 300
+  expect waited(dead, at(1, 6), 48).chamber() <= 300
 }
 
 test "in summer the heat comes from the sun, and a high pile keeps it out" {

@@ -11,7 +11,7 @@ const rain_starts = 13.0
 const rain_ends = 19.0
 
 // The air's usual mean, on every fourth day from the start.
-const usual_air = [15.0, 19.0, 27.0, 28.0, 21.0, 18.0, 16.0]
+const usual_air = [15.0, 19.0, 27.0, 28.0, 20.0, 18.0, 16.0]
 
 // `warmth` is added to the air's mean, and `swing` is how far the air strays from that in a day.
 pub table Sky | title: Str  | sunshine: F64 | warmth: F64 | swing: F64 {

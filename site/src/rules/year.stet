@@ -48,6 +48,10 @@ pub fn Year.weather(self) -> Weather { @climate.weather(@now) }
 
 pub fn Year.senses_heat(self) -> Bool { @now - @last_test <= sensing_hours * ticks_per_hour }
 
+pub fn Year.visit_on(self, day: Int) -> Visit? {
+  @visits.first_where(visit => day_of(visit.at) == day)
+}
+
 pub fn Year.is_over(self) -> Bool {
   // No chick is left buried.
   claim if result {

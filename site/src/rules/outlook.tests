@@ -1,0 +1,56 @@
+import ./calendar { at, strikes }
+import ./weather { Climate }
+
+// Plays as a careful person would: tests at dawn and in the afternoon, and follows his hunch until
+// it changes.
+pub fn tended(seed: Int, until: Int = at(30, 0)) -> Year {
+  var year = Year(Climate(seed))
+  while year.now < until and not year.is_over() {
+    if strikes(year.now, 6) or strikes(year.now, 16) { tend(edit year) }
+    year.pass_tick()
+  }
+
+  year
+}
+
+fn advised_chore(year: Year) -> Chore? { hunch(year.now, try outlook(year)).chore() }
+
+fn tend(edit year: Year) {
+  year.test_with_beak() catch _ { return }
+  chore = advised_chore(year) else return
+  while advised_chore(year) == chore {
+    for _ in 0..10 {
+      _ = year.kick(chore.next_move(year.mound.sand) else return) catch _ { return }
+    }
+  }
+}
+
+test "the outlook is exactly what then happens" {
+  var year = tended(1, until: at(each(3, 9), 6))
+  year.test_with_beak()
+  expected = outlook(year) else panic("he has just tested")
+  expect expected.size == 145
+  for reading in expected {
+    expect year.mound.chamber() == reading
+    year.pass_tick()
+  }
+
+  expect outlook(year) is none
+}
+
+test "a morning's hunch goes by the peak, and an afternoon's by tomorrow's low" {
+  expect hunch(at(1, 6), [340, 370, 310]) == :shade(370)
+  expect hunch(at(1, 6), [330, 340, 310]) == :sun(340)
+  expect hunch(at(1, 16), [340, 370, 310]) == :blanket(310)
+  expect hunch(at(1, 16), [300, 370, 350]) == :vent(350)
+  expect hunch(at(1, each(6, 16)), [330, 355, 330]) == :content
+}
+
+test "following his hunches raises nearly every chick, and neglect loses most" {
+  set_time_limit(120s)
+  seed = each(1, 2, 3)
+  expect tended(seed).clutch.chick_count() >= 16
+  var neglected = Year(Climate(seed))
+  while not neglected.is_over() { neglected.pass_tick() }
+  expect neglected.clutch.chick_count() <= 7
+}
