@@ -1,5 +1,7 @@
 import widgets/tooltips
 import ./game
+import ./views/chamber_view { ChamberView }
+import ./views/outlook_view { OutlookView }
 import ./views/clutch_view { ClutchView }
 import ./rules/calendar { clock, season_of }
 import ./views/controls { Controls }
@@ -20,8 +22,12 @@ view Page() {
         <p class="notice" role="status">{game.notice}</p>
       </div>
       <Controls/>
+      <OutlookView/>
     </section>
-    <aside><ClutchView/></aside>
+    <aside>
+      <ChamberView/>
+      <ClutchView/>
+    </aside>
     <tooltips.Tooltips/>
   </main>
 }

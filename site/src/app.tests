@@ -32,7 +32,7 @@ test "scraping and raking change the cover, and cost only the cells that move" {
 
 test "he says why he won't work" {
   tab = open_game()
-  tab.click("Test")
+  for _ in 0..2 { tab.click("Test") }
   expect text_of(tab, ".notice") == "He has only just tested it."
   for _ in 0..6 {
     tab.click("Scrape off")
@@ -40,8 +40,8 @@ test "he says why he won't work" {
   }
 
   tab.click("Scrape off")
-  expect (cover(tab), text_of(tab, ".effort b")) == (6, "0")
-  expect text_of(tab, ".notice") == "He’s too tired for that. His effort comes back at dawn."
+  expect (cover(tab), text_of(tab, ".effort b")) == (5, "0")
+  expect text_of(tab, ".notice") == "He’s too tired. His effort comes back at dawn."
   tab.click("Fast")
   tab.click("Play")
   wait(7.5s)

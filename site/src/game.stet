@@ -2,6 +2,8 @@
 import ./rules/calendar { is_daytime, strikes, waking_hour }
 import ./picture/stage { Clod, Stage }
 import ./rules/chores { Chore }
+import ./rules/outlook { outlook }
+import ./rules/reading { Reading }
 import ./rules/sand { Move, Sand }
 import ./words
 import ./rules/weather { Climate }
@@ -22,6 +24,11 @@ pub var is_fast = false
 
 // How much of the next tick has passed, from 0 to 1.
 pub var tick_share = 0.0
+
+pub live expected = outlook(@year)
+
+// What he expected before this tick's digging, to show what difference that has made.
+pub var superseded: List<Reading>? = none
 
 pub fn toggle_clock() { @is_running = not @is_running and not @year.is_over() }
 
@@ -47,6 +54,7 @@ pub fn do_chore(chore: Chore) {
 // Moves up to `cells` cells. `excuse` is what to say if there isn't even one to move.
 fn dig(cells: Int, excuse: Str, choose: fn(Sand) -> Move?) {
   if @year.obstacle(1) is some(refusal) { return announce(words.explain(refusal)) }
+  before = copy @expected
   var clods = List<Clod>()
   for _ in 0..cells {
     kick = choose(@year.mound.sand) else break
@@ -56,6 +64,7 @@ fn dig(cells: Int, excuse: Str, choose: fn(Sand) -> Move?) {
 
   if clods.is_empty() { return announce(excuse) }
   @stage.add_kicks(clods)
+  if @superseded is none { @superseded = before }
 }
 
 task keep_time {
@@ -88,6 +97,7 @@ fn pass_time(seconds: F64) {
 fn pass_tick() {
   stages = @year.clutch.eggs.map(egg => egg.stage)
   @year.pass_tick()
+  @superseded = none
   for number, before in stages {
     egg = @year.clutch.eggs[number]
     if egg.stage == before or (before is :digging(_) and egg.stage != :away) { continue }

@@ -12,7 +12,7 @@ const chick_names = [
 pub table explain(refusal: Refusal) -> Str {
   :year_over   => "The nesting year is over."
   :asleep      => "He’s asleep until dawn."
-  :worn_out    => "He’s too tired for that. His effort comes back at dawn."
+  :worn_out    => "He’s too tired. His effort comes back at dawn."
   :no_sand     => "There’s no sand there that he can move that way."
   :just_tested => "He has only just tested it."
 }

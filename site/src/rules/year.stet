@@ -5,14 +5,16 @@ import ./calendar {
 import ./clutch { Clutch, Visit, is_visiting_time, last_laying_day }
 import ./egg { growth_rate }
 import ./mound { Mound }
+import ./reading { Reading }
 import ./sand { Move }
 import ./weather { Climate, Weather }
 
+pub const first_tick = at(1, waking_hour)
 pub const daily_effort = 120
 pub const test_cost = 6
 
 // After a test, he can follow the mound's heat for this long.
-pub const sensing_hours = 6
+const sensing_ticks = 6 * ticks_per_hour
 
 pub type Effort = Int where 0 <= it <= daily_effort
 
@@ -24,21 +26,25 @@ pub type Year {
   pub readonly mound: Mound,
   pub readonly clutch: Clutch,
   pub readonly effort: Effort,
-  pub readonly last_test: Tick,
+  pub readonly last_test: Tick?,
   pub readonly visits: List<Visit>,
+  // The chamber's temperature at each tick so far.
+  pub readonly readings: List<Reading>,
 }
+  claim @readings.size == @now - first_tick + 1
+  claim if @last_test is some(tested) { first_tick <= tested <= @now }
 
-// The year opens just after his first test, so there's something to see.
 pub fn Year.new(climate: Climate) -> Year {
-  now = at(1, waking_hour)
+  mound = Mound()
   Year {
     climate,
-    now,
-    mound: Mound(),
+    now: first_tick,
+    mound,
     clutch: Clutch(),
     effort: daily_effort,
-    last_test: now,
+    last_test: none,
     visits: [],
+    readings: [mound.chamber()],
   }
 }
 
@@ -46,7 +52,15 @@ pub fn Year.day(self) -> Int { day_of(@now) }
 
 pub fn Year.weather(self) -> Weather { @climate.weather(@now) }
 
-pub fn Year.senses_heat(self) -> Bool { @now - @last_test <= sensing_hours * ticks_per_hour }
+pub fn Year.senses_heat(self) -> Bool {
+  @last_test is some(tested) and @now - tested <= sensing_ticks
+}
+
+// A test tells him all that the chamber has been through, up to when that test wears off.
+pub fn Year.known_readings(self) -> [Reading] {
+  tested = @last_test else return @readings[..0]
+  @readings[..=min(tested + sensing_ticks, @now) - first_tick]
+}
 
 pub fn Year.visit_on(self, day: Int) -> Visit? {
   @visits.first_where(visit => day_of(visit.at) == day)
@@ -120,6 +134,7 @@ pub fn Year.pass_tick(edit self) {
   if @is_over() { return }
   @mound.pass_tick(@weather())
   @now += 1
+  @readings.push(@mound.chamber())
   @clutch.pass_tick(@now, @mound)
   if is_visiting_time(@now) { @visits.push(@clutch.host_hen(@now, @mound)) }
   if strikes(@now, waking_hour) { @effort = daily_effort }

@@ -1,0 +1,52 @@
+// Puts his hunch into words.
+import ./rules/calendar { Season, season_of }
+import ./rules/outlook { Hunch, hunch }
+import ./rules/reading { Reading, show_degrees }
+import ./rules/year { Year, test_cost }
+import ./words
+
+// The page always gives the outlook, but the hint is held back once a season has been taught.
+pub data Advice { outlook: Text, hint: Text? = none }
+
+pub fn is_teaching(day: Int) -> Bool { day - season_of(day).first_day < 2 }
+
+pub fn advise(year: Year, expected: List<Reading>?) -> Advice {
+  cost = if expected is none { test_cost } else { 1 }
+  if year.obstacle(cost) is some(refusal) { return Advice { outlook: words.explain(refusal) } }
+  readings = expected
+    else return Advice { outlook: "Only his beak can tell how warm it is down there. Press Test." }
+
+  felt = hunch(year.now, readings)
+  chore = felt.chore() else return Advice { outlook: worry(felt) }
+  if chore.next_move(year.mound.sand) is none {
+    return Advice { outlook: "{worry(felt)} {words.chore_done(chore)}" }
+  }
+
+  Advice { outlook: worry(felt), hint: remedy(felt) }
+}
+
+fn worry(felt: Hunch) -> Text {
+  match felt {
+    :shade(peak) => "Left like this, it peaks at {show_degrees(peak)}."
+    :sun(peak) => "Left like this, it peaks at only {show_degrees(peak)}."
+    :vent(low) => "Left like this, it won’t get below {show_degrees(low)} tomorrow."
+    :blanket(low) => "Left like this, it sinks to {show_degrees(low)} tomorrow."
+    :content => "That will do for now. Let the hours pass."
+  }
+}
+
+table remedy(felt: Hunch) -> Text? {
+  :shade(_)   => "Rake in sand, to keep the sun off."
+  :sun(_)     => "Scrape off sand, to let the sun in."
+  :vent(_)    => "Scrape off the hot sand, and let the night cool it."
+  :blanket(_) => "Rake in the warmed sand before night."
+  :content    => none
+}
+
+pub table lore(season: Season) -> Str {
+  :spring => "The heat comes from below. Deep sand holds it in, and thin sand lets rain stoke the leaves."
+  :summer => "The heat comes from above. Pile on cool sand at dawn, and throw it off once it’s baked."
+  :autumn => "The leaves are spent. Spread sand in the morning sun, and rake it in while it’s warm."
+}
+
+expect [1, 2, 3, 7, 8, 9, 10, 16, 17].filter(is_teaching) == [1, 2, 8, 9, 16]

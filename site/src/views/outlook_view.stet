@@ -1,0 +1,56 @@
+// The chart under the picture, of the last 12 hours and the next 24.
+import ../game
+import ../rules/calendar { at, roosting_hour, ticks_per_day, waking_hour }
+import ../rules/clutch { is_visiting_time }
+import ../rules/year { first_tick }
+import ./chart { Chart, Curve, Mark }
+
+fn marks_around(today: Int) -> List<Mark> {
+  var marks = List<Mark>()
+  for day in max(today - 1, 1)..=today + 1 {
+    noon = at(day, 12)
+    marks.push(Mark { tick: at(day, waking_hour), label: "dawn" })
+    marks.push(Mark { tick: noon, label: if is_visiting_time(noon) { "▲ hen" } else { "noon" } })
+    marks.push(Mark { tick: at(day, roosting_hour), label: "dusk" })
+  }
+
+  marks
+}
+
+pub view OutlookView() {
+  live now = game.year.now
+  live today = game.year.day()
+
+  <section class="outlook">
+    <p>
+      <b>"Chamber temperature"</b>
+      if game.expected is none {
+        <span>"Test the mound to see what’s coming."</span>
+      } else {
+        if game.superseded is not none { <span class="key before">"before that digging"</span> }
+        <span class="key">"if he leaves it like this"</span>
+      }
+    </p>
+    <Chart
+      label="The chamber’s temperature, past and expected"
+      from={@now - ticks_per_day / 2}
+      to={@now + ticks_per_day}
+      marks={marks_around(@today)}
+    >
+      night = at(2, waking_hour) - at(1, roosting_hour)
+      for day in @today..=@today + 2 {
+        <rect class="night" x={at(day, waking_hour) - night} width={night} y="0" height="100%"/>
+      }
+      <line class="now" x1={@now} x2={@now} y1="0" y2="100%"/>
+      known = game.year.known_readings()
+      skipped = max(known.size - ticks_per_day, 0)
+      <Curve kind={:past} start={first_tick + skipped} readings={known[skipped..]}/>
+      if game.superseded is some(readings) {
+        <Curve kind={:superseded} start={@now} readings={readings}/>
+      }
+      if game.expected is some(readings) {
+        <Curve kind={:expected} start={@now} readings={readings}/>
+      }
+    </Chart>
+  </section>
+}

@@ -1,0 +1,54 @@
+import test_tabs { BrowserTab, css }
+import ../helpers { color_at, open_game, play_for, text_of }
+
+with test_tabs
+
+// A curve's points, each as a tick and tenths of a degree.
+fn curve(tab: BrowserTab, kind: Str) -> List<(Int, Int)> {
+  points = tab.attribute(css(".curve-{kind}"), "points") else ""
+  points.words().list().filter_map(point => {
+    (x, y) = point.cut(',')
+    (try x.to_int(), 410 - try (try y).to_int())
+  })
+}
+
+test "the heat is hidden until he tests, and again six hours later" {
+  tab = open_game()
+  plain = color_at(tab, 100.0, 330.0)
+  expect text_of(tab, ".reading") == "?" and tab.count(css(".curve-expected")) == 0
+  tab.click("Test")
+  expect (text_of(tab, ".reading"), text_of(tab, ".effort b")) == ("35.4°", "114")
+
+  // The apron is cold at dawn, so it turns bluer, and hot by noon, so it turns less green.
+  expect color_at(tab, 100.0, 330.0).2 > plain.2 + 15
+  play_for(tab, hours: 6)
+  expect color_at(tab, 100.0, 306.0).1 < plain.1 - 15
+  play_for(tab)
+  expect text_of(tab, ".reading") == "?" and tab.count(css(".curve-expected")) == 0
+  expect curve(tab, "past").map(point => point.0) == List.filled_by(37, tick => 36 + tick)
+}
+
+test "the chart's expected line comes true" {
+  tab = open_game()
+  tab.click("Test")
+  expected = curve(tab, "expected")
+  expect expected.size == 145 and expected[0] == (36, 354)
+  play_for(tab, hours: 5)
+  expect curve(tab, "past") == expected[..=30]
+  expect text_of(tab, ".reading") == "{expected[30].1 / 10}.{expected[30].1 % 10}°"
+}
+
+test "digging changes the outlook only hours ahead, and the advice gives its peak" {
+  tab = open_game()
+  tab.click("Test")
+  before = curve(tab, "expected")
+  for _ in 0..2 { tab.click("Scrape off") }
+  after = curve(tab, "expected")
+  expect curve(tab, "superseded") == before
+  expect after[..6] == before[..6] and after[72].1 > before[72].1 + 20
+  peak = after.map(point => point.1).max() else 0
+  expect text_of(tab, ".advice")
+    == "Left like this, it peaks at {peak / 10}.{peak % 10}°. Rake in sand, to keep the sun off."
+  play_for(tab)
+  expect tab.count(css(".curve-superseded")) == 0
+}
