@@ -1,5 +1,6 @@
 import widgets/tooltips
 import ./game
+import ./views/season_view { SeasonView }
 import ./views/chamber_view { ChamberView }
 import ./views/outlook_view { OutlookView }
 import ./views/clutch_view { ClutchView }
@@ -26,6 +27,7 @@ view Page() {
     </section>
     <aside>
       <ChamberView/>
+      <SeasonView/>
       <ClutchView/>
     </aside>
     <tooltips.Tooltips/>

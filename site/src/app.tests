@@ -1,9 +1,9 @@
 import test_tabs { css, wait }
-import ./helpers { color_at, cover, open_game, play_for, text_of }
+import ./helpers { color_at, cover, open_game, play_for, play_to_next_stop, text_of }
 
 with test_tabs
 
-test "the clock runs only while it's playing, and stops at dawn" {
+test "the clock runs only while it's playing, and stops at four and at dawn" {
   tab = open_game()
   wait(2s)
   expect text_of(tab, ".when") == "Spring · Day 1 · 06:00"
@@ -14,7 +14,10 @@ test "the clock runs only while it's playing, and stops at dawn" {
   expect text_of(tab, ".when") == "Spring · Day 1 · 08:00"
   tab.click("Fast")
   tab.click("Play")
-  wait(10s)
+  wait(6s)
+  expect text_of(tab, ".when") == "Spring · Day 1 · 16:00"
+  tab.click("Play")
+  wait(6s)
   expect text_of(tab, ".when") == "Spring · Day 2 · 06:00" and tab.is_visible("Play")
 }
 
@@ -43,8 +46,9 @@ test "he says why he won't work" {
   expect (cover(tab), text_of(tab, ".effort b")) == (5, "0")
   expect text_of(tab, ".notice") == "He’s too tired. His effort comes back at dawn."
   tab.click("Fast")
+  play_to_next_stop(tab)
   tab.click("Play")
-  wait(7.5s)
+  wait(2.5s)
   tab.click("Rake in")
   expect text_of(tab, ".notice") == "He’s asleep until dawn."
   wait(2s)

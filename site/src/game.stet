@@ -14,6 +14,9 @@ const day_ticks_per_second = 4.0
 const night_ticks_per_second = 16.0
 const fast_forward = 3.0
 
+// The clock stops twice a day, so that there's time to prepare for the sun and for the night.
+const stopping_hours = [waking_hour, 16]
+
 pub const cells_per_chore = 10
 
 pub var year = Year(Climate(Random.below(1_000_000)))
@@ -80,14 +83,13 @@ task keep_time {
   }
 }
 
-// The clock stops at each dawn, so that there's time to plan the day.
 fn pass_time(seconds: F64) {
   pace = if is_daytime(@year.now) { day_ticks_per_second } else { night_ticks_per_second }
   @tick_share += seconds * pace * (if @is_fast { fast_forward } else { 1.0 })
   while @tick_share >= 1.0 {
     @tick_share -= 1.0
     pass_tick()
-    if strikes(@year.now, waking_hour) or @year.is_over() {
+    if stopping_hours.any(hour => strikes(@year.now, hour)) or @year.is_over() {
       @is_running = false
       @tick_share = 0.0
     }

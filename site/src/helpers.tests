@@ -27,3 +27,8 @@ pub fn color_at(tab: BrowserTab, x: F64, y: F64) -> (Int, Int, Int) {
   color = tab.color_at(css("canvas"), x * scale, y * scale)
   (color.r, color.g, color.b)
 }
+
+pub fn play_to_next_stop(tab: BrowserTab) {
+  tab.click("Play")
+  while text_of(tab, ".play") == "Pause" { wait(1s) }
+}

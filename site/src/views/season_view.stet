@@ -1,0 +1,46 @@
+// The season's lesson, the weather that's coming, and the state of the leaves.
+import icons { Icon }
+import ../advice { lore }
+import ../game
+import ../rules/calendar { season_of }
+import ../rules/weather { Sky }
+
+pub view SeasonView() {
+  live today = game.year.day()
+  live vigor = (game.year.mound.compost.vigor() * 100.0).round()
+
+  <section class="panel">
+    <h2>
+      {season_of(@today).title} <small class="air">
+        "Air {game.year.weather().air.to_fixed(0)}°"
+      </small>
+    </h2>
+    <p class="muted">{lore(season_of(@today))}</p>
+    <ol class="forecast">
+      for day in @today..@today + 3 {
+        sky = game.year.climate.sky(day)
+        <li class.hot={sky == :heatwave} class.cold={sky is :cold_snap | :rain}>
+          <small>
+            if day == @today { "Today" } else { "Day {day}" }
+          </small>
+          <span><SkyIcon sky={sky}/>{sky.title}</span>
+        </li>
+      }
+    </ol>
+    <label class="leaves">
+      "Heat from the leaves" <progress max="100" value={@vigor}></progress> "{@vigor.to_fixed(0)}%"
+    </label>
+  </section>
+}
+
+view SkyIcon(sky: Sky) {
+  icon = match sky {
+    :clear => icons.sun
+    :cloudy => icons.cloud_sun
+    :rain => icons.cloud_rain
+    :cold_snap => icons.snowflake
+    :heatwave => icons.flame
+  }
+
+  <Icon name={icon}/>
+}
