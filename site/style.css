@@ -47,7 +47,7 @@ h1 { margin-right: auto; color: var(--sand); font-size: 1.6rem; font-weight: 500
 
 aside { display: grid; gap: 10px; }
 .panel { display: grid; align-content: start; gap: 8px; padding: 12px 16px; border-radius: 14px; background: var(--panel); }
-.panel h2 { display: flex; justify-content: space-between; align-items: baseline; font-size: 1.1rem; font-weight: 500; }
+.panel h2 { display: flex; justify-content: space-between; align-items: baseline; font: 1.25rem var(--font-heading); }
 
 .degrees { color: var(--good); font-variant-numeric: tabular-nums; }
 .cold { color: var(--cold); }

@@ -18,11 +18,15 @@ pub fn advise(year: Year, expected: List<Reading>?) -> Advice {
 
   felt = hunch(year.now, readings)
   chore = felt.chore() else return Advice { outlook: worry(felt) }
-  if chore.next_move(year.mound.sand) is none {
-    return Advice { outlook: "{worry(felt)} {words.chore_done(chore)}" }
+  hint: Text? = if felt.would_help(year) {
+    remedy(felt)
+  } else if chore.next_move(year.mound.sand) is none {
+    "{words.chore_done(chore)} Let some hours pass."
+  } else {
+    "Let some hours pass, and then test again."
   }
 
-  Advice { outlook: worry(felt), hint: remedy(felt) }
+  Advice { outlook: worry(felt), hint }
 }
 
 fn worry(felt: Hunch) -> Text {

@@ -1,7 +1,7 @@
 // The game in progress: the year, its clock, and what the player can do to them.
 import ./rules/calendar { is_daytime, strikes, waking_hour }
 import ./picture/stage { Clod, Stage }
-import ./rules/chores { Chore }
+import ./rules/chores { Chore, cells_per_chore }
 import ./rules/outlook { outlook }
 import ./rules/reading { Reading }
 import ./rules/sand { Move, Sand }
@@ -16,8 +16,6 @@ const fast_forward = 3.0
 
 // The clock stops twice a day, so that there's time to prepare for the sun and for the night.
 const stopping_hours = [waking_hour, 16]
-
-pub const cells_per_chore = 10
 
 pub var year = Year(Climate(Random.below(1_000_000)))
 pub var stage = Stage(@year)

@@ -10,6 +10,8 @@ const columns: List<Column> = List.filled_by(column_count, column => column)
 const mound = columns.filter(column => distance(column) <= foot_reach)
 const apron = columns.filter(column => distance(column) > foot_reach)
 
+pub const cells_per_chore = 10
+
 pub type Chore = scrape | rake
 
 // It's none once the job is done, which includes when the sand would only roll back.

@@ -1,16 +1,25 @@
 // What he expects of the coming day once he has tested the mound, and what he'd do about it.
 import ./calendar { Tick, hour_of, ticks_per_day }
-import ./chores { Chore }
+import ./chores { Chore, cells_per_chore }
+import ./mound { Mound }
 import ./reading { Reading }
 import ./year { Year }
 
 const afternoon_hour = 15
 
+// The chamber swings by about three degrees a day, so these keep that swing near the ideal range.
+const lowest_good_peak = 345
+const highest_good_peak = 365
+const lowest_good_low = 320
+const highest_good_low = 340
+
 // The chamber's temperature now and at each tick of the next 24 hours, if no more sand is moved.
 // It's none unless he can sense the heat.
 pub fn outlook(year: Year) -> List<Reading>? {
-  if not year.senses_heat() { return none }
-  var mound = copy year.mound
+  if year.senses_heat() { run_ahead(year, year.mound) } else { none }
+}
+
+fn run_ahead(year: Year, take mound: Mound) -> List<Reading> {
   var readings: List<Reading> = [mound.chamber()]
   for tick in year.now..year.now + ticks_per_day {
     mound.pass_tick(year.climate.weather(tick))
@@ -28,16 +37,26 @@ pub type Hunch =
   | blanket(low: Reading)
   | content
 
+fn is_morning(now: Tick) -> Bool { hour_of(now) < F64(afternoon_hour) }
+
 // Because heat is slow, the morning's work decides the evening's peak, and the afternoon's work
 // decides the next morning's low.
+fn at_stake(now: Tick, readings: [Reading]) -> Reading {
+  extreme = if is_morning(now) { readings.max() } else { readings[readings.size / 2..].min() }
+  extreme else panic("an outlook is never empty")
+}
+
 pub fn hunch(now: Tick, readings: [Reading]) -> Hunch {
-  if hour_of(now) < F64(afternoon_hour) {
-    peak = readings.max() else return :content
-    if peak > 365 { :shade(peak) } else if peak < 345 { :sun(peak) } else { :content }
+  reading = at_stake(now, readings)
+  if is_morning(now) {
+    if reading > highest_good_peak { return :shade(reading) }
+    if reading < lowest_good_peak { return :sun(reading) }
   } else {
-    low = readings[readings.size / 2..].min() else return :content
-    if low > 340 { :vent(low) } else if low < 320 { :blanket(low) } else { :content }
+    if reading > highest_good_low { return :vent(reading) }
+    if reading < lowest_good_low { return :blanket(reading) }
   }
+
+  :content
 }
 
 pub fn Hunch.chore(self) -> Chore? {
@@ -45,5 +64,22 @@ pub fn Hunch.chore(self) -> Chore? {
     :sun(_) | :vent(_) => :scrape
     :shade(_) | :blanket(_) => :rake
     :content => none
+  }
+}
+
+// Tries the hunch's chore on a copy of the mound. It can backfire, as when he rakes in sand for
+// shade after that sand has baked.
+pub fn Hunch.would_help(self, year: Year) -> Bool {
+  chore = @chore() else return false
+  var mound = copy year.mound
+  for _ in 0..min(cells_per_chore, year.effort) {
+    mound.shift(chore.next_move(mound.sand) else break)
+  }
+
+  after = at_stake(year.now, run_ahead(year, mound))
+  match self {
+    :shade(before) | :vent(before) => after < before
+    :sun(before) | :blanket(before) => after > before
+    :content => false
   }
 }

@@ -13,7 +13,10 @@ pub fn tended(seed: Int, until: Int = at(30, 0)) -> Year {
   year
 }
 
-fn advised_chore(year: Year) -> Chore? { hunch(year.now, try outlook(year)).chore() }
+fn advised_chore(year: Year) -> Chore? {
+  felt = hunch(year.now, try outlook(year))
+  if felt.would_help(year) { felt.chore() } else { none }
+}
 
 fn tend(edit year: Year) {
   year.test_with_beak() catch _ { return }
@@ -53,4 +56,13 @@ test "following his hunches raises nearly every chick, and neglect loses most" {
   var neglected = Year(Climate(seed))
   while not neglected.is_over() { neglected.pass_tick() }
   expect neglected.clutch.chick_count() <= 7
+}
+
+test "raking for shade is advised at dawn, but not once the sand has baked" {
+  (hour, advised) = each((6, some(Chore.rake)), (13, none))
+  var year = Year(Climate(1))
+  while year.now < at(1, hour) { year.pass_tick() }
+  year.test_with_beak()
+  expect hunch(year.now, outlook(year) else []) is :shade(_)
+  expect advised_chore(year) == advised
 }

@@ -1,6 +1,7 @@
 // The buttons under the picture.
 import icons { Icon }
 import ../game
+import ../rules/chores { cells_per_chore }
 import ../rules/year { daily_effort, test_cost }
 
 pub view Controls() {
@@ -23,15 +24,10 @@ pub view Controls() {
       </button>
     </div>
     <div class="group jobs" role="group" aria-label="Work">
-      <Job
-        label="Scrape off"
-        cost={game.cells_per_chore}
-        least={1}
-        on.choose={game.do_chore(:scrape)}
-      >
+      <Job label="Scrape off" cost={cells_per_chore} least={1} on.choose={game.do_chore(:scrape)}>
         <Icon name={icons.chevrons_left_right}/>
       </Job>
-      <Job label="Rake in" cost={game.cells_per_chore} least={1} on.choose={game.do_chore(:rake)}>
+      <Job label="Rake in" cost={cells_per_chore} least={1} on.choose={game.do_chore(:rake)}>
         <Icon name={icons.chevrons_right_left}/>
       </Job>
       <Job label="Test" cost={test_cost} least={test_cost} on.choose={game.test_with_beak()}>

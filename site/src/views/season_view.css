@@ -5,7 +5,8 @@ li { display: grid; justify-items: center; padding: 5px 0; border-radius: 8px; b
 li span { display: flex; align-items: center; gap: 4px; }
 
 .leaves {
-  grid-template-columns: auto 1fr 2rem;
+  display: flex;
+  flex-flow: row;
   align-items: center;
   gap: 8px;
   color: var(--muted-foreground);
@@ -13,4 +14,4 @@ li span { display: flex; align-items: center; gap: 4px; }
   font-weight: 400;
 }
 
-progress { width: 100%; }
+progress { flex: 1; width: 0; }
