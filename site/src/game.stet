@@ -1,5 +1,6 @@
 // The game in progress: the year, its clock, and what the player can do to them.
 import ./rules/calendar { is_daytime, strikes, waking_hour }
+import ./picture/aim { cells_per_kick }
 import ./picture/stage { Clod, Stage }
 import ./rules/chores { Chore, cells_per_chore }
 import ./rules/outlook { outlook }
@@ -52,14 +53,16 @@ pub fn do_chore(chore: Chore) {
   dig(cells_per_chore, words.chore_done(chore), sand => chore.next_move(sand))
 }
 
+pub fn kick(aimed: Move) { dig(cells_per_kick, words.explain(:no_sand), _ => aimed) }
+
 // Moves up to `cells` cells. `excuse` is what to say if there isn't even one to move.
 fn dig(cells: Int, excuse: Str, choose: fn(Sand) -> Move?) {
   if @year.obstacle(1) is some(refusal) { return announce(words.explain(refusal)) }
   before = copy @expected
   var clods = List<Clod>()
   for _ in 0..cells {
-    kick = choose(@year.mound.sand) else break
-    move = @year.kick(kick) catch _ { break }
+    chosen = choose(@year.mound.sand) else break
+    move = @year.kick(chosen) catch _ { break }
     clods.push(Clod { move, degrees: @year.mound.heat.at(@year.mound.top(move.to)) })
   }
 

@@ -5,6 +5,8 @@ import ../rules/ground { row_count }
 import ../rules/sand { column_count }
 import ../rules/year { Year }
 import ./cast { draw_clods, draw_cock, draw_distant_chicks, draw_young }
+import ./aim { Aim }
+import ./guides { draw_aim, draw_ripples }
 import ./hen { draw_hen }
 import ./stage { Stage }
 import ./layout { height, width }
@@ -30,7 +32,7 @@ pub fn Easel.set_up(canvas: HTMLCanvasElement, pixels_across: Int) -> Easel? {
   Easel { pen, scrub, strata, heat_map: try new_layer(column_count, row_count), pixels_across }
 }
 
-pub fn Easel.draw(self, year: Year, tick_share: F64, stage: Stage) {
+pub fn Easel.draw(self, year: Year, tick_share: F64, stage: Stage, aim: Aim?) {
   hour = hour_of(year.now) + tick_share / F64(ticks_per_hour)
   draw_sky(@pen, hour, year.climate.sky(year.day()))
   @pen.draw_image(@scrub.canvas, 0, 0, width, height)
@@ -43,4 +45,6 @@ pub fn Easel.draw(self, year: Year, tick_share: F64, stage: Stage) {
   draw_clods(@pen, stage)
   draw_nightfall(@pen, hour)
   draw_young(@pen, stage, year)
+  if stage.cock.activity == :probing { draw_ripples(@pen, stage) }
+  if aim is some(aimed) and year.obstacle(1) is none { draw_aim(@pen, aimed, stage, year) }
 }

@@ -5,6 +5,8 @@ import ../rules/year { Year }
 import ./layout { Point, between, column_x, surface_y, width }
 
 pub const flight_seconds = 0.5
+pub const probing_seconds = 0.7
+const kicking_seconds = 0.09
 const running_speed = 900.0
 const strolling_speed = 170.0
 const chick_speed = 110.0
@@ -105,11 +107,11 @@ fn Stage.run_errands(edit self, seconds: F64) {
 
 fn Stage.perform(edit self, errand: Errand) {
   match errand {
-    :probe => @cock = Cock { ..@cock, facing: 1.0, activity: :probing, busy_for: 0.7 }
+    :probe => @cock = Cock { ..@cock, facing: 1.0, activity: :probing, busy_for: probing_seconds }
     :kick(clod) => {
       // He kicks backward, so he faces away from where the sand is going.
       facing = if clod.move.to < clod.move.from { 1.0 } else { -1.0 }
-      @cock = Cock { ..@cock, facing, activity: :kicking, busy_for: 0.09 }
+      @cock = Cock { ..@cock, facing, activity: :kicking, busy_for: kicking_seconds }
       @clods.push(clod)
     }
   }

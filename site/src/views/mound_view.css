@@ -1,1 +1,2 @@
-canvas { display: block; width: 100%; aspect-ratio: 984 / 500; }
+canvas { display: block; width: 100%; aspect-ratio: 984 / 500; touch-action: pan-y; user-select: none; }
+.aiming { cursor: pointer; }

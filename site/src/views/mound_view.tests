@@ -1,0 +1,63 @@
+import test_tabs { BrowserTab, css, wait }
+import ../helpers { color_at, cover, open_game, text_of }
+
+with test_tabs
+
+fn point(tab: BrowserTab, x: F64, y: F64) {
+  scale = tab.bounding_box(css("canvas")).width / 984.0
+  tab.point_at(css("canvas"), x * scale, y * scale)
+}
+
+fn drag(tab: BrowserTab, points: [(F64, F64)]) {
+  point(tab, points[0].0, points[0].1)
+  tab.pointer_down()
+  for (x, y) in points[1..] { point(tab, x, y) }
+  tab.pointer_up()
+}
+
+// Sand is much paler than the dunes behind it.
+fn is_sand(tab: BrowserTab, x: F64, y: F64) -> Bool { color_at(tab, x, y).1 > 150 }
+
+test "a drag kicks five cells from one place to the other" {
+  tab = open_game()
+  expect not is_sand(tab, 132.0, 290.0) and is_sand(tab, 852.0, 310.0)
+  drag(tab, [(852.0, 310.0), (500.0, 100.0), (132.0, 290.0)])
+  wait(4s)
+  expect is_sand(tab, 132.0, 290.0) and not is_sand(tab, 852.0, 310.0)
+
+  // There were only four cells within his reach there.
+  expect text_of(tab, ".effort b") == "116"
+  drag(tab, [(492.0, 230.0), (1100.0, 230.0)])
+  expect (cover(tab), text_of(tab, ".effort b")) == (3, "111")
+}
+
+test "a click on the apron heaps the mound, and one on the chamber tests it" {
+  tab = open_game()
+  drag(tab, [(252.0, 300.0)])
+  expect cover(tab) == 8
+  drag(tab, [(492.0, 380.0)])
+  expect (text_of(tab, ".reading"), text_of(tab, ".effort b")) == ("35.4°", "109")
+}
+
+test "a gesture that's taken back, interrupted or made with the other button costs nothing" {
+  tab = open_game()
+  drag(tab, [(492.0, 230.0), (800.0, 230.0), (492.0, 230.0)])
+  tab.right_click(css("canvas"))
+  tab.finger_down(css("canvas"), 440.0, 230.0)
+  tab.finger_move(css("canvas"), 700.0, 230.0)
+  tab.cancel_touch()
+  expect (cover(tab), text_of(tab, ".effort b")) == (6, "120")
+  drag(tab, [(492.0, 230.0)])
+  expect text_of(tab, ".effort b") == "115"
+}
+
+test "a second finger neither ends the first one's drag nor starts its own" {
+  tab = open_game()
+  tab.finger_down(css("canvas"), 440.0, 230.0)
+  tab.finger_move(css("canvas"), 780.0, 230.0)
+  tab.finger_down(css("canvas"), 100.0, 290.0, finger: 2)
+  tab.finger_up(finger: 2)
+  expect text_of(tab, ".effort b") == "120"
+  tab.finger_up()
+  expect (cover(tab), text_of(tab, ".effort b")) == (3, "115")
+}
