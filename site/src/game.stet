@@ -1,5 +1,7 @@
 // The game in progress: the year, its clock, and what the player can do to them.
-import ./rules/calendar { is_daytime, strikes, waking_hour }
+import json { Json }
+import storage
+import ./rules/calendar { is_daytime, strikes, ticks_per_hour, waking_hour }
 import ./picture/aim { cells_per_kick }
 import ./picture/stage { Clod, Stage }
 import ./rules/chores { Chore, cells_per_chore }
@@ -14,11 +16,20 @@ import ./rules/year { Year }
 const day_ticks_per_second = 4.0
 const night_ticks_per_second = 16.0
 const fast_forward = 3.0
+const ticks_between_saves = 2 * ticks_per_hour
 
 // The clock stops twice a day, so that there's time to prepare for the sun and for the night.
 const stopping_hours = [waking_hour, 16]
 
-pub var year = Year(Climate(Random.below(1_000_000)))
+// `best` is the most chicks that a finished year has had.
+data Saved { year: Year? = none, best: Int = 0 }
+
+Saved is Json
+
+live saved = storage.slot("mound", Saved {}, on.outside_change: follow_other_tab())
+pub live best = @saved.value.best
+
+pub var year = @saved.value.year else new_year()
 pub var stage = Stage(@year)
 pub var notice = ""
 pub var is_running = false
@@ -32,7 +43,40 @@ pub live expected = outlook(@year)
 // What he expected before this tick's digging, to show what difference that has made.
 pub var superseded: List<Reading>? = none
 
-pub fn toggle_clock() { @is_running = not @is_running and not @year.is_over() }
+fn new_year() -> Year { Year(Climate(Random.below(1_000_000))) }
+
+pub fn start_over() {
+  take_up(new_year())
+  save()
+}
+
+// There's one game in a browser, and the tab that last played it has the say.
+fn follow_other_tab() {
+  if @saved.value.year is some(theirs) { take_up(theirs) }
+}
+
+fn take_up(take other: Year) {
+  @stage = Stage(other)
+  @year = other
+  @is_running = false
+  @tick_share = 0.0
+  @superseded = none
+  @notice = ""
+}
+
+fn save() {
+  chicks = if @year.is_over() { @year.clutch.chick_count() } else { 0 }
+  @saved.set(Saved { year: @year, best: max(@best, chicks) })
+}
+
+pub fn toggle_clock() {
+  @is_running = not @is_running and not @year.is_over()
+  save()
+}
+
+pub fn pause() {
+  if @is_running { toggle_clock() }
+}
 
 pub fn toggle_speed() { @is_fast = not @is_fast }
 
@@ -47,6 +91,7 @@ action announce(news: Text) {
 pub fn test_with_beak() {
   @year.test_with_beak() catch refusal { return announce(words.explain(refusal)) }
   @stage.errands.push(:probe)
+  save()
 }
 
 pub fn do_chore(chore: Chore) {
@@ -69,6 +114,7 @@ fn dig(cells: Int, excuse: Str, choose: fn(Sand) -> Move?) {
   if clods.is_empty() { return announce(excuse) }
   @stage.add_kicks(clods)
   if @superseded is none { @superseded = before }
+  save()
 }
 
 task keep_time {
@@ -94,6 +140,8 @@ fn pass_time(seconds: F64) {
       @is_running = false
       @tick_share = 0.0
     }
+
+    if not @is_running or @year.now % ticks_between_saves == 0 { save() }
   }
 }
 

@@ -1,8 +1,18 @@
-import test_tabs { BrowserTab, css, open_tab, wait }
+import json
+import test_tabs { BrowserTab, css, open_blank_tab, open_tab, wait }
+import ./rules/year { Year }
 
 // Four frames a second is one frame for each tick of the day, and keeps the tests quick.
 pub fn open_game() -> BrowserTab {
   tab = open_tab("/")
+  tab.set_frame_rate(4)
+  tab
+}
+
+pub fn open_game_at(year: Year) -> BrowserTab {
+  tab = open_blank_tab()
+  tab.store(:local, "mound", "\{\"year\":{json.encode(year)}}")
+  tab.visit("/")
   tab.set_frame_rate(4)
   tab
 }

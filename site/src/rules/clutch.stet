@@ -1,4 +1,5 @@
 // All the eggs that have been laid this year, and the hen who lays them.
+import json { Json }
 import ./calendar { Tick, day_of, strikes }
 import ./egg { Egg }
 import ./ground { Cell }
@@ -24,7 +25,11 @@ pub const hollows: List<Cell> = [
 
 pub type Verdict = laid | too_cold | too_hot | no_room
 
+pub Verdict is Json
+
 pub data Visit { at: Tick, reading: Reading, verdict: Verdict }
+
+pub Visit is Json
 
 pub type Clutch { pub readonly eggs: List<Egg> }
   // No two growing eggs lie in the same place.
@@ -33,6 +38,8 @@ pub type Clutch { pub readonly eggs: List<Egg> }
       @eggs[earlier].stage != :growing or not lies_in(@eggs[later], @eggs[earlier].cell)
     }
   }
+
+pub Clutch is Json
 
 pub fn Clutch.new() -> Clutch { Clutch { eggs: [] } }
 

@@ -1,5 +1,6 @@
 // The rotting leaves, which give heat for as long as they're damp and there's something left to
 // rot.
+import json { Json }
 import ./calendar { ticks_per_day }
 
 const drying_per_day = 0.12
@@ -12,6 +13,8 @@ const seepage = 0.72
 pub type Share = F64 where 0.0 <= it <= 1.0
 
 pub data Compost { fuel: Share = 1.0, dampness: Share = 0.9 }
+
+pub Compost is Json
 
 pub fn Compost.vigor(self) -> F64 { @fuel * @dampness }
 

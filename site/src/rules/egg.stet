@@ -1,4 +1,5 @@
 // An egg, from the day that it's laid until its chick has dug its own way out.
+import json { Json }
 import ./calendar { Tick, day_of, ticks_per_day, ticks_per_hour }
 import ./ground { Cell, Row }
 import ./reading { Reading }
@@ -23,9 +24,15 @@ const ticks_to_climb_a_cell = ticks_per_hour / 2
 
 pub type Loss = overheated | chilled
 
+pub Loss is Json
+
 pub type Stage = growing | digging(row: Row) | away | lost(Loss)
 
+pub Stage is Json
+
 pub data Egg { cell: Cell, laid: Tick, stage: Stage = :growing, growth: Int = 0, harm: Int = 0 }
+
+pub Egg is Json
 
 // The hen lays at most once a day, so an egg is known by the day that it was laid.
 pub fn Egg.day(self) -> Int { day_of(@laid) }

@@ -1,4 +1,5 @@
 // What lies under the loose sand, and never moves: the earth, a pit of leaves, and the egg chamber.
+import json { Json }
 import ./sand { Column, max_depth, middle }
 
 pub const ground_rows = 8
@@ -12,6 +13,8 @@ pub type Row = Int where 0 <= it < row_count
 
 // Rows count up from the bottom.
 pub data Cell { column: Column, row: Row }
+
+pub Cell is Json
 
 // This is where a beak goes to test the chamber, whether it's his or the hen's.
 pub const chamber_heart = Cell { column: middle, row: 6 }

@@ -1,5 +1,6 @@
 // The temperature of every cell. Heat only passes between cells that touch, which is why whatever
 // happens at the surface takes hours to reach the eggs.
+import json { Json }
 import ./ground { Cell, Material, ground_rows, material_at, row_count }
 import ./sand { Sand, column_count, middle }
 import ./weather { Weather }
@@ -23,6 +24,8 @@ const materials: List<Material> = List.filled_by(cell_count, index => material_a
 
 pub type Heat { degrees: List<F64> }
   claim @degrees.size == cell_count
+
+pub Heat is Json
 
 fn index_of(cell: Cell) -> Int { cell.column * row_count + cell.row }
 

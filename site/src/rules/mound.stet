@@ -1,4 +1,5 @@
 // The mound: its sand, its leaves, and the heat in both.
+import json { Json }
 import ./compost { Compost }
 import ./ground { Cell, chamber_heart, ground_rows }
 import ./heat { Heat }
@@ -7,6 +8,8 @@ import ./sand { Column, Move, Sand, middle }
 import ./weather { Weather }
 
 pub data Mound { sand: Sand, heat: Heat, compost: Compost }
+
+pub Mound is Json
 
 pub fn Mound.new() -> Mound { Mound { sand: Sand(), heat: Heat(), compost: Compost {} } }
 

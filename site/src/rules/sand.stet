@@ -1,4 +1,5 @@
 // The loose sand, as a stack of cells on each column of level ground.
+import json { Json }
 
 pub const column_count = 41
 pub const middle = 20
@@ -21,6 +22,8 @@ pub type Sand { pub readonly depths: List<Depth> }
   claim @depths.size == column_count
   // No cell of sand is ever created or lost.
   claim @depths.sum() == total_cells
+
+pub Sand is Json
 
 pub fn Sand.new() -> Sand {
   Sand { depths: List.filled_by(column_count, column => first_depths[(column - middle).abs()]) }

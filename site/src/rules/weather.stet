@@ -1,4 +1,5 @@
 // The weather, which follows from a year's seed and the time alone.
+import json { Json }
 import math { pi, tau }
 import random
 import ./calendar { Season, Tick, day_of, hour_of, season_of, ticks_per_day }
@@ -22,6 +23,8 @@ pub table Sky | title: Str  | sunshine: F64 | warmth: F64 | swing: F64 {
   heatwave    | "Heatwave"  | 1.05          | 6.0         | 9.0
 }
 
+pub Sky is Json
+
 // `air` is in degrees Celsius, and `sunshine` is 1 at noon on a clear day.
 pub data Weather { air: F64, sunshine: F64 = 0.0, is_raining: Bool = false }
 
@@ -33,6 +36,8 @@ table skies_of(season: Season) -> List<Sky> {
 }
 
 pub data Climate { skies: List<Sky> }
+
+pub Climate is Json
 
 // Each season opens with a clear day, on which to learn its ways.
 pub fn Climate.new(seed: Int) -> Climate {

@@ -1,4 +1,5 @@
 // One year's nesting, from the first day of spring until the last egg's fate is known.
+import json { Json }
 import ./calendar {
   Tick, at, day_of, is_daytime, last_day, roosting_hour, strikes, ticks_per_hour, waking_hour,
 }
@@ -33,6 +34,8 @@ pub type Year {
 }
   claim @readings.size == @now - first_tick + 1
   claim if @last_test is some(tested) { first_tick <= tested <= @now }
+
+pub Year is Json
 
 pub fn Year.new(climate: Climate) -> Year {
   mound = Mound()

@@ -1,0 +1,49 @@
+import test_tabs { wait }
+import ./helpers { cover, open_game, open_game_at, play_for, text_of }
+import ./rules/calendar { at }
+import ./rules/outlook { tended }
+
+with test_tabs
+
+test "a reload carries on where the game was" {
+  tab = open_game()
+  tab.click("Rake in")
+  play_for(tab, hours: 7)
+  tab.click("Test")
+  before = tab.screen()
+  tab.reload()
+  expect tab.screen() == before
+}
+
+test "a saved game that has gained a cell of sand isn't loaded" {
+  tab = open_game()
+  tab.click("Test")
+  text = tab.stored(:local, "mound") else ""
+  expect text.contains(`"depths":[2,`)
+  tab.store(:local, "mound", text.replace(`"depths":[2,`, `"depths":[3,`))
+  tab.reload()
+  expect text_of(tab, ".effort b") == "120"
+}
+
+test "two tabs share one game, and only one runs its clock" {
+  (first, second) = (open_game(), open_game())
+  first.click("Rake in")
+  first.click("Play")
+  second.click("Test")
+  wait(2s)
+  expect (text_of(first, ".effort b"), text_of(first, ".play")) == ("104", "Play")
+  expect first.screen() == second.screen()
+}
+
+test "a mound is only abandoned once that's confirmed" {
+  tab = open_game_at(tended(1, until: at(3, 9)))
+  tab.click("Play")
+  tab.click("New year")
+  wait(3s)
+  tab.click("Cancel")
+  expect text_of(tab, ".when") == "Spring · Day 3 · 09:00"
+  tab.click("New year")
+  tab.click("Abandon it")
+  tab.reload()
+  expect (text_of(tab, ".when"), cover(tab)) == ("Spring · Day 1 · 06:00", 6)
+}
