@@ -2,6 +2,7 @@ import icons { Icon }
 import widgets/dialog
 import widgets/tooltips
 import ./game
+import ./views/summary_view { SummaryView }
 import ./views/season_view { SeasonView }
 import ./views/chamber_view { ChamberView }
 import ./views/outlook_view { OutlookView }
@@ -50,6 +51,7 @@ view Page() {
       <SeasonView/>
       <ClutchView/>
     </aside>
+    if game.year.is_over() { <SummaryView/> }
     <tooltips.Tooltips/>
     <dialog.ConfirmDialog/>
   </main>

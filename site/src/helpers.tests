@@ -9,9 +9,9 @@ pub fn open_game() -> BrowserTab {
   tab
 }
 
-pub fn open_game_at(year: Year) -> BrowserTab {
+pub fn open_game_at(year: Year, best: Int = 0) -> BrowserTab {
   tab = open_blank_tab()
-  tab.store(:local, "mound", "\{\"year\":{json.encode(year)}}")
+  tab.store(:local, "mound", json.fill(`{"year": ?, "best": ?}`, year, best))
   tab.visit("/")
   tab.set_frame_rate(4)
   tab

@@ -41,3 +41,11 @@ pub fn describe_egg(egg: Egg) -> Text {
     :lost(:chilled) => "Egg {egg.day()} was too cold for too long."
   }
 }
+
+pub table judge_year(chicks: Int) -> Str {
+  0       => "The mound stayed silent. He’ll rake up new leaves in winter, and try again."
+  1..=7   => "A hard year. Test at dawn and at four, and keep the dashed line in the green."
+  8..=13  => "A fair year. They’ll never meet their father, and can fly within a day."
+  14..=17 => "A fine year. The scrub is rustling with them."
+  else    => "Every egg that she could lay. There’s no better mound in the mallee."
+}

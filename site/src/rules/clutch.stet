@@ -33,6 +33,7 @@ pub Visit is Json
 
 pub type Clutch { pub readonly eggs: List<Egg> }
   // No two growing eggs lie in the same place.
+  // allow(slow-guard): A year has at most 18 eggs.
   claim every later in 0..@eggs.size {
     every earlier in 0..later {
       @eggs[earlier].stage != :growing or not lies_in(@eggs[later], @eggs[earlier].cell)

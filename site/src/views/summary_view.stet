@@ -1,0 +1,59 @@
+// How the year went, once it's over.
+import icons { Icon }
+import widgets/dialog
+import ../game
+import ../rules/calendar { Season, at }
+import ../rules/clutch { last_laying_day }
+import ../rules/year { first_tick }
+import ../words
+import ./chart { Chart, Curve, Mark }
+
+const seasons =
+  Season.all.map(season => Mark { tick: at(season.first_day + 3, 12), label: season.title })
+
+pub view SummaryView() {
+  var is_dismissed = false
+  live chicks = game.year.clutch.chick_count()
+
+  // The last chick gets to run off first.
+  if not @is_dismissed and game.stage.runners.is_empty() {
+    <dialog.Dialog class="summary" aria-label="The year’s end" on.close={@is_dismissed = true}>
+      <hgroup>
+        <h2>"{@chicks.with_noun("chick", "chicks")} dug free"</h2>
+        <p>{words.judge_year(@chicks)}</p>
+      </hgroup>
+      <ul class="names">
+        for egg in game.year.clutch.eggs key egg.laid {
+          if egg.stage == :away {
+            <li><Icon name={icons.bird}/>{words.chick_name(egg)}</li>
+          }
+        }
+      </ul>
+      <Chart
+        label="The chamber’s temperature through the year"
+        from={first_tick}
+        to={game.year.now}
+        marks={seasons}
+      >
+        <Curve kind={:past} start={first_tick} readings={game.year.readings}/>
+      </Chart>
+      <Tally/>
+      <footer>
+        <button on.click={@is_dismissed = true}>"Look at the mound"</button>
+        <button class="primary" autofocus on.click={game.start_over()}>"Nest again"</button>
+      </footer>
+    </dialog.Dialog>
+  }
+}
+
+view Tally() {
+  eggs = game.year.clutch.eggs
+
+  <dl class="tally">
+    <div><dt>"Laid"</dt><dd>"{eggs.size} of {last_laying_day}"</dd></div>
+    <div><dt>"Cooked"</dt><dd>"{eggs.count(egg => egg.stage == :lost(:overheated))}"</dd></div>
+    <div><dt>"Chilled"</dt><dd>"{eggs.count(egg => egg.stage == :lost(:chilled))}"</dd></div>
+    <div><dt>"Too late"</dt><dd>"{eggs.count(egg => egg.stage == :growing)}"</dd></div>
+    <div><dt>"Your best"</dt><dd>"{game.best}"</dd></div>
+  </dl>
+}

@@ -1,0 +1,54 @@
+import test_tabs { css }
+import ../helpers { open_game_at, play_for, play_to_next_stop, text_of }
+import ../rules/outlook { tended }
+import ../rules/weather { Climate }
+import ../rules/year { Year }
+
+with test_tabs
+
+// Leaves a year alone until just before its last tick.
+fn nearly_over(take year: Year) -> Year {
+  loop {
+    before = copy year
+    year.pass_tick()
+    if year.is_over() { return before }
+  }
+}
+
+test "a chick hatches, digs for some hours, and only then is counted" {
+  tab = open_game_at(tended(1, until: at(5, 11)))
+
+  // The third egg lies on the leaves, and is warmer than the rest.
+  expect tab.texts(css(".clutch li"))[..3] == ["1 33.6°", "2 33.7°", "3 36.0°"]
+  expect tab.attribute(css(".clutch li:first-child"), "data-tip")
+    == "Egg 1 is 98% grown, with 100% of its health."
+  play_for(tab, hours: 2)
+  expect (tab.texts(css(".clutch li"))[0], text_of(tab, ".score")) == ("digging", "0 chicks")
+  play_to_next_stop(tab)
+  play_for(tab, hours: 2)
+  expect (tab.texts(css(".clutch li"))[0], text_of(tab, ".score")) == ("Wattle", "1 chick")
+  expect text_of(tab, ".notice") == "Wattle is out, and off into the scrub."
+}
+
+test "the summary agrees with the clutch" {
+  tab = open_game_at(nearly_over(Year(Climate(1))))
+  play_to_next_stop(tab)
+  tiles = tab.texts(css(".clutch li"))
+  expect tiles.count(tile => tile == "cooked") == 8 and tiles.count(tile => tile == "chilled") == 1
+  expect text_of(tab, ".summary h2") == "4 chicks dug free"
+  expect text_of(tab, ".names li") == "Twig | Pebble | Gum | Opal"
+  expect text_of(tab, ".tally dd") == "13 of 18 | 8 | 1 | 0 | 4"
+  tab.click("Look at the mound")
+  expect tab.is_disabled("Play")
+  tab.click("New year")
+  expect (text_of(tab, ".when"), text_of(tab, ".score")) == ("Spring · Day 1 · 06:00", "0 chicks")
+}
+
+test "a worse year leaves the best as it was" {
+  tab = open_game_at(nearly_over(Year(Climate(1))), best: 11)
+  play_to_next_stop(tab)
+  tab.reload()
+  expect tab.texts(css(".tally dd")).last() == "11"
+  tab.click("Nest again")
+  expect text_of(tab, ".when") == "Spring · Day 1 · 06:00"
+}
