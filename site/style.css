@@ -26,9 +26,6 @@ main {
   padding: 10px 16px;
 }
 
-main > header { grid-column: 1 / -1; display: flex; align-items: center; gap: 4px; }
-h1 { margin-right: auto; color: var(--sand); font-size: 1.6rem; font-weight: 500; }
-
 .board { overflow: hidden; border-radius: 14px; background: var(--panel); }
 .scene { position: relative; }
 
@@ -59,6 +56,5 @@ aside { display: grid; gap: 10px; }
 
 @media (width < 640px) {
   main { padding: 6px; }
-  h1 { padding-left: 4px; font-size: 1.2rem; }
   .scene > p { padding: 2px 8px; font-size: 0.75rem; }
 }

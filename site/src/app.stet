@@ -1,39 +1,28 @@
-import icons { Icon }
-import widgets/dialog
+import widgets/shortcuts
 import widgets/tooltips
+import ./commands
 import ./game
-import ./views/summary_view { SummaryView }
-import ./views/season_view { SeasonView }
-import ./views/chamber_view { ChamberView }
-import ./views/outlook_view { OutlookView }
-import ./views/clutch_view { ClutchView }
 import ./rules/calendar { clock, season_of }
+import ./views/chamber_view { ChamberView }
+import ./views/clutch_view { ClutchView }
 import ./views/controls { Controls }
+import ./views/masthead { Masthead }
 import ./views/mound_view { MoundView }
+import ./views/outlook_view { OutlookView }
+import ./views/season_view { SeasonView }
+import ./views/summary_view { SummaryView }
 
-action ask_to_start_over() {
-  skip if running
+var keys = shortcuts.Listener()
 
-  game.pause()
-  is_sure = game.year.is_over()
-    or await dialog.confirm(
-      "Abandon this mound?",
-      detail: "Its eggs will be lost, and a new spring will begin.",
-      accept: "Abandon it",
-      is_destructive: true,
-    )
-  if is_sure { game.start_over() }
+// A key that's held down would spend a day's effort in a second, so repeats are ignored.
+fn press_key(event: KeyEvent) {
+  order = @keys.press(event, commands.all) else return
+  if not event.repeat { commands.carry_out(order) }
 }
 
 view Page() {
-  <main class="dark">
-    <header>
-      <h1>"The Malleefowl’s Mound"</h1>
-      <button class="ghost" aria-label="New year" on.click={ask_to_start_over()}>
-        <Icon name={icons.rotate_ccw}/>
-        <span class="wide-only">"New year"</span>
-      </button>
-    </header>
+  <main class="dark" on.keydown={press_key(event)}>
+    <Masthead/>
     <section class="board" aria-label="The mound">
       <div class="scene">
         <MoundView/>
@@ -53,6 +42,5 @@ view Page() {
     </aside>
     if game.year.is_over() { <SummaryView/> }
     <tooltips.Tooltips/>
-    <dialog.ConfirmDialog/>
   </main>
 }

@@ -69,3 +69,30 @@ test "the hen won't lay in a chamber that's been bared to the sun" {
   play_for(tab, hours: 7)
   expect tab.texts(css(".clutch li"))[..2] == ["– too hot", "2"]
 }
+
+test "the keys do what the help says, once for each press, and not behind the help" {
+  tab = open_game()
+  tab.press("t")
+  tab.key_down("s")
+  tab.key_repeat("s")
+  tab.key_up("s")
+  expect (cover(tab), text_of(tab, ".effort b")) == (4, "104")
+  tab.press("r")
+  tab.press("f")
+  tab.press("p")
+  wait(1s)
+  tab.click("How to play")
+  tab.press("s")
+  wait(1s)
+  tab.click("Back to the mound")
+  expect (cover(tab), text_of(tab, ".effort b")) == (6, "94")
+  expect text_of(tab, ".when") == "Spring · Day 1 · 08:00"
+}
+
+test "the page fits a phone" {
+  tab = open_game()
+  tab.resize(each(340, 390, 700), 800)
+  tab.click("Test")
+  tab.click("Rake in")
+  expect not tab.overflows_horizontally(css("html, .controls"))
+}

@@ -24,13 +24,34 @@ pub view Controls() {
       </button>
     </div>
     <div class="group jobs" role="group" aria-label="Work">
-      <Job label="Scrape off" cost={cells_per_chore} least={1} on.choose={game.do_chore(:scrape)}>
+      <Job
+        label="Scrape off"
+        cost={cells_per_chore}
+        least={1}
+        data-tip="Uncover the eggs, and spread the sand out"
+        data-tip-keys="S"
+        on.click={game.do_chore(:scrape)}
+      >
         <Icon name={icons.chevrons_left_right}/>
       </Job>
-      <Job label="Rake in" cost={cells_per_chore} least={1} on.choose={game.do_chore(:rake)}>
+      <Job
+        label="Rake in"
+        cost={cells_per_chore}
+        least={1}
+        data-tip="Heap the spread sand over the eggs"
+        data-tip-keys="R"
+        on.click={game.do_chore(:rake)}
+      >
         <Icon name={icons.chevrons_right_left}/>
       </Job>
-      <Job label="Test" cost={test_cost} least={test_cost} on.choose={game.test_with_beak()}>
+      <Job
+        label="Test"
+        cost={test_cost}
+        least={test_cost}
+        data-tip="See the heat for six hours"
+        data-tip-keys="T"
+        on.click={game.test_with_beak()}
+      >
         <Icon name={icons.thermometer}/>
       </Job>
     </div>
@@ -43,11 +64,12 @@ pub view Controls() {
 
 // A job that he can't do is dimmed but not disabled, so that it keeps the focus through the night
 // and can say what's wrong. `least` is the effort that he needs to make a start.
-view Job(label: Str, cost: Int, least: Int, children: view(), on.choose) {
+view Job(label: Str, cost: Int, least: Int, children: view(), ...button) {
   <button
     aria-label={label}
+    data-tip-side="top"
     class.unable={game.year.obstacle(least) is not none}
-    on.click={on.choose()}
+    ...
   >
     children()
     {label}

@@ -1,0 +1,23 @@
+// The keyboard's shortcuts.
+import widgets/shortcuts { Command }
+import ./game
+
+pub type Order = play | speed | scrape | rake | probe
+
+pub const all: List<Command<Order>> = [
+  Command { id: Order.probe, label: "Test with his beak", keys: "t" },
+  Command { id: Order.scrape, label: "Scrape sand off", keys: "s" },
+  Command { id: Order.rake, label: "Rake sand in", keys: "r" },
+  Command { id: Order.play, label: "Play or pause", keys: "p" },
+  Command { id: Order.speed, label: "Fast or slow", keys: "f" },
+]
+
+pub fn carry_out(order: Order) {
+  match order {
+    :play => game.toggle_clock()
+    :speed => game.toggle_speed()
+    :scrape => game.do_chore(:scrape)
+    :rake => game.do_chore(:rake)
+    :probe => game.test_with_beak()
+  }
+}

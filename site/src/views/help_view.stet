@@ -1,0 +1,40 @@
+import widgets/dialog
+import widgets/shortcuts
+import ../commands
+
+pub view HelpView(on.close) {
+  <dialog.Dialog class="help" aria-label="How to tend a mound" on.close={on.close()}>
+    <h2 tabindex="-1" autofocus>"How to tend a mound"</h2>
+    <p>
+      "The malleefowl of southern Australia never sits on his eggs. He buries them over rotting "
+      "leaves, and keeps them at the right heat for months, just by moving sand."
+    </p>
+    <ul>
+      <li>
+        <b>"Keep the chamber from 32° to 36°. "</b>
+        "The hen tests it at noon for 18 days, and lays only if it’s in that range. At that heat "
+        "an egg hatches in four days. Above 38° or below 30° it loses health, and each egg feels "
+        "only its own spot."
+      </li>
+      <li>
+        <b>"Test first. "</b>
+        "For six hours you’ll see the heat in the mound, and a dashed line of what’s coming."
+      </li>
+      <li>
+        <b>"Heat is slow. "</b>
+        "To cool the eggs, keep the sand high by day and low by night. To warm them, do the reverse."
+      </li>
+      <li>
+        <b>"Dig where you like. "</b>
+        "Use the buttons, or drag from any sand to where he should kick it. Each cell costs one "
+        "effort, and takes its warmth with it."
+      </li>
+      <li>
+        <b>"Take your time. "</b>
+        "The clock stops at dawn and at four, and he can work while it’s stopped."
+      </li>
+    </ul>
+    <shortcuts.Sheet class="wide-only" commands={commands.all}/>
+    <footer><button class="primary" on.click={on.close()}>"Back to the mound"</button></footer>
+  </dialog.Dialog>
+}

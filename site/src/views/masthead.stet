@@ -1,0 +1,44 @@
+// The title, and the buttons beside it.
+import icons { Icon }
+import widgets/dialog
+import ../game
+import ./help_view { HelpView }
+
+action ask_to_start_over() {
+  skip if running
+
+  if game.year.is_over() { return game.start_over() }
+  game.pause()
+  is_sure = await dialog.confirm(
+    "Abandon this mound?",
+    detail: "Its eggs will be lost, and a new spring will begin.",
+    accept: "Abandon it",
+    is_destructive: true,
+  )
+  if is_sure { game.start_over() }
+}
+
+pub view Masthead() {
+  var shows_help = false
+
+  fn open_help() {
+    game.pause()
+    @shows_help = true
+  }
+
+  <header>
+    <h1>"The Malleefowl’s Mound"</h1>
+    <p>"Keep the buried eggs from 32° to 36°, with nothing but sand."</p>
+    <Tool label="How to play" on.click={open_help()}><Icon name={icons.book_open}/></Tool>
+    <Tool label="New year" on.click={ask_to_start_over()}><Icon name={icons.rotate_ccw}/></Tool>
+  </header>
+  if @shows_help { <HelpView on.close={@shows_help = false}/> }
+  <dialog.ConfirmDialog/>
+}
+
+view Tool(label: Str, children: view(), ...button) {
+  <button class="ghost" aria-label={label} ...>
+    children()
+    <span class="wide-only">{label}</span>
+  </button>
+}
