@@ -46,6 +46,8 @@ aside { display: grid; gap: 10px; }
 .panel { display: grid; align-content: start; gap: 8px; padding: 12px 16px; border-radius: 14px; background: var(--panel); }
 .panel h2 { display: flex; justify-content: space-between; align-items: baseline; font: 1.25rem var(--font-heading); }
 
+.panel > :is(h2, p) { margin: 0; }
+
 .degrees { color: var(--good); font-variant-numeric: tabular-nums; }
 .cold { color: var(--cold); }
 .hot { color: var(--hot); }

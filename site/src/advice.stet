@@ -17,7 +17,8 @@ pub fn advise(year: Year, expected: List<Reading>?) -> Advice {
     else return Advice { outlook: "Only his beak can tell how warm it is down there. Press Test." }
 
   felt = hunch(year.now, readings)
-  chore = felt.chore() else return Advice { outlook: worry(felt) }
+  outlook = "Left like this, it {prospect(felt, readings)}."
+  chore = felt.chore() else return Advice { outlook, hint: "Let the hours pass." }
   hint: Text? = if felt.would_help(year) {
     remedy(felt)
   } else if chore.next_move(year.mound.sand) is none {
@@ -26,16 +27,19 @@ pub fn advise(year: Year, expected: List<Reading>?) -> Advice {
     "Let some hours pass, and then test again."
   }
 
-  Advice { outlook: worry(felt), hint }
+  Advice { outlook, hint }
 }
 
-fn worry(felt: Hunch) -> Text {
+fn prospect(felt: Hunch, readings: [Reading]) -> Text {
   match felt {
-    :shade(peak) => "Left like this, it peaks at {show_degrees(peak)}."
-    :sun(peak) => "Left like this, it peaks at only {show_degrees(peak)}."
-    :vent(low) => "Left like this, it won’t get below {show_degrees(low)} tomorrow."
-    :blanket(low) => "Left like this, it sinks to {show_degrees(low)} tomorrow."
-    :content => "That will do for now. Let the hours pass."
+    :shade(peak) => "peaks at {show_degrees(peak)}"
+    :sun(peak) => "peaks at only {show_degrees(peak)}"
+    :vent(low) => "cools to only {show_degrees(low)} tomorrow"
+    :blanket(low) => "sinks to {show_degrees(low)} tomorrow"
+    :content => {
+      rising = readings.sorted()
+      "ranges from {show_degrees(rising[0])} to {show_degrees(rising[rising.size - 1])}"
+    }
   }
 }
 

@@ -1,6 +1,7 @@
 // What he expects of the coming day once he has tested the mound, and what he'd do about it.
 import ./calendar { Tick, hour_of, ticks_per_day }
 import ./chores { Chore, cells_per_chore }
+import ./clutch { is_visiting_time }
 import ./mound { Mound }
 import ./reading { Reading }
 import ./year { Year }
@@ -27,6 +28,15 @@ fn run_ahead(year: Year, take mound: Mound) -> List<Reading> {
   }
 
   readings
+}
+
+// What the hen will find when she next comes, unless she has finished laying.
+pub fn at_next_visit(now: Tick, readings: [Reading]) -> Reading? {
+  for ahead in 1..readings.size {
+    if is_visiting_time(now + ahead) { return readings[ahead] }
+  }
+
+  none
 }
 
 // Each one has the temperature that prompts it.

@@ -2,3 +2,4 @@
 .advice { min-height: 3lh; }
 .advice b { color: var(--sand); font-weight: 500; }
 text { fill: var(--muted-foreground); font-size: 11px; text-anchor: middle; }
+.hen { color: var(--muted-foreground); }

@@ -2,6 +2,8 @@
 import ../advice { advise, is_teaching }
 import ../game
 import ../picture/color { heat_color }
+import ../rules/clutch { last_laying_day }
+import ../rules/outlook { at_next_visit }
 import ./degrees { Degrees }
 
 pub view ChamberView() {
@@ -24,6 +26,16 @@ pub view ChamberView() {
         } else {
           <button class="link" on.click={@hinted_day = game.year.day()}>"Hint"</button>
         }
+      }
+    </p>
+    <p class="hen">
+      if game.year.visit_on(last_laying_day) is not none {
+        "The hen has finished laying."
+      } else if game.expected is some(readings)
+          and at_next_visit(game.year.now, readings) is some(reading) {
+        "At noon the hen will find " <Degrees reading={reading}/> "."
+      } else {
+        "At noon the hen wants 32° to 36°."
       }
     </p>
     <HeatScale/>

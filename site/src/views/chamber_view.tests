@@ -1,0 +1,24 @@
+import test_tabs { css }
+import ../helpers { open_game, open_game_at, play_for, text_of }
+import ../rules/calendar { at }
+import ../rules/outlook { tended }
+
+with test_tabs
+
+test "the hen finds what the page said she would" {
+  tab = open_game()
+  tab.click("Test")
+  for _ in 0..6 { tab.click("Scrape off") }
+  promised = text_of(tab, ".hen .hot")
+  play_for(tab, hours: 6)
+  expect tab.attribute(css(".clutch li:first-child"), "data-tip")
+    == "No egg on day 1. The chamber was {promised}."
+}
+
+test "later in a season, a hint has to be asked for" {
+  tab = open_game_at(tended(1, until: at(13, 16)))
+  tab.click("Test")
+  expect text_of(tab, ".advice b") == ""
+  tab.click("Hint")
+  expect text_of(tab, ".advice b") == "Scrape off the hot sand, and let the night cool it."
+}
