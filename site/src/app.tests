@@ -96,3 +96,13 @@ test "the page fits a phone" {
   tab.click("Rake in")
   expect not tab.overflows_horizontally(css("html, .controls"))
 }
+
+test "sound is off at first, and the game plays on with it" {
+  tab = open_game()
+  expect tab.attribute("Sound", "aria-pressed") == "false"
+  tab.click("Sound")
+  tab.click("Rake in")
+  play_for(tab, hours: 7)
+  expect tab.attribute("Sound", "aria-pressed") == "true"
+  expect text_of(tab, ".when") == "Spring · Day 1 · 13:00"
+}

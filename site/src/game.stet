@@ -8,6 +8,7 @@ import ./rules/chores { Chore, cells_per_chore }
 import ./rules/outlook { outlook }
 import ./rules/reading { Reading }
 import ./rules/sand { Move, Sand }
+import ./sound
 import ./words
 import ./rules/weather { Climate }
 import ./rules/year { Year }
@@ -127,6 +128,7 @@ task keep_time {
     last_frame = now
     if @is_running { pass_time(seconds) }
     @stage.advance(seconds, @year)
+    if @stage.clods.any(clod => clod.age == 0.0) { sound.play(:scuff) }
   }
 }
 
@@ -149,10 +151,12 @@ fn pass_tick() {
   stages = @year.clutch.eggs.map(egg => egg.stage)
   @year.pass_tick()
   @superseded = none
+  if @year.clutch.eggs.size > stages.size { sound.play(:boom) }
   for number, before in stages {
     egg = @year.clutch.eggs[number]
     if egg.stage == before or (before is :digging(_) and egg.stage != :away) { continue }
     announce(words.describe_egg(egg))
+    sound.play(if egg.has_hatched() { :peep } else { :sigh })
     if egg.stage == :away { @stage.release_chick(egg.cell.column) }
   }
 }

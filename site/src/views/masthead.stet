@@ -2,6 +2,7 @@
 import icons { Icon }
 import widgets/dialog
 import ../game
+import ../sound
 import ./help_view { HelpView }
 
 action ask_to_start_over() {
@@ -30,6 +31,9 @@ pub view Masthead() {
     <h1>"The Malleefowl’s Mound"</h1>
     <p>"Keep the buried eggs from 32° to 36°, with nothing but sand."</p>
     <Tool label="How to play" on.click={open_help()}><Icon name={icons.book_open}/></Tool>
+    <Tool label="Sound" aria-pressed={sound.is_on} on.click={sound.toggle()}>
+      <Icon name={if sound.is_on { icons.volume_2 } else { icons.volume_x }}/>
+    </Tool>
     <Tool label="New year" on.click={ask_to_start_over()}><Icon name={icons.rotate_ccw}/></Tool>
   </header>
   if @shows_help { <HelpView on.close={@shows_help = false}/> }
