@@ -18,7 +18,6 @@
 main {
   display: grid;
   grid-template-columns: minmax(0, 1fr) 320px;
-  align-items: start;
   gap: 10px 14px;
   /* On a short window the page narrows, so that the chart stays in view under the picture. */
   max-width: clamp(1060px, 197vh - 330px, 1560px);
@@ -42,8 +41,8 @@ main {
 .notice { bottom: 8px; left: 50%; width: max-content; max-width: 94%; translate: -50%; text-align: center; }
 .scene > .notice:empty { padding: 0; }
 
-aside { display: grid; gap: 10px; }
-.panel { display: grid; align-content: start; gap: 8px; padding: 12px 16px; border-radius: 14px; background: var(--panel); }
+aside { display: grid; grid-template-columns: repeat(auto-fit, minmax(290px, 1fr)); gap: 10px; }
+.panel { display: grid; align-content: space-between; gap: 8px; padding: 12px 16px; border-radius: 14px; background: var(--panel); }
 .panel h2 { display: flex; justify-content: space-between; align-items: baseline; font: 1.25rem var(--font-heading); }
 
 .panel > :is(h2, p) { margin: 0; }

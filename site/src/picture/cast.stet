@@ -72,3 +72,17 @@ pub fn draw_distant_chicks(pen: Pen, stage: Stage, year: Year) {
     draw_chick(pen, feet, if phase.cos() < 0.0 { -1.0 } else { 1.0 }, 0.7, phase)
   }
 }
+
+// The leaves make the mound steam in cold air, which is the one sign of heat that needs no beak.
+pub fn draw_steam(pen: Pen, stage: Stage, year: Year) {
+  chill = ((20.0 - year.weather().air) / 10.0).clamp(0.0, 1.0)
+  for puff in 0..30 {
+    age = (stage.seconds * 0.16 + scatter(puff, 42)).floor_mod(1.0)
+    vent = stage.on_sand(between(400.0, 600.0, scatter(puff, 43)))
+    size = 5.0 + 20.0 * age
+    pen.global_alpha = 0.5 * chill * year.mound.compost.vigor() * age * (1.0 - age).powi(2)
+    oval(pen, "#ffffff", vent.x + 30.0 * age * age, vent.y - 90.0 * age, size, size)
+  }
+
+  pen.global_alpha = 1
+}

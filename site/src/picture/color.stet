@@ -29,12 +29,12 @@ const heat_stops: List<(F64, Color)> = [
   (34.0, 0x7fd672),
   (36.0, 0xc3e05a),
   (37.5, 0xffc53d),
-  (41.0, 0xf9772b),
-  (48.0, 0xdc2f32),
-  (60.0, 0x9c1448),
+  (41.0, 0xf98a24),
+  (48.0, 0xe04a14),
+  (60.0, 0xa82208),
 ]
 
 pub fn heat_color(degrees: F64) -> Color { along(heat_stops, degrees) }
 
 expect css(blend(0x000010, 0xff2030, 0.5)) == "#801020"
-expect [-5.0, 34.0, 99.0].map(heat_color) == [0x595380, 0x7fd672, 0x9c1448]
+expect [-5.0, 34.0, 99.0].map(heat_color) == [0x595380, 0x7fd672, 0xa82208]

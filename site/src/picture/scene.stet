@@ -4,7 +4,7 @@ import ../rules/calendar { hour_of, ticks_per_hour }
 import ../rules/ground { row_count }
 import ../rules/sand { column_count }
 import ../rules/year { Year }
-import ./cast { draw_clods, draw_cock, draw_distant_chicks, draw_young }
+import ./cast { draw_clods, draw_cock, draw_distant_chicks, draw_steam, draw_young }
 import ./aim { Aim }
 import ./guides { draw_aim, draw_ripples }
 import ./hen { draw_hen }
@@ -39,6 +39,7 @@ pub fn Easel.draw(self, year: Year, tick_share: F64, stage: Stage, aim: Aim?) {
   draw_distant_chicks(@pen, stage, year)
   if year.weather().is_raining { draw_rain(@pen, stage.seconds) }
   if stage.glow > 0.0 { draw_heat_map(@heat_map, year.mound) }
+  draw_steam(@pen, stage, year)
   draw_hen(@pen, stage, year, hour)
   draw_cock(@pen, stage, year)
   draw_section(@pen, stage.depths, @strata, @heat_map, stage.glow)

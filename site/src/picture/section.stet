@@ -139,7 +139,7 @@ pub fn draw_section(pen: Pen, depths: [F64], strata: Pen, heat_map: Pen, glow: F
 
     // The first coat keeps the texture of what's under it, and the second brightens the leaves.
     pen.global_composite_operation = :color
-    for strength in [0.8, 0.4] {
+    for strength in [0.8, 0.55] {
       pen.global_alpha = glow * strength
       pen.draw_image(heat_map.canvas, 0, height - map_height, width, map_height)
       pen.global_composite_operation = :source_over

@@ -17,8 +17,8 @@ const horizon: List<(F64, Color)> = [
 ]
 
 const daylight: List<(F64, Color)> = [
-  (3.5, 0x5a64a0), (6.0, 0xffeee0), (8.0, 0xffffff), (17.0, 0xffffff), (19.0, 0xffd9bd),
-  (21.0, 0x5a64a0),
+  (3.5, 0x767fba), (6.0, 0xffeee0), (8.0, 0xffffff), (17.0, 0xffffff), (19.0, 0xffd9bd),
+  (21.0, 0x767fba),
 ]
 
 // Each has an x, a y and a size.

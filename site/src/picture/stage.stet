@@ -10,7 +10,10 @@ const kicking_seconds = 0.09
 const running_speed = 900.0
 const strolling_speed = 170.0
 const chick_speed = 110.0
-const perch_x = column_x(middle - 5)
+
+// He keeps this far from the picture's edges, so that all of him shows.
+const margin = 70.0
+const perch_x = column_x(middle - 4)
 
 pub data Clod { move: Move, degrees: F64, age: F64 = 0.0 }
 
@@ -96,7 +99,7 @@ fn Stage.run_errands(edit self, seconds: F64) {
   @cock.busy_for -= seconds
   while @cock.busy_for < 0.0 and not @errands.is_empty() {
     (x, reach) = match @errands[0] {
-      :kick(clod) => (column_x(clod.move.from), 30.0)
+      :kick(clod) => (column_x(clod.move.from).clamp(margin, width - margin), 30.0)
       :probe => (column_x(middle) - 40.0, 1.0)
     }
 

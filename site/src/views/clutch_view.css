@@ -31,4 +31,6 @@ li {
   font-weight: 700;
 }
 
-progress { --primary: var(--hot); width: 28px; height: 3px; }
+progress { width: 28px; height: 3px; background: #ffffff30; }
+progress::-webkit-progress-value { background: #f2604c; }
+progress::-moz-progress-bar { background: #f2604c; }

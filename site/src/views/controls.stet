@@ -46,6 +46,7 @@ pub view Controls() {
       </Job>
       <Job
         label="Test"
+        class.beckoning={game.year.last_test is none}
         cost={test_cost}
         least={test_cost}
         data-tip="See the heat for six hours"

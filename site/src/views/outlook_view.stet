@@ -23,12 +23,12 @@ pub view OutlookView() {
 
   <section class="outlook">
     <p>
-      <b>"Chamber temperature"</b>
+      <b>"Chamber" <span class="wide-only">" temperature"</span></b>
       if game.expected is none {
         <span>"Test the mound to see what’s coming."</span>
       } else {
-        if game.superseded is not none { <span class="key before">"before that digging"</span> }
-        <span class="key">"if he leaves it like this"</span>
+        if game.superseded is not none { <span class="key before">"before digging"</span> }
+        <span class="key">"if left like this"</span>
       }
     </p>
     <Chart
