@@ -1,4 +1,4 @@
-import test_tabs { css, wait }
+import test_tabs { BrowserTab, css, wait }
 import ./helpers { color_at, cover, open_game, play_for, play_to_next_stop, text_of }
 
 with test_tabs
@@ -105,4 +105,33 @@ test "sound is off at first, and the game plays on with it" {
   play_for(tab, hours: 7)
   expect tab.attribute("Sound", "aria-pressed") == "true"
   expect text_of(tab, ".when") == "Spring · Day 1 · 13:00"
+}
+
+// The button that the page's hint recommends, if any.
+fn hinted_button(tab: BrowserTab) -> Text? {
+  if tab.count(css(".advice button")) == 1 { tab.click("Hint") }
+  hint = text_of(tab, ".advice b")
+  if hint.starts_with("Rake in") { return "Rake in" }
+  if hint.starts_with("Scrape off") { "Scrape off" } else { none }
+}
+
+test "someone who does just what the page says has a fine year" {
+  set_time_limit(5m)
+  tab = open_game()
+  tab.click("Fast")
+  while tab.is_enabled(css(".play")) {
+    tab.click("Test")
+    first = hinted_button(tab)
+    while first is some(button) and hinted_button(tab) == first { tab.click(button) }
+    play_to_next_stop(tab)
+  }
+
+  wait(6s)
+  expect tab.count(css(".names li")) >= 14
+  expect text_of(tab, ".summary h2") == "{text_of(tab, ".score")} dug free"
+}
+
+test "clicking about at random breaks nothing" {
+  set_time_limit(2m)
+  open_game().run_random_steps(60)
 }

@@ -52,10 +52,13 @@ pub fn is_visiting_time(now: Tick) -> Bool {
 
 pub fn Clutch.chick_count(self) -> Int { @eggs.count(egg => egg.stage == :away) }
 
+pub spec fn Clutch.has_room(self) -> Bool {
+  any hollow in hollows { not @eggs.any(egg => lies_in(egg, hollow)) }
+}
+
 // The hen tests the chamber, and lays if she likes it.
 pub fn Clutch.host_hen(edit self, now: Tick, mound: Mound) -> Visit {
-  spec has_room = any hollow in hollows { not (old @eggs).any(egg => lies_in(egg, hollow)) }
-  claim (result.verdict == :laid) == (320 <= mound.chamber() <= 360 and has_room)
+  claim (result.verdict == :laid) == (320 <= mound.chamber() <= 360 and old @has_room())
   claim @eggs.size == old @eggs.size + (if result.verdict == :laid { 1 } else { 0 })
   claim every number in 0..old @eggs.size { @eggs[number] == old @eggs[number] }
 

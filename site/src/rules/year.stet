@@ -123,6 +123,13 @@ pub fn Year.pass_tick(edit self) {
   claim @clutch.eggs.size == old @clutch.eggs.size
     or (@clutch.eggs.size == old @clutch.eggs.size + 1 and 320 <= @mound.chamber() <= 360)
 
+  // And she does lay then, if it's her time and there's room.
+  claim if not old @is_over() and is_visiting_time(@now) and 320 <= @mound.chamber() <= 360 {
+    @clutch.eggs.size == old @clutch.eggs.size + 1 or not @clutch.has_room()
+  }
+
+  claim @now == old @now + (if old @is_over() { 0 } else { 1 })
+
   // Each egg develops from the temperature at its own position.
   claim every number, egg in old @clutch.eggs {
     if egg.stage == :growing and not old @is_over() {
