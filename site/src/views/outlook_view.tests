@@ -1,5 +1,6 @@
 import test_tabs { BrowserTab, css }
-import ../helpers { color_at, open_game, play_for, text_of }
+import ../helpers { color_at, open_game, open_game_at, play_for, text_of }
+import ../rules/outlook { tended }
 
 with test_tabs
 
@@ -51,4 +52,11 @@ test "digging changes the outlook only hours ahead, and the advice gives its pea
     == "Left like this, it peaks at {peak / 10}.{peak % 10}°. Rake in sand, to keep the sun off."
   play_for(tab)
   expect tab.count(css(".curve-superseded")) == 0
+}
+
+test "days later, the past line still ends where the expected one begins" {
+  tab = open_game_at(tended(1, until: at(4, 16)))
+  tab.click("Test")
+  expect curve(tab, "past").last() == curve(tab, "expected").first()
+  expect curve(tab, "expected")[0].0 == 3 * 144 + 16 * 6
 }
