@@ -1,17 +1,17 @@
 // The game in progress: the year, its clock, and what the player can do to them.
 import json { Json }
 import storage
-import ./rules/calendar { is_daytime, strikes, ticks_per_hour, waking_hour }
 import ./picture/aim { cells_per_kick }
 import ./picture/stage { Clod, Stage }
+import ./rules/calendar { is_daytime, strikes, ticks_per_hour, waking_hour }
 import ./rules/chores { Chore, cells_per_chore }
 import ./rules/outlook { outlook }
 import ./rules/reading { Reading }
 import ./rules/sand { Move, Sand }
-import ./sound
-import ./words
 import ./rules/weather { Climate }
 import ./rules/year { Year }
+import ./sound
+import ./words
 
 // He can do nothing at night, so it passes quickly.
 const day_ticks_per_second = 4.0

@@ -4,16 +4,16 @@ import ../rules/calendar { hour_of, ticks_per_hour }
 import ../rules/ground { row_count }
 import ../rules/sand { column_count }
 import ../rules/year { Year }
-import ./cast { draw_clods, draw_cock, draw_distant_chicks, draw_steam, draw_young }
 import ./aim { Aim }
+import ./cast { draw_clods, draw_cock, draw_distant_chicks, draw_steam, draw_young }
 import ./guides { draw_aim, draw_ripples }
 import ./hen { draw_hen }
-import ./stage { Stage }
 import ./layout { height, width }
 import ./pen { Pen, new_layer }
 import ./scrub { draw_scrub }
 import ./section { draw_heat_map, draw_section, draw_strata }
 import ./sky { draw_nightfall, draw_rain, draw_sky }
+import ./stage { Stage }
 
 pub type Easel { pen: Pen, scrub: Pen, strata: Pen, heat_map: Pen, pub readonly pixels_across: Int }
 
