@@ -15,16 +15,32 @@ pub table Season | title: Str | first_day: Int {
   autumn         | "Autumn"   | 15
 }
 
-pub fn at(day: Int, hour: Int) -> Tick { (day - 1) * ticks_per_day + hour * ticks_per_hour }
+pub fn at(day: Int, hour: Int) -> Tick {
+  claim 10 * result == ((day - 1) * 24 + hour) * 60
 
-pub fn day_of(tick: Tick) -> Int { tick / ticks_per_day + 1 }
+  (day - 1) * ticks_per_day + hour * ticks_per_hour
+}
+
+pub fn day_of(tick: Tick) -> Int {
+  claim (result - 1) * 24 * 60 <= 10 * tick < result * 24 * 60
+
+  tick / ticks_per_day + 1
+}
+
+spec fn minutes_past_midnight(tick: Tick) -> Int { 10 * tick % (24 * 60) }
 
 // Half past six is 6.5.
 pub fn hour_of(tick: Tick) -> F64 { F64(tick % ticks_per_day) / F64(ticks_per_hour) }
 
-pub fn strikes(tick: Tick, hour: Int) -> Bool { tick % ticks_per_day == hour * ticks_per_hour }
+pub fn strikes(tick: Tick, hour: Int) -> Bool {
+  claim result == (minutes_past_midnight(tick) == hour * 60)
+
+  tick % ticks_per_day == hour * ticks_per_hour
+}
 
 pub fn is_daytime(tick: Tick) -> Bool {
+  claim result == (6 * 60 <= minutes_past_midnight(tick) < 20 * 60)
+
   waking_hour * ticks_per_hour <= tick % ticks_per_day < roosting_hour * ticks_per_hour
 }
 

@@ -27,7 +27,12 @@ pub type Heat { degrees: List<F64> }
 
 pub Heat is Json
 
-fn index_of(cell: Cell) -> Int { cell.column * row_count + cell.row }
+fn index_of(cell: Cell) -> Int {
+  // Each cell has a place of its own.
+  claim 0 <= result < cell_count and cell_at(result) == cell
+
+  cell.column * row_count + cell.row
+}
 
 fn cell_at(index: Int) -> Cell { Cell { column: index / row_count, row: index % row_count } }
 
@@ -40,13 +45,22 @@ pub fn Heat.new() -> Heat {
 }
 
 pub fn Heat.of(degrees_at: fn(Cell) -> F64) -> Heat {
+  // A cell is found to have the temperature that it was given.
+  claim every cell: Cell { identical(result.at(cell), degrees_at(cell)) }
+
   Heat { degrees: List.filled_by(cell_count, index => degrees_at(cell_at(index))) }
 }
 
 pub fn Heat.at(self, cell: Cell) -> F64 { @degrees[index_of(cell)] }
 
 // A cell of sand takes its warmth with it.
-pub fn Heat.carry(edit self, from: Cell, to: Cell) { @degrees[index_of(to)] = @at(from) }
+pub fn Heat.carry(edit self, from: Cell, to: Cell) {
+  claim every cell: Cell {
+    identical(@at(cell), (old self).at(if cell == to { from } else { cell }))
+  }
+
+  @degrees[index_of(to)] = @at(from)
+}
 
 // Lets one tick pass. `vigor` is how hard the leaves are rotting, from 0 to 1.
 pub fn Heat.flow(edit self, sand: Sand, weather: Weather, vigor: F64) {

@@ -3,7 +3,7 @@ import json { Json }
 import ./compost { Compost }
 import ./ground { Cell, chamber_heart, ground_rows }
 import ./heat { Heat }
-import ./reading { Reading, reading_of }
+import ./reading { Reading, is_reading_of, reading_of }
 import ./sand { Column, Move, Sand, middle }
 import ./weather { Weather }
 
@@ -15,12 +15,22 @@ pub fn Mound.new() -> Mound { Mound { sand: Sand(), heat: Heat(), compost: Compo
 
 // The highest cell of a column, which is part of the ground if the column is bare.
 pub fn Mound.top(self, column: Column) -> Cell {
+  claim result.column == column and result.row + 1 == ground_rows + @sand.depths[column]
+
   Cell { column, row: ground_rows + @sand.depth(column) - 1 }
 }
 
-pub fn Mound.reading_at(self, cell: Cell) -> Reading { reading_of(@heat.at(cell)) }
+pub fn Mound.reading_at(self, cell: Cell) -> Reading {
+  claim is_reading_of(@heat.at(cell), result)
 
-pub fn Mound.chamber(self) -> Reading { @reading_at(chamber_heart) }
+  reading_of(@heat.at(cell))
+}
+
+pub fn Mound.chamber(self) -> Reading {
+  claim is_reading_of(@heat.at(Cell { column: 20, row: 6 }), result)
+
+  @reading_at(chamber_heart)
+}
 
 // How many cells of sand lie over the heart of the chamber.
 pub fn Mound.cover(self) -> Int { @sand.depth(middle) }

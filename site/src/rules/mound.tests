@@ -18,6 +18,17 @@ fn spent_mound(degrees: F64) -> Mound {
   Mound { ..Mound(), heat: Heat.of(_ => degrees), compost: Compost { fuel: 0.0 } }
 }
 
+test "every cell has a reading of its own" {
+  mound = Mound { ..Mound(), heat: Heat.of(cell => F64(cell.row) * 5.0 + F64(cell.column) / 10.0) }
+  for row in 0..20 {
+    for column in 0..41 {
+      expect mound.reading_at(Cell { column, row }) == row * 50 + column
+    }
+  }
+
+  expect mound.chamber() == 6 * 50 + 20
+}
+
 test "nothing changes when everything is as warm as the air" {
   var mound = spent_mound(24.0)
   mound.pass_tick(Weather { air: 24.0 })
