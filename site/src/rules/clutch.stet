@@ -68,7 +68,7 @@ pub fn Clutch.host_hen(edit self, now: Tick, mound: Mound) -> Visit {
   } else if reading > warmest_accepted {
     :too_hot
   } else if @free_hollow() is some(cell) {
-    @eggs.push(Egg { cell, laid: now })
+    @eggs.push(Egg(cell, now))
     :laid
   } else {
     :no_room
@@ -88,5 +88,7 @@ pub fn Clutch.pass_tick(edit self, now: Tick, mound: Mound) {
 }
 
 fn developed(egg: Egg, now: Tick, mound: Mound) -> Egg {
+  claim never panics
+
   egg.after_tick(now, mound.reading_at(egg.cell), mound.top(egg.cell.column).row)
 }

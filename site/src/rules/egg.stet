@@ -20,6 +20,9 @@ pub const full_growth = 4 * ticks_per_day * full_rate
 // An egg can bear one degree too many, or too few, for a day in all.
 pub const fatal_harm = 10 * ticks_per_day
 
+// This is the harm of one tick at the top of the scale.
+const worst_harm_rate = 1500 - warmest_safe
+
 const ticks_to_climb_a_cell = ticks_per_hour / 2
 
 pub type Loss = overheated | chilled
@@ -30,9 +33,25 @@ pub type Stage = growing | digging(row: Row) | away | lost(Loss)
 
 pub Stage is Json
 
-pub data Egg { cell: Cell, laid: Tick, stage: Stage = :growing, growth: Int = 0, harm: Int = 0 }
+pub type Egg {
+  pub readonly cell: Cell,
+  pub readonly laid: Tick,
+  pub readonly stage: Stage = :growing,
+  pub readonly growth: Int = 0,
+  pub readonly harm: Int = 0,
+}
+  // Neither count goes on past the tick that settles the egg's fate.
+  claim 0 <= @growth < full_growth + full_rate and 0 <= @harm < fatal_harm + worst_harm_rate
+  claim match @stage {
+    :growing => @harm < fatal_harm and @growth < full_growth
+    :digging(row) => @harm < fatal_harm and @growth >= full_growth and row >= @cell.row
+    :away => @harm < fatal_harm and @growth >= full_growth
+    :lost(_) => @harm >= fatal_harm
+  }
 
 pub Egg is Json
+
+pub fn Egg.new(cell: Cell, laid: Tick) -> Egg { Egg { cell, laid } }
 
 // The hen lays at most once a day, so an egg is known by the day that it was laid.
 pub fn Egg.day(self) -> Int { day_of(@laid) }
@@ -56,14 +75,62 @@ pub fn growth_rate(reading: Reading) -> Int {
 
 pub fn harm_rate(reading: Reading) -> Int {
   claim result >= 0 and (result == 0) == (300 <= reading <= 380)
+  claim if reading < 300 { result == 300 - reading }
+  claim if reading > 380 { result == reading - 380 }
 
   max(max(coolest_safe - reading, reading - warmest_safe), 0)
 }
 
+// Four days at an ideal heat hatch an egg, and one day at a degree beyond the safe range kills it.
+claim full_growth == 4 * 144 * growth_rate(340)
+claim fatal_harm == 144 * harm_rate(390) and fatal_harm == 144 * harm_rate(290)
+
+// All that one tick does to an egg or a chick. Both the egg and the year claim it.
+pub spec fn is_next(before: Egg, after: Egg, now: Tick, reading: Reading, surface: Int) -> Bool {
+  match before.stage {
+    :growing => has_incubated(before, after, reading)
+    :digging(row) if now % 3 == 0 => has_climbed(before, after, row, surface)
+    else => after == before
+  }
+}
+
+// Fatal harm kills an egg, and otherwise full growth hatches it, where it lies.
+spec fn has_incubated(before: Egg, after: Egg, reading: Reading) -> Bool {
+  has_right_stage = match after.stage {
+    :lost(:overheated) => after.harm >= fatal_harm and reading > 380
+    :lost(:chilled) => after.harm >= fatal_harm and reading < 300
+    :digging(row) =>
+      after.harm < fatal_harm and after.growth >= full_growth and row == before.cell.row
+    :growing => after.harm < fatal_harm and after.growth < full_growth
+    :away => false
+  }
+
+  has_right_stage
+    and after.growth == before.growth + growth_rate(reading)
+    and after.harm == before.harm + harm_rate(reading)
+    and after.cell == before.cell
+    and after.laid == before.laid
+}
+
+// Each half hour a chick climbs one cell, or walks free if there's none above it.
+spec fn has_climbed(before: Egg, after: Egg, row: Row, surface: Int) -> Bool {
+  (after.cell, after.laid, after.growth, after.harm)
+      == (before.cell, before.laid, before.growth, before.harm)
+    and if row < surface {
+      after.stage is :digging(next) and next == row + 1
+    } else {
+      after.stage == :away
+    }
+}
+
 // `reading` is the temperature where the egg lies, and `surface` is the top cell's row above it.
 pub fn Egg.after_tick(self, now: Tick, reading: Reading, surface: Row) -> Egg {
+  claim is_next(self, result, now, reading, surface)
   claim result.cell == @cell and result.laid == @laid
   claim if @stage == :growing { result.growth == @growth + growth_rate(reading) }
+
+  // Harm never heals, and growth is never undone.
+  claim result.harm >= @harm and result.growth >= @growth
 
   // An egg is never lost while it's at a safe temperature, and nor is a chick at any.
   claim if @is_in_mound() and result.stage is :lost(_) {
@@ -87,9 +154,11 @@ pub fn Egg.after_tick(self, now: Tick, reading: Reading, surface: Row) -> Egg {
 }
 
 fn Egg.incubated(self, reading: Reading) -> Egg {
+  proved require @stage == :growing
+
   growth = @growth + growth_rate(reading)
   harm = @harm + harm_rate(reading)
-  stage: Stage = if harm > @harm and harm >= fatal_harm {
+  stage: Stage = if harm >= fatal_harm {
     :lost(if reading > warmest_safe { :overheated } else { :chilled })
   } else if growth >= full_growth {
     :digging(@cell.row)

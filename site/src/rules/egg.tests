@@ -27,13 +27,20 @@ test "harm doesn't heal" {
   expect kept(kept(fresh, 400, 36), 340, 144).percent_health() == 50
 }
 
+test "an egg that's fatally harmed at the tick when it would hatch is lost" {
+  ripe = Egg { ..fresh, growth: full_growth - 1, harm: fatal_harm - 1 }
+  expect kept(ripe, 380, 1).stage == :digging(6)
+  expect kept(ripe, 381, 1).stage == :lost(:overheated)
+}
+
 test "a chick climbs a cell each half hour, so a higher mound takes longer" {
-  chick = Egg { ..fresh, stage: :digging(6) }
+  chick = Egg { ..fresh, growth: full_growth, stage: :digging(6) }
   expect kept(chick, 340, 17).stage == :digging(11)
   expect kept(chick, 340, 18).stage == :away
   expect kept(chick, 340, 18, surface: 15).stage == :digging(12)
 }
 
 test "a chick that's uncovered on its way up walks free" {
-  expect kept(Egg { ..fresh, stage: :digging(12) }, 340, 3, surface: 8).stage == :away
+  chick = Egg { ..fresh, growth: full_growth, stage: :digging(12) }
+  expect kept(chick, 340, 3, surface: 8).stage == :away
 }

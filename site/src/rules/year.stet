@@ -4,7 +4,7 @@ import ./calendar {
   Tick, at, day_of, is_daytime, last_day, roosting_hour, strikes, ticks_per_hour, waking_hour,
 }
 import ./clutch { Clutch, Visit, is_visiting_time, last_laying_day }
-import ./egg { growth_rate }
+import ./egg { growth_rate, is_next }
 import ./mound { Mound }
 import ./reading { Reading }
 import ./sand { Move }
@@ -135,6 +135,18 @@ pub fn Year.pass_tick(edit self) {
     if egg.stage == :growing and not old @is_over() {
       @clutch.eggs[number].growth == egg.growth + growth_rate(@mound.reading_at(egg.cell))
     }
+  }
+
+  // So do its harm and its fate, and each chick digs through the sand that's over its own hollow.
+  claim every number, egg in old @clutch.eggs {
+    old @is_over()
+      or is_next(
+        egg,
+        @clutch.eggs[number],
+        @now,
+        @mound.reading_at(egg.cell),
+        @mound.top(egg.cell.column).row,
+      )
   }
 
   // His effort only comes back at dawn.
