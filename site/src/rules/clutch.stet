@@ -2,7 +2,7 @@
 import json { Json }
 import ./calendar { Tick, day_of, strikes }
 import ./egg { Egg }
-import ./ground { Cell }
+import ./ground { Cell, ground_rows, material_at }
 import ./mound { Mound }
 import ./reading { Reading }
 import ./sand { middle }
@@ -22,6 +22,13 @@ pub const hollows: List<Cell> = [
   Cell { column: middle - 2, row: 5 },
   Cell { column: middle + 2, row: 5 },
 ]
+
+// There are seven, all in the packed sand, where no digging can reach them.
+claim hollows.size == 7
+
+claim every number, hollow in hollows {
+  hollow.row < ground_rows and material_at(hollow) == :sand and not hollows[..number].has(hollow)
+}
 
 pub type Verdict = laid | too_cold | too_hot | no_room
 
@@ -47,6 +54,8 @@ pub fn Clutch.new() -> Clutch { Clutch { eggs: [] } }
 fn lies_in(egg: Egg, cell: Cell) -> Bool { egg.stage == :growing and egg.cell == cell }
 
 pub fn is_visiting_time(now: Tick) -> Bool {
+  claim result == any day in 1..=18 { now == (day - 1) * 144 + 12 * 6 }
+
   strikes(now, visiting_hour) and day_of(now) <= last_laying_day
 }
 
@@ -56,11 +65,25 @@ pub spec fn Clutch.has_room(self) -> Bool {
   any hollow in hollows { not @eggs.any(egg => lies_in(egg, hollow)) }
 }
 
+pub spec fn is_new_laid(egg: Egg, now: Tick) -> Bool {
+  hollows.has(egg.cell)
+    and egg.laid == now
+    and egg.stage == :growing
+    and egg.growth == 0
+    and egg.harm == 0
+}
+
 // The hen tests the chamber, and lays if she likes it.
 pub fn Clutch.host_hen(edit self, now: Tick, mound: Mound) -> Visit {
   claim (result.verdict == :laid) == (320 <= mound.chamber() <= 360 and old @has_room())
   claim @eggs.size == old @eggs.size + (if result.verdict == :laid { 1 } else { 0 })
   claim every number in 0..old @eggs.size { @eggs[number] == old @eggs[number] }
+  claim if result.verdict == :laid { is_new_laid(@eggs[old @eggs.size], now) }
+
+  // The visit's record says what she found, and why she refused.
+  claim result.at == now and result.reading == mound.chamber()
+  claim (result.verdict == :too_cold) == (result.reading < 320)
+  claim (result.verdict == :too_hot) == (result.reading > 360)
 
   reading = mound.chamber()
   verdict: Verdict = if reading < coolest_accepted {

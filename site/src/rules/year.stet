@@ -3,7 +3,7 @@ import json { Json }
 import ./calendar {
   Tick, at, day_of, is_daytime, last_day, roosting_hour, strikes, ticks_per_hour, waking_hour,
 }
-import ./clutch { Clutch, Visit, is_visiting_time, last_laying_day }
+import ./clutch { Clutch, Visit, is_new_laid, is_visiting_time, last_laying_day }
 import ./egg { growth_rate, is_next }
 import ./mound { Mound }
 import ./reading { Reading }
@@ -123,7 +123,12 @@ pub fn Year.pass_tick(edit self) {
   claim @clutch.eggs.size == old @clutch.eggs.size
     or (@clutch.eggs.size == old @clutch.eggs.size + 1 and 320 <= @mound.chamber() <= 360)
 
-  // And she does lay then, if it's her time and there's room.
+  // She lays only at noon on days 1 to 18, and her egg begins in a hollow with no growth or harm.
+  claim if @clutch.eggs.size > old @clutch.eggs.size {
+    is_visiting_time(@now) and is_new_laid(@clutch.eggs[old @clutch.eggs.size], @now)
+  }
+
+  // And she does lay then, if it's in her range and there's room.
   claim if not old @is_over() and is_visiting_time(@now) and 320 <= @mound.chamber() <= 360 {
     @clutch.eggs.size == old @clutch.eggs.size + 1 or not @clutch.has_room()
   }
