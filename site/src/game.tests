@@ -25,6 +25,20 @@ test "a saved game that has gained a cell of sand isn't loaded" {
   expect text_of(tab, ".effort b") == "120"
 }
 
+test "a saved game with an impossible egg isn't loaded" {
+  life = each(
+    `"laid":9000,"stage":"away","growth":-5,"harm":-5`,
+    `"laid":72,"stage":"away","growth":34560,"harm":0`,
+  )
+  tab = open_game()
+  tab.click("Test")
+  text = tab.stored(:local, "mound") else ""
+  eggs = `"eggs":[{"cell":{"column":19,"row":6},` + life + `}]`
+  tab.store(:local, "mound", text.replace(`"eggs":[]`, eggs))
+  tab.reload()
+  expect (text_of(tab, ".score"), text_of(tab, ".effort b")) == ("0 chicks", "120")
+}
+
 test "two tabs share one game, and only one runs its clock" {
   (first, second) = (open_game(), open_game())
   first.click("Rake in")

@@ -38,6 +38,15 @@ pub data Visit { at: Tick, reading: Reading, verdict: Verdict }
 
 pub Visit is Json
 
+// Whether her verdict fits her reading.
+pub fn Visit.is_fair(self) -> Bool {
+  match @verdict {
+    :too_cold => @reading < 320
+    :too_hot => @reading > 360
+    :laid | :no_room => 320 <= @reading <= 360
+  }
+}
+
 pub type Clutch { pub readonly eggs: List<Egg> }
   // No two growing eggs lie in the same place.
   // allow(slow-guard): A year has at most 18 eggs.
@@ -46,6 +55,9 @@ pub type Clutch { pub readonly eggs: List<Egg> }
       @eggs[earlier].stage != :growing or not lies_in(@eggs[later], @eggs[earlier].cell)
     }
   }
+
+  // allow(slow-guard): A year has at most 18 eggs.
+  claim every egg in @eggs { hollows.has(egg.cell) }
 
 pub Clutch is Json
 

@@ -23,6 +23,11 @@ pub const fatal_harm = 10 * ticks_per_day
 // This is the harm of one tick at the top of the scale.
 const worst_harm_rate = 1500 - warmest_safe
 
+// Below this rate, an egg takes in harm whatever it loses in growth. So at any temperature, it has
+// hatched or been lost within six days and six hours.
+const slowest_safe_rate = 40
+const longest_incubation = (full_growth + fatal_harm) / slowest_safe_rate
+
 const ticks_to_climb_a_cell = ticks_per_hour / 2
 
 pub type Loss = overheated | chilled
@@ -59,6 +64,20 @@ pub fn Egg.day(self) -> Int { day_of(@laid) }
 pub fn Egg.has_hatched(self) -> Bool { @stage is :digging(_) | :away }
 
 pub fn Egg.is_in_mound(self) -> Bool { @stage is :growing | :digging(_) }
+
+// Whether an egg could be as this one is, in the time since it was laid.
+pub fn Egg.suits_age(self, now: Tick) -> Bool {
+  age = i128(now - @laid)
+  if @growth > age * full_rate or @harm > age * worst_harm_rate { return false }
+  match @stage {
+    :growing => @growth + @harm >= age * slowest_safe_rate
+    :digging(row) => {
+      age_at_last_step = age - now % ticks_to_climb_a_cell
+      age_at_last_step <= longest_incubation + (row - @cell.row) * ticks_to_climb_a_cell
+    }
+    :away | :lost(_) => true
+  }
+}
 
 pub fn Egg.percent_grown(self) -> Int { min(@growth, full_growth) * 100 / full_growth }
 

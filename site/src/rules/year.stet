@@ -1,9 +1,10 @@
 // One year's nesting, from the first day of spring until the last egg's fate is known.
 import json { Json }
 import ./calendar {
-  Tick, at, day_of, is_daytime, last_day, roosting_hour, strikes, ticks_per_hour, waking_hour,
+  Tick, at, day_of, is_daytime, last_day, roosting_hour, strikes, ticks_per_day, ticks_per_hour,
+  waking_hour,
 }
-import ./clutch { Clutch, Visit, is_new_laid, is_visiting_time, last_laying_day }
+import ./clutch { Clutch, Visit, is_new_laid, is_visiting_time, last_laying_day, visiting_hour }
 import ./egg { growth_rate, is_next }
 import ./mound { Mound }
 import ./reading { Reading }
@@ -11,6 +12,14 @@ import ./sand { Move }
 import ./weather { Climate, Weather }
 
 pub const first_tick = at(1, waking_hour)
+const first_visit = at(1, visiting_hour)
+
+// These three are for the claims. By 01:30 on day 25, even the slowest egg's chick has climbed out
+// of the deepest sand.
+const earliest_end = at(18, 20)
+const hatching_deadline = at(24, 20)
+const latest_end = at(25, 1) + 3
+
 pub const daily_effort = 120
 pub const test_cost = 6
 
@@ -34,6 +43,24 @@ pub type Year {
 }
   claim @readings.size == @now - first_tick + 1
   claim if @last_test is some(tested) { first_tick <= tested <= @now }
+
+  // The hen has come at each noon so far, up to day 18, and has judged by the chamber's reading.
+  claim @visits.size == min((@now + ticks_per_day - first_visit) / ticks_per_day, last_laying_day)
+  claim every number, visit in @visits {
+    visit.at == first_visit + number * ticks_per_day
+      and @readings.get(visit.at - first_tick) == visit.reading
+      and visit.is_fair()
+  }
+
+  // There's one egg for each visit at which she laid, and there are no others.
+  claim @clutch.eggs.map(egg => egg.laid)
+    == @visits.filter(visit => visit.verdict == :laid).map(visit => visit.at)
+  claim @clutch.eggs.size <= last_laying_day
+  claim every egg in @clutch.eggs { egg.suits_age(@now) }
+
+  // No egg is still growing at dusk on day 24, so none hatches while the year waits for a chick.
+  claim every egg in @clutch.eggs { egg.stage != :growing or @now < hatching_deadline }
+  claim @now <= latest_end
 
 pub Year is Json
 
@@ -74,6 +101,11 @@ pub fn Year.is_over(self) -> Bool {
   claim if result {
     every egg in @clutch.eggs { egg.stage is not :digging(_) }
   }
+
+  // It ends just when the hen has finished and the mound is empty, and it always does end.
+  claim result
+    == (@now >= earliest_end and every egg in @clutch.eggs { egg.stage is :away | :lost(_) })
+  claim if @now == latest_end { result }
 
   if @clutch.eggs.any(egg => egg.stage is :digging(_)) { return false }
   has_hope = @clutch.eggs.any(egg => egg.stage == :growing)
@@ -157,6 +189,10 @@ pub fn Year.pass_tick(edit self) {
   // His effort only comes back at dawn.
   claim @effort == old @effort or strikes(@now, 6)
   claim identical(@mound.sand, old @mound.sand)
+
+  // Nothing can stop the clock before the year is over.
+  claim never panics
+  claim terminates
 
   if @is_over() { return }
   @mound.pass_tick(@weather())
