@@ -35,11 +35,27 @@ pub fn Mound.chamber(self) -> Reading {
 // How many cells of sand lie over the heart of the chamber.
 pub fn Mound.cover(self) -> Int { @sand.depth(middle) }
 
+// One cell has moved, with its warmth. The other cells and the leaves are as they were.
+pub spec fn is_shifted(before: Mound, after: Mound, move: Move) -> Bool {
+  has_right_sand = every column, depth in before.sand.depths {
+    after.sand.depths[column] - depth
+      == if column == move.from { -1 } else if column == move.to { 1 } else { 0 }
+  }
+
+  has_right_heat = every cell: Cell {
+    source = if cell == after.top(move.to) { before.top(move.from) } else { cell }
+    identical(after.heat.at(cell), before.heat.at(source))
+  }
+
+  has_right_sand and has_right_heat and identical(after.compost, before.compost)
+}
+
 pub fn Mound.shift(edit self, move: Move) {
   require @sand.allows(move)
 
   // The cell lands as warm as it left.
   claim identical(@heat.at(@top(move.to)), old @heat.at(@top(move.from)))
+  claim is_shifted(old self, self, move)
 
   source = @top(move.from)
   @sand.shift(move)

@@ -32,6 +32,8 @@ pub fn Sand.new() -> Sand {
 pub fn Sand.depth(self, column: Column) -> Depth { @depths[column] }
 
 pub fn Sand.allows(self, move: Move) -> Bool {
+  claim result == (move.from != move.to and @depths[move.from] != 0 and @depths[move.to] != 12)
+
   move.from != move.to and @depth(move.from) > 0 and @depth(move.to) < max_depth
 }
 
@@ -48,10 +50,42 @@ pub fn Sand.shift(edit self, move: Move) {
   @depths[move.to] += 1
 }
 
+// No wall beside this column would cave in if it were dug.
+spec fn Sand.is_firm(self, column: Column) -> Bool {
+  every side, depth in @depths { (side - column).abs() != 1 or depth - @depths[column] < 2 }
+}
+
+// A cell that's dropped on this column has nowhere to roll.
+spec fn Sand.is_resting_place(self, column: Column) -> Bool {
+  every side, depth in @depths { (side - column).abs() != 1 or depth >= @depths[column] }
+}
+
+// How many cells higher the sand is at a move's end than a slope of one in one would make it.
+spec fn Sand.steepness(self, from: Column, to: Column) -> Int {
+  @depths[to] - @depths[from] - (to - from).abs()
+}
+
 // What a kick really does, once walls have caved in and the loose cell has stopped rolling. It's
 // none if there's no sand to kick, or if the cell would end up where it began.
 pub fn Sand.settle(self, kick: Move) -> Move? {
   claim if result is some(move) { @allows(move) }
+
+  // There's a move if there's sand to kick and room to land, unless it's up a slope.
+  claim if @allows(kick) and @steepness(kick.from, kick.to) < 0 { result is not none }
+
+  // It's just as it was aimed, unless a wall caves in or the cell rolls, and those only go
+  // downhill.
+  claim if result is some(move) {
+    @is_firm(move.from)
+      and @steepness(kick.from, move.from) >= 0
+      and (move.from == kick.from) == @is_firm(kick.from)
+  }
+
+  claim if result is some(move) {
+    @is_resting_place(move.to)
+      and @steepness(move.to, kick.to) >= 0
+      and (move.to == kick.to) == @is_resting_place(kick.to)
+  }
 
   settled = Move { from: @caving_into(kick.from), to: @rolling_from(kick.to) }
   if @allows(settled) { settled } else { none }
@@ -59,8 +93,14 @@ pub fn Sand.settle(self, kick: Move) -> Move? {
 
 // The column that gets shorter when sand is dug from this one.
 fn Sand.caving_into(self, dug: Column) -> Column {
+  claim @is_firm(result) and @steepness(dug, result) >= 0
+  claim if @is_firm(dug) { result == dug }
+
   var column = dug
   loop {
+    invariant @steepness(dug, column) >= 0 and (column == dug or not @is_firm(dug))
+    decreases max_depth - @depth(column)
+
     wall = neighbors(column).first_where(side => @depth(side) >= @depth(column) + steepest_wall)
     column = wall else return column
   }
@@ -68,14 +108,23 @@ fn Sand.caving_into(self, dug: Column) -> Column {
 
 // The column where a cell comes to rest when it's dropped on this one.
 fn Sand.rolling_from(self, dropped: Column) -> Column {
+  claim @is_resting_place(result) and @steepness(result, dropped) >= 0
+  claim if @is_resting_place(dropped) { result == dropped }
+
   var column = dropped
   loop {
+    invariant @steepness(column, dropped) >= 0
+    invariant column == dropped or not @is_resting_place(dropped)
+    decreases @depth(column)
+
     column = neighbors(column).first_where(side => @depth(side) < @depth(column)) else return column
   }
 }
 
 // The one nearer the middle comes first, so that both sides of the mound behave alike.
 fn neighbors(column: Column) -> List<Column> {
+  claim every side: Column { result.has(side) == ((side - column).abs() == 1) }
+
   inward = if column < middle { 1 } else { -1 }
   [column + inward, column - inward].filter_map(side => Column.of(side))
 }

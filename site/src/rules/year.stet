@@ -6,7 +6,7 @@ import ./calendar {
 }
 import ./clutch { Clutch, Visit, is_new_laid, is_visiting_time, last_laying_day, visiting_hour }
 import ./egg { growth_rate, is_next }
-import ./mound { Mound }
+import ./mound { Mound, is_shifted }
 import ./reading { Reading }
 import ./sand { Move }
 import ./weather { Climate, Weather }
@@ -112,8 +112,20 @@ pub fn Year.is_over(self) -> Bool {
   @now >= at(if has_hope { last_day } else { last_laying_day }, roosting_hour)
 }
 
+spec fn Year.can_spend(self, cost: Int) -> Bool {
+  not @is_over() and is_daytime(@now) and @effort >= cost
+}
+
 // Why he can't do something that costs this much, if there's a reason.
 pub fn Year.obstacle(self, cost: Int) -> Refusal? {
+  claim (result is none) == @can_spend(cost)
+  claim match result {
+    some(:year_over) => @is_over()
+    some(:asleep) => not is_daytime(@now)
+    some(:worn_out) => @effort < cost
+    else => result is none
+  }
+
   if @is_over() { return :year_over }
   if not is_daytime(@now) { return :asleep }
   if @effort < cost { :worn_out } else { none }
@@ -121,6 +133,11 @@ pub fn Year.obstacle(self, cost: Int) -> Refusal? {
 
 // Kicks one cell of sand, and returns the move that it really made.
 pub fn Year.kick(edit self, kick: Move) -> Move {
+  claim succeeds == (old @can_spend(1) and old @mound.sand.settle(kick) is not none)
+  claim if succeeds {
+    old @mound.sand.settle(kick) == result and is_shifted(old @mound, @mound, result)
+  }
+
   claim if fails { identical(self, old self) }
   claim if succeeds { is_daytime(@now) and @effort == old @effort - 1 }
   claim if succeeds {
@@ -129,6 +146,8 @@ pub fn Year.kick(edit self, kick: Move) -> Move {
   }
 
   claim identical(self, Year { ..old self, mound: @mound, effort: @effort })
+  claim never panics
+  claim terminates
 
   if @obstacle(1) is some(refusal) { fail refusal }
   move = @mound.sand.settle(kick) else fail Refusal.no_sand
@@ -138,6 +157,8 @@ pub fn Year.kick(edit self, kick: Move) -> Move {
 }
 
 pub fn Year.test_with_beak(edit self) {
+  claim succeeds == (old @can_spend(6) and old @last_test != @now)
+  claim never panics
   claim if fails { identical(self, old self) }
   claim if succeeds {
     is_daytime(@now)
@@ -186,8 +207,12 @@ pub fn Year.pass_tick(edit self) {
       )
   }
 
-  // His effort only comes back at dawn.
+  // His effort only comes back at dawn, and then all of it does.
   claim @effort == old @effort or strikes(@now, 6)
+  claim if strikes(@now, 6) and not old @is_over() { @effort == 120 }
+
+  claim if old @is_over() { identical(self, old self) }
+  claim identical(@climate, old @climate) and @last_test == old @last_test
   claim identical(@mound.sand, old @mound.sand)
 
   // Nothing can stop the clock before the year is over.
