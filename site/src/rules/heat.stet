@@ -13,6 +13,12 @@ const upward_rate = 0.15
 const sideways_rate = 0.09
 const surface_rate = 0.2
 
+// No cell can pass on more than its whole difference in a tick, which would overshoot and grow.
+claim every material: Material {
+  upward_rate + max(upward_rate, surface_rate) + 2.0 * sideways_rate <= material.capacity
+    and 0.0 < material.conductivity <= 1.0
+}
+
 // Full sun holds the surface this many degrees above the air.
 const sun_degrees = 34.0
 
@@ -97,6 +103,25 @@ fn Heat.conducted(self, sand: Sand) -> List<F64> {
 }
 
 fn Heat.exchange(self, edit gains: [F64], one: Int, other: Int, rate: F64) {
+  proved require 0 <= one < other < cell_count and gains.size == cell_count and 0.0 <= rate <= 1.0
+
+  // One cell gains what the other loses, apart from rounding, and it's the warmer that loses.
+  spec is_moderate = [@degrees[one], @degrees[other], old gains[one], old gains[other]].all(
+    amount => amount.abs() <= 1000.0
+  )
+  claim if is_moderate {
+    (gains[one] + gains[other] - (old gains[one] + old gains[other])).abs() <= 1e-11
+  }
+
+  claim if is_moderate {
+    warmer = if @degrees[one] >= @degrees[other] { one } else { other }
+    gains[warmer] <= (old gains)[warmer] + 1e-11
+  }
+
+  claim every index in 0..cell_count {
+    index == one or index == other or identical(gains[index], old gains[index])
+  }
+
   conductivity = min(materials[one].conductivity, materials[other].conductivity)
   passed = rate * conductivity * (@degrees[one] - @degrees[other])
   gains[one] -= passed
