@@ -13,6 +13,12 @@ pub fn tended(seed: Int, until: Int = at(30, 0)) -> Year {
   year
 }
 
+fn neglected(seed: Int) -> Year {
+  var year = Year(Climate(seed))
+  while not year.is_over() { year.pass_tick() }
+  year
+}
+
 fn advised_chore(year: Year) -> Chore? {
   felt = hunch(year.now, try outlook(year))
   if felt.would_help(year) { felt.chore() } else { none }
@@ -49,13 +55,20 @@ test "a morning's hunch goes by the peak, and an afternoon's by tomorrow's low" 
   expect hunch(at(1, each(6, 16)), [330, 355, 330]) == :content
 }
 
-test "following his hunches raises nearly every chick, and neglect loses most" {
+test "in three kind years, his hunches raise nearly every chick, and neglect loses most" {
   set_time_limit(120s)
   seed = each(1, 2, 3)
   expect tended(seed).clutch.chick_count() >= 16
-  var neglected = Year(Climate(seed))
-  while not neglected.is_over() { neglected.pass_tick() }
-  expect neglected.clutch.chick_count() <= 7
+  expect neglected(seed).clutch.chick_count() <= 7
+}
+
+// README.md quotes these figures.
+test "over 200 years, his hunches raise from 13 to 17 chicks, and neglect from 0 to 10" {
+  set_time_limit(5m)
+  with_care = List.filled_by(200, seed => tended(seed).clutch.chick_count()).sorted()
+  without = List.filled_by(200, seed => neglected(seed).clutch.chick_count()).sorted()
+  expect (with_care[0], with_care[100], with_care[199]) == (13, 16, 17)
+  expect (without[0], without[100], without[199]) == (0, 3, 10)
 }
 
 test "raking for shade is advised at dawn, but not once the sand has baked" {
