@@ -1,5 +1,5 @@
 import test_tabs { wait }
-import ./helpers { cover, open_game, open_game_at, play_for, text_of }
+import ./helpers { cover, open_game, open_game_at, play_for, play_to_next_stop, text_of }
 import ./rules/calendar { at }
 import ./rules/outlook { tended }
 
@@ -13,6 +13,17 @@ test "a reload carries on where the game was" {
   before = tab.screen()
   tab.reload()
   expect tab.screen() == before
+}
+
+test "a chick that's digging when the page is reloaded still gets out" {
+  tab = open_game_at(tended(1, until: at(5, 14)))
+  play_for(tab, hours: 1)
+  tab.reload()
+  tab.set_frame_rate(4)
+  expect (text_of(tab, ".clutch li:first-child"), text_of(tab, ".score")) == ("digging", "0 chicks")
+  play_to_next_stop(tab)
+  play_for(tab, hours: 2)
+  expect (text_of(tab, ".clutch li:first-child"), text_of(tab, ".score")) == ("Wattle", "1 chick")
 }
 
 test "a saved game that has gained a cell of sand isn't loaded" {

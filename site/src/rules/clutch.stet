@@ -52,7 +52,9 @@ pub type Clutch { pub readonly eggs: List<Egg> }
   // allow(slow-guard): A year has at most 18 eggs.
   claim every later in 0..@eggs.size {
     every earlier in 0..later {
-      @eggs[earlier].stage != :growing or not lies_in(@eggs[later], @eggs[earlier].cell)
+      @eggs[earlier].stage != :growing
+        or @eggs[later].stage != :growing
+        or @eggs[earlier].cell != @eggs[later].cell
     }
   }
 
@@ -74,7 +76,9 @@ pub fn is_visiting_time(now: Tick) -> Bool {
 pub fn Clutch.chick_count(self) -> Int { @eggs.count(egg => egg.stage == :away) }
 
 pub spec fn Clutch.has_room(self) -> Bool {
-  any hollow in hollows { not @eggs.any(egg => lies_in(egg, hollow)) }
+  any hollow in hollows {
+    every egg in @eggs { egg.stage != :growing or egg.cell != hollow }
+  }
 }
 
 pub spec fn is_new_laid(egg: Egg, now: Tick) -> Bool {
