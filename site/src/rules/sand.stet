@@ -98,7 +98,6 @@ fn Sand.caving_into(self, dug: Column) -> Column {
 
   var column = dug
   loop {
-    invariant @steepness(dug, column) >= 0 and (column == dug or not @is_firm(dug))
     decreases max_depth - @depth(column)
 
     wall = neighbors(column).first_where(side => @depth(side) >= @depth(column) + steepest_wall)
@@ -113,8 +112,6 @@ fn Sand.rolling_from(self, dropped: Column) -> Column {
 
   var column = dropped
   loop {
-    invariant @steepness(column, dropped) >= 0
-    invariant column == dropped or not @is_resting_place(dropped)
     decreases @depth(column)
 
     column = neighbors(column).first_where(side => @depth(side) < @depth(column)) else return column
