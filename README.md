@@ -33,35 +33,66 @@ show for the first two days of each season, and after that you can ask for them.
 - A chick counts once it has climbed to the surface. The sand closes behind it.
 - The year ends when the hen has finished and no egg or chick is left in the mound. Eggs that haven't
   hatched by dusk on day 24 are too late, though the year waits for any chick that's on its way up.
+  With these numbers no egg is ever too late, since one that slow has died of its harm by then.
 - Every year has the same days of weather, shuffled within each season.
-- The game is saved in the browser. Tabs share it, and playing in one pauses the others.
+- The game is saved in the browser. Tabs share it, and playing in one pauses the others. If it
+  fails the checks below, a new year begins, and the best score starts again from 0.
 
 The numbers were chosen for play, and aren't field data. A real egg takes about two months.
 
 ## What's proved
 
-These hold for every mound and every move, for calls that return without a panic.
+These hold for every mound, every move and any weather. They're about the rules, in site/src/rules,
+and stop where the page calls those and shows what they return.
 
-- **No sand is created or lost.** There are always 140 cells. A kick takes one off a column and puts
-  one on another, as warm as it was, and passing time moves none.
-- **The hen lays only when the chamber reads from 32.0° to 36.0°.** When she visits and it does, she
-  lays one egg if there's room. No two growing eggs share a place.
-- **Each egg grows by the reading of its own cell,** at the full rate exactly when that's from 32.0°
-  to 36.0°.
-- An egg that's given a safe reading isn't lost at that tick, and none hatches before it's fully
-  grown. A chick is never lost, and the year doesn't end while one is digging.
-- A kick costs 1 effort and a test costs 6. Both need daytime, and one that's refused changes
-  nothing. Effort only comes back at dawn.
+- **No sand is created or lost.** There are always 140 cells, and passing time moves none. A kick
+  takes one off a column and puts one on another, as warm as it was. It leaves the other cells' heat,
+  the leaves and the eggs as they were.
+- **The hen lays only when the chamber reads from 32.0° to 36.0°,** and only at noon on days 1 to 18.
+  She does lay one egg then, if there's room. It lies in a hollow, with no growth and no harm, and no
+  two growing eggs share a place.
+- **Each egg grows, and is harmed, by the reading of its own cell.** It grows at the full rate exactly
+  when that's from 32.0° to 36.0°, and is harmed by as much as it's above 38.0° or below 30.0°. Harm
+  never heals. An egg dies as soon as its harm is fatal, and otherwise hatches as soon as it's fully
+  grown. Neither happens any sooner.
+- **Each chick digs its own way out.** It starts in its hollow, climbs one cell each half hour, and
+  walks free on the half hour when there's no sand above it. It's never lost.
+- **Every egg has hatched or died before dusk on day 24.** The year is over exactly when dusk on day
+  18 has come and no living egg or chick is left in the mound, which is by 01:30 on day 25.
+- A kick costs 1 effort and a test costs 6. Each is accepted exactly when the year isn't over, it's
+  daytime, he has the effort, and there's sand that would move or he hasn't only just tested. One
+  that's refused changes nothing. Effort comes back at dawn, in full, and at no other time.
+- A kick at another column does move sand if there's some to kick and room for it, unless it's up a
+  slope of one in one or more. It goes as it was aimed, unless a wall caves in or the cell rolls.
+- A kick, a test and a tick always finish, and never panic.
+- The helpers that those claims use are proved too. Each cell has a temperature of its own, a reading
+  is that to the nearest tenth of a degree from −50° to 150°, and daytime is from 06:00 to 20:00.
+- When two cells exchange heat, the warmer never gains, and one gains what the other loses. That's
+  apart from rounding, and for amounts up to 1,000°. The rest of the heat is only tested.
 
-The claims share some helpers with the code, which are only tested: finding a cell's temperature,
-rounding it to a reading, and telling the time of day.
+## What's checked when a game is loaded
+
+A saved game has to have 140 cells of sand, a visit for each of the hen's noons so far, whose verdict
+fits that noon's reading, and just one egg for each time that she laid. Each egg has to lie in a
+hollow, with growth and harm that fit its stage and its age. Play is proved to keep all of that.
+
+It doesn't replay the year, so a careful forgery gets through. The cells' temperatures, the sand's
+slopes, the order of the weather and the best score are taken on trust.
 
 ## What's only tested
 
-- The heat: that it's hours late, comes from the leaves in spring and the sun in summer, and can be
-  raked in during autumn. Also the weather, how sand rolls and caves in, and how a chick climbs.
-- That the outlook is exactly what then happens. In three sample years, following the hints raises
-  at least 16 chicks, and doing nothing at most 7.
+- The heat on shapes that random dragging makes, on the highest heaps, and on a steeper comb: that a
+  tick agrees with a plain model, that conduction makes and loses none, and that every cell stays
+  from 0° to 80° for a year, whether the sand is left alone or dug.
+- The heat on mounds that the buttons make: that it's hours late, comes from the leaves in spring and
+  the sun in summer, and can be raked in during autumn.
+- The weather, the leaves, where the buttons and drags aim, which kicks up a steep slope are refused,
+  and that digging leaves no wall too high to stand.
+- That the outlook is exactly what then happens.
+- The balance, by scripted play. On seeds 0 to 199, following the hints at 06:00 and 16:00 raises from
+  13 to 17 chicks, with a median of 16. Doing nothing raises from 0 to 10, with a median of 3. Those
+  aren't limits: one run of 2,000 seeds gave from 10 to 17, and from 0 to 12. Nobody has shown that 18
+  is possible.
 - The page: its figures, chart and summary, a few of the canvas's pixels, the buttons, keys, drags
   and interrupted touches, saving, two tabs, and a whole year played by its hints.
 
