@@ -61,3 +61,17 @@ test "a second finger neither ends the first one's drag nor starts its own" {
   tab.finger_up()
   expect (cover(tab), text_of(tab, ".effort b")) == (3, "115")
 }
+
+test "Rake in still builds the heap after a drag has left a wall at its foot" {
+  tab = open_game()
+  drag(tab, [(396.0, 230.0), (300.0, 230.0)])
+  for _ in 0..3 { tab.click("Rake in") }
+  expect cover(tab) == 8
+}
+
+test "Scrape off still bares the chamber after two clicks have dug a trench" {
+  tab = open_game()
+  for x in [300.0, 324.0] { drag(tab, [(x, 320.0)]) }
+  for _ in 0..8 { tab.click("Scrape off") }
+  expect cover(tab) == 0
+}
