@@ -6,6 +6,9 @@ import ./sand { Column, Move, Sand, column_count, middle }
 const crown_reach = 3
 const foot_reach = 8
 
+// He rakes until the crown is this deep.
+const full_heap = 8
+
 const columns: List<Column> = List.filled_by(column_count, column => column)
 const mound = columns.filter(column => distance(column) <= foot_reach)
 const apron = columns.filter(column => distance(column) > foot_reach)
@@ -14,31 +17,33 @@ pub const cells_per_chore = 10
 
 pub type Chore = scrape | rake
 
-// It's none once the job is done, which includes when the sand would only roll back.
+// It's none once the job is done. He digs only where no wall would cave in, and drops a cell only
+// where it would stay, so that a trench or a wall in one place doesn't stop him in the others.
 pub fn Chore.next_move(self, sand: Sand) -> Move? {
   kick = match self {
     :scrape => try outward_kick(sand)
     :rake => try inward_kick(sand)
   }
 
-  move = try sand.settle(kick)
-  is_inward = self == :rake
-  if mound.has(move.to) == is_inward and apron.has(move.from) == is_inward { move } else { none }
+  sand.settle(kick)
 }
 
 fn outward_kick(sand: Sand) -> Move? {
-  covered = mound.filter(column => sand.depth(column) > 0)
+  sources = mound.filter(column => sand.can_give(column))
+  targets = apron.filter(column => sand.can_hold(column))
   Move {
-    from: try covered.max_by(column => (sand.depth(column) - flank(column), -distance(column))),
-    to: try apron.min_by(column => (sand.depth(column), -distance(column))),
+    from: try sources.max_by(column => (sand.depth(column) - flank(column), -distance(column))),
+    to: try targets.min_by(column => (sand.depth(column), -distance(column))),
   }
 }
 
 fn inward_kick(sand: Sand) -> Move? {
-  covered = apron.filter(column => sand.depth(column) > 0)
+  sources = apron.filter(column => sand.can_give(column))
+  targets =
+    mound.filter(column => sand.can_hold(column) and sand.depth(column) + flank(column) < full_heap)
   Move {
-    from: try covered.max_by(column => (sand.depth(column), distance(column))),
-    to: try mound.min_by(column => (sand.depth(column) + flank(column), -distance(column))),
+    from: try sources.max_by(column => (sand.depth(column), distance(column))),
+    to: try targets.min_by(column => (sand.depth(column) + flank(column), -distance(column))),
   }
 }
 

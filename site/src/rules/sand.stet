@@ -91,6 +91,16 @@ pub fn Sand.settle(self, kick: Move) -> Move? {
   if @allows(settled) { settled } else { none }
 }
 
+// Whether a cell can be dug from this very column.
+pub fn Sand.can_give(self, column: Column) -> Bool {
+  @depth(column) > 0 and @caving_into(column) == column
+}
+
+// Whether a cell that's dropped on this column stays there.
+pub fn Sand.can_hold(self, column: Column) -> Bool {
+  @depth(column) < max_depth and @rolling_from(column) == column
+}
+
 // The column that gets shorter when sand is dug from this one.
 fn Sand.caving_into(self, dug: Column) -> Column {
   claim @is_firm(result) and @steepness(dug, result) >= 0
