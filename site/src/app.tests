@@ -1,5 +1,5 @@
-import test_tabs { BrowserTab, css, wait }
-import ./helpers { color_at, cover, open_game, play_for, play_to_next_stop, text_of }
+import test_tabs { css, wait }
+import ./helpers { color_at, cover, hinted_button, open_game, play_for, play_to_next_stop, text_of }
 
 with test_tabs
 
@@ -105,14 +105,6 @@ test "sound is off at first, and the game plays on with it" {
   play_for(tab, hours: 7)
   expect tab.attribute("Sound", "aria-pressed") == "true"
   expect text_of(tab, ".when") == "Spring · Day 1 · 13:00"
-}
-
-// The button that the page's hint recommends, if any.
-fn hinted_button(tab: BrowserTab) -> Text? {
-  if tab.count(css(".advice button")) == 1 { tab.click("Hint") }
-  hint = text_of(tab, ".advice b")
-  if hint.starts_with("Rake in") { return "Rake in" }
-  if hint.starts_with("Scrape off") { "Scrape off" } else { none }
 }
 
 test "someone who does just what the page says has a fine year" {

@@ -42,3 +42,11 @@ pub fn play_to_next_stop(tab: BrowserTab) {
   tab.click("Play")
   while text_of(tab, ".play") == "Pause" { wait(1s) }
 }
+
+// The button that the page's hint recommends, if any.
+pub fn hinted_button(tab: BrowserTab) -> Text? {
+  if tab.count(css(".advice button")) == 1 { tab.click("Hint") }
+  hint = text_of(tab, ".advice b")
+  if hint.starts_with("Rake in") { return "Rake in" }
+  if hint.starts_with("Scrape off") { "Scrape off" } else { none }
+}

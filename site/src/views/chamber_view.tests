@@ -1,5 +1,5 @@
 import test_tabs { css }
-import ../helpers { open_game, open_game_at, play_for, text_of }
+import ../helpers { hinted_button, open_game, open_game_at, play_for, text_of }
 import ../rules/calendar { at }
 import ../rules/outlook { tended }
 
@@ -21,4 +21,17 @@ test "later in a season, a hint has to be asked for" {
   expect text_of(tab, ".advice b") == ""
   tab.click("Hint")
   expect text_of(tab, ".advice b") == "Scrape off the hot sand, and let the night cool it."
+}
+
+test "the hints don't have him scrape and rake by turns until he's worn out" {
+  tab = open_game_at(tended(2, until: at(21, 6)))
+  tab.click("Test")
+  var pressed = List<Text>()
+  while hinted_button(tab) is some(button) {
+    tab.click(button)
+    pressed.push(button)
+  }
+
+  expect pressed.has("Scrape off") and not pressed.has("Rake in")
+  expect text_of(tab, ".effort b") != "0"
 }
