@@ -113,8 +113,7 @@ test "someone who does just what the page says has a fine year" {
   tab.click("Fast")
   while tab.is_enabled(css(".play")) {
     tab.click("Test")
-    first = hinted_button(tab)
-    while first is some(button) and hinted_button(tab) == first { tab.click(button) }
+    while hinted_button(tab) is some(button) { tab.click(button) }
     play_to_next_stop(tab)
   }
 

@@ -1,8 +1,9 @@
+import random
 import ./calendar { at, strikes }
 import ./weather { Climate }
 
-// Plays as a careful person would: tests at dawn and in the afternoon, and follows his hunch until
-// it changes.
+// Plays as a careful person would: tests at dawn and in the afternoon, and does what the hints
+// say until they say to wait.
 pub fn tended(seed: Int, until: Int = at(30, 0)) -> Year {
   var year = Year(Climate(seed))
   while year.now < until and not year.is_over() {
@@ -26,11 +27,23 @@ fn advised_chore(year: Year) -> Chore? {
 
 fn tend(edit year: Year) {
   year.test_with_beak() catch _ { return }
-  chore = advised_chore(year) else return
-  while advised_chore(year) == chore {
-    for _ in 0..10 {
-      _ = year.kick(chore.next_move(year.mound.sand) else return) catch _ { return }
-    }
+  while advised_chore(year) is some(chore) {
+    before = trouble(year)
+    for _ in 0..min(10, year.effort) { _ = year.kick(chore.next_move(year.mound.sand) else break) }
+
+    // In every year that's tended, each hint leaves him better off, so they can't go in a circle.
+    expect trouble(year) < before
+  }
+}
+
+// By how much the peak or the low that the page gives is outside its good range.
+fn trouble(year: Year) -> Int {
+  match hunch(year.now, outlook(year) else panic("he has just tested")) {
+    :shade(peak) => peak - 365
+    :sun(peak) => 345 - peak
+    :vent(low) => low - 340
+    :blanket(low) => 320 - low
+    :content => 0
   }
 }
 
@@ -78,4 +91,13 @@ test "raking for shade is advised at dawn, but not once the sand has baked" {
   year.test_with_beak()
   expect hunch(year.now, outlook(year) else []) is :shade(_)
   expect advised_chore(year) == advised
+}
+
+test "each hint helps, whenever in the day it's asked for" (seed: Int) {
+  set_time_limit(120s)
+  var year = Year(Climate(seed)), generator = random.new(seed)
+  while not year.is_over() {
+    if generator.below(30) == 0 { tend(edit year) }
+    year.pass_tick()
+  }
 }
