@@ -91,7 +91,7 @@ slopes, the order of the weather and the best score are taken on trust.
 - That the outlook is exactly what then happens.
 - The balance, by scripted play. On seeds 0 to 199, following the hints at 06:00 and 16:00 raises from
   13 to 17 chicks, with a median of 16. Doing nothing raises from 0 to 10, with a median of 3. Those
-  aren't limits: one run of 2,000 seeds gave from 10 to 17, and from 0 to 12. Nobody has shown that 18
+  aren't limits: one run of 2,000 seeds gave from 11 to 17, and from 0 to 12. Nobody has shown that 18
   is possible.
 - The page: its figures, chart and summary, a few of the canvas's pixels, the buttons, keys, drags
   and interrupted touches, saving, two tabs, and a whole year played by its hints.

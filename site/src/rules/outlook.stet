@@ -77,8 +77,17 @@ pub fn Hunch.chore(self) -> Chore? {
   }
 }
 
+// How far its temperature is from the range that he aims for.
+table miss(felt: Hunch) -> Int {
+  :shade(peak)  => peak - highest_good_peak
+  :sun(peak)    => lowest_good_peak - peak
+  :vent(low)    => low - highest_good_low
+  :blanket(low) => lowest_good_low - low
+  :content      => 0
+}
+
 // Tries the hunch's chore on a copy of the mound. It can backfire, as when he rakes in sand for
-// shade after that sand has baked.
+// shade after that sand has baked, or overshoot and leave him further out than he was.
 pub fn Hunch.would_help(self, year: Year) -> Bool {
   chore = @chore() else return false
   var mound = copy year.mound
@@ -86,10 +95,5 @@ pub fn Hunch.would_help(self, year: Year) -> Bool {
     mound.shift(chore.next_move(mound.sand) else break)
   }
 
-  after = at_stake(year.now, run_ahead(year, mound))
-  match self {
-    :shade(before) | :vent(before) => after < before
-    :sun(before) | :blanket(before) => after > before
-    :content => false
-  }
+  miss(hunch(year.now, run_ahead(year, mound))) < miss(self)
 }

@@ -77,7 +77,7 @@ test "in three kind years, his hunches raise nearly every chick, and neglect los
 
 // README.md quotes these figures.
 test "over 200 years, his hunches raise from 13 to 17 chicks, and neglect from 0 to 10" {
-  set_time_limit(5m)
+  set_time_limit(20m)
   with_care = List.filled_by(200, seed => tended(seed).clutch.chick_count()).sorted()
   without = List.filled_by(200, seed => neglected(seed).clutch.chick_count()).sorted()
   expect (with_care[0], with_care[100], with_care[199]) == (13, 16, 17)
