@@ -72,3 +72,12 @@ test "a mound is only abandoned once that's confirmed" {
   tab.reload()
   expect (text_of(tab, ".when"), cover(tab)) == ("Spring · Day 1 · 06:00", 6)
 }
+
+test "Play in a second tab pauses the first, and goes on playing" {
+  (first, second) = (open_game(), open_game())
+  first.click("Play")
+  wait(1s)
+  second.click("Play")
+  wait(4s)
+  expect (text_of(first, ".play"), text_of(second, ".play")) == ("Play", "Pause")
+}
