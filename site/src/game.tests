@@ -81,3 +81,30 @@ test "Play in a second tab pauses the first, and goes on playing" {
   wait(4s)
   expect (text_of(first, ".play"), text_of(second, ".play")) == ("Play", "Pause")
 }
+
+type Key = p | t | s | r
+type Turns = List<(Bool, Key)> where it.size <= 8
+
+test "whichever tab last played is the only one whose clock may run" (turns: Turns) {
+  set_time_limit(120s)
+  tabs = [open_game(), open_game()]
+  tabs[0].press("p")
+  var running: Int? = 0
+  for (is_second, key) in turns {
+    number = if is_second { 1 } else { 0 }
+    effort = text_of(tabs[number], ".effort b")
+    tabs[number].press(key.name)
+    if key == :p {
+      running = if running == number { none } else { number }
+    } else if running != number and text_of(tabs[number], ".effort b") != effort {
+      running = none
+    }
+
+    wait(750ms)
+    for other, tab in tabs {
+      expect (text_of(tab, ".play") == "Pause") == (running == other)
+    }
+
+    expect text_of(tabs[0], ".effort b") == text_of(tabs[1], ".effort b")
+  }
+}
