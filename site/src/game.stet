@@ -22,8 +22,13 @@ const ticks_between_saves = 2 * ticks_per_hour
 // The clock stops twice a day, so that there's time to prepare for the sun and for the night.
 const stopping_hours = [waking_hour, 16]
 
-// `best` is the most chicks that a finished year has had.
-data Saved { year: Year? = none, best: Int = 0 }
+data Saved {
+  year: Year? = none,
+  // The most chicks that a finished year has had.
+  best: Int = 0,
+  // Other tabs hear of a save only if its text differs, so each one has a new number.
+  serial: u32 = 0,
+}
 
 Saved is Json
 
@@ -67,7 +72,7 @@ fn take_up(take other: Year) {
 
 fn save() {
   chicks = if @year.is_over() { @year.clutch.chick_count() } else { 0 }
-  @saved.set(Saved { year: @year, best: max(@best, chicks) })
+  @saved.set(Saved { year: @year, best: max(@best, chicks), serial: @saved.value.serial +% 1 })
 }
 
 pub fn toggle_clock() {

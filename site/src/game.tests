@@ -1,3 +1,4 @@
+import random
 import test_tabs { wait }
 import ./helpers { cover, open_game, open_game_at, play_for, play_to_next_stop, text_of }
 import ./rules/calendar { at }
@@ -82,25 +83,24 @@ test "Play in a second tab pauses the first, and goes on playing" {
   expect (text_of(first, ".play"), text_of(second, ".play")) == ("Play", "Pause")
 }
 
-type Key = p | t | s | r
-type Turns = List<(Bool, Key)> where it.size <= 8
-
-test "whichever tab last played is the only one whose clock may run" (turns: Turns) {
-  set_time_limit(120s)
+test "whichever tab last played is the only one whose clock may run" {
+  set_time_limit(5m)
+  var generator = random.new(each(0..3))
   tabs = [open_game(), open_game()]
-  tabs[0].press("p")
-  var running: Int? = 0
-  for (is_second, key) in turns {
-    number = if is_second { 1 } else { 0 }
+  var running: Int? = none
+
+  // That's too few ticks for the clock to stop by itself.
+  for _ in 0..50 {
+    (number, key) = (generator.below(2), ["p", "p", "t", "s", "r"][generator.below(5)])
     effort = text_of(tabs[number], ".effort b")
-    tabs[number].press(key.name)
-    if key == :p {
+    tabs[number].press(key)
+    if key == "p" {
       running = if running == number { none } else { number }
     } else if running != number and text_of(tabs[number], ".effort b") != effort {
       running = none
     }
 
-    wait(750ms)
+    wait(250ms)
     for other, tab in tabs {
       expect (text_of(tab, ".play") == "Pause") == (running == other)
     }
