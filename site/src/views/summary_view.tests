@@ -1,4 +1,5 @@
-import test_tabs { css }
+import json
+import test_tabs { BrowserTab, css }
 import ../helpers { open_game_at, play_for, play_to_next_stop, text_of }
 import ../rules/outlook { tended }
 import ../rules/weather { Climate }
@@ -51,4 +52,16 @@ test "a worse year leaves the best as it was" {
   expect tab.texts(css(".tally dd")).last() == "11"
   tab.click("Nest again")
   expect text_of(tab, ".when") == "Spring · Day 1 · 06:00"
+}
+
+fn saved_text(tab: BrowserTab) -> Text { tab.stored(:local, "mound") else "" }
+
+fn saved_best(tab: BrowserTab) -> Int { json.parse(saved_text(tab)).at("best").int() }
+
+test "the best score outlasts a saved year that's refused" {
+  tab = open_game_at(Year(Climate(1)), best: 11)
+  tab.store(:local, "mound", saved_text(tab).replace(`"depths":[2,`, `"depths":[3,`))
+  tab.reload()
+  tab.click("Test")
+  expect saved_best(tab) == 11
 }
