@@ -65,3 +65,30 @@ test "the best score outlasts a saved year that's refused" {
   tab.click("Test")
   expect saved_best(tab) == 11
 }
+
+// What may have become of the saved year by the time that the page is next opened.
+table Mishap | real: Str      | damaged: Str {
+  nothing    | `"year":`      | `"year":`
+  bad_value  | `"effort":120` | `"effort":121`
+  bad_type   | `"eggs":[]`    | `"eggs":7`
+  lost_field | `"readings":`  | `"heats":`
+  bad_rule   | `"now":36`     | `"now":37`
+}
+
+test "the best is that of all his finished years, whatever befalls the saved one" {
+  set_time_limit(120s)
+  (earlier, is_full) = each((11, false), (3, true))
+  mishap = each(Mishap.all)
+  best = max(earlier, 4)
+  tab = open_game_at(nearly_over(Year(Climate(1))), best: earlier)
+  tab.set_storage_full(is_full)
+  play_to_next_stop(tab)
+  expect tab.texts(css(".tally dd")).last() == "{best}"
+  tab.set_storage_full(false)
+  tab.click("Nest again")
+  expect saved_text(tab).contains(mishap.real)
+  tab.store(:local, "mound", saved_text(tab).replace(mishap.real, mishap.damaged))
+  tab.reload()
+  tab.click("Test")
+  expect saved_best(tab) == best
+}
