@@ -32,7 +32,14 @@ data Saved {
 
 Saved is Json
 
-live saved = storage.slot("mound", Saved {}, on.outside_change: follow_other_tab())
+// What can still be read of a save whose year is refused.
+data Salvage { best: Int }
+
+Salvage is Json
+
+const save_key = "mound"
+
+live saved = storage.slot(save_key, Saved {}, on.outside_change: follow_other_tab())
 pub live best = @saved.value.best
 
 pub var year = @saved.value.year else new_year()
@@ -72,7 +79,12 @@ fn take_up(take other: Year) {
 
 fn save() {
   chicks = if @year.is_over() { @year.clutch.chick_count() } else { 0 }
-  @saved.set(Saved { year: @year, best: max(@best, chicks), serial: @saved.value.serial +% 1 })
+  @saved.set(Saved { year: @year, best: max(earlier_best(), chicks), serial: @saved.value.serial +% 1 })
+}
+
+fn earlier_best() -> Int {
+  if not @saved.is_unreadable { return @best }
+  json.try_decode<Salvage>(Storage.get(:local, save_key) else "")?.best else 0
 }
 
 pub fn toggle_clock() {
