@@ -79,7 +79,11 @@ fn take_up(take other: Year) {
 
 fn save() {
   chicks = if @year.is_over() { @year.clutch.chick_count() } else { 0 }
-  @saved.set(Saved { year: @year, best: max(earlier_best(), chicks), serial: @saved.value.serial +% 1 })
+  @saved.set(Saved {
+    year: @year,
+    best: max(earlier_best(), chicks),
+    serial: @saved.value.serial +% 1,
+  })
 }
 
 fn earlier_best() -> Int {

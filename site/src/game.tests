@@ -108,3 +108,10 @@ test "whichever tab last played is the only one whose clock may run" {
     expect text_of(tabs[0], ".effort b") == text_of(tabs[1], ".effort b")
   }
 }
+
+test "the page says when a saved year has been refused" {
+  tab = open_game()
+  tab.store(:local, "mound", `{"year":{}}`)
+  tab.reload()
+  expect text_of(tab, ".notice") == "The saved year couldn’t be read, so a new one has begun."
+}
