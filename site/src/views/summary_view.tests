@@ -89,6 +89,9 @@ test "the best is that of all his finished years, whatever befalls the saved one
   expect saved_text(tab).contains(mishap.real)
   tab.store(:local, "mound", saved_text(tab).replace(mishap.real, mishap.damaged))
   tab.reload()
+
+  // He's told just when the year has been lost.
+  expect text_of(tab, ".notice").is_empty() == (mishap == :nothing)
   tab.click("Test")
   expect saved_best(tab) == best
 }
