@@ -36,7 +36,7 @@ show for the first two days of each season, and after that you can ask for them.
   With these numbers no egg is ever too late, since one that slow has died of its harm by then.
 - Every year has the same days of weather, shuffled within each season.
 - The game is saved in the browser. Tabs share it, and playing in one pauses the others. If it
-  fails the checks below, a new year begins, and the best score is kept.
+  fails the checks below, the page says so, a new year begins, and the best score is kept.
 
 The numbers were chosen for play, and aren't field data. A real egg takes about two months.
 

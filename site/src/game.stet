@@ -110,6 +110,12 @@ action announce(news: Text) {
   @notice = ""
 }
 
+task report_refused_save {
+  if @saved.is_unreadable {
+    announce("The saved year couldn’t be read, so a new one has begun.")
+  }
+}
+
 pub fn test_with_beak() {
   @year.test_with_beak() catch refusal { return announce(words.explain(refusal)) }
   @stage.errands.push(:probe)
