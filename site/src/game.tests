@@ -115,3 +115,14 @@ test "the page says when a saved year has been refused" {
   tab.reload()
   expect text_of(tab, ".notice") == "The saved year couldn’t be read, so a new one has begun."
 }
+
+test "a saved game with an impossible temperature isn't loaded" {
+  degrees = each("1e308", `"NaN"`)
+  tab = open_game()
+  tab.click("Test")
+  (before, cells) = (tab.stored(:local, "mound") else "").cut_text(`"degrees":[`)
+  other_cells = (cells else "").cut(',').1 else panic("the save has no temperatures")
+  tab.store(:local, "mound", before + `"degrees":[` + "{degrees},{other_cells}")
+  tab.reload()
+  expect text_of(tab, ".effort b") == "120"
+}
