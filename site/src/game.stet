@@ -5,6 +5,7 @@ import ./picture/aim { cells_per_kick }
 import ./picture/stage { Clod, Stage }
 import ./rules/calendar { is_daytime, strikes, ticks_per_hour, waking_hour }
 import ./rules/chores { Chore, cells_per_chore }
+import ./rules/ground { Cell }
 import ./rules/outlook { outlook }
 import ./rules/reading { Reading }
 import ./rules/sand { Move, Sand }
@@ -39,7 +40,9 @@ Salvage is Json
 
 const save_key = "mound"
 
-live saved = storage.slot(save_key, Saved {}, on.outside_change: follow_other_tab())
+live saved =
+  storage.slot(save_key, Saved {}, from_text: read_saved, on.outside_change: follow_other_tab())
+
 pub live best = @saved.value.best
 
 pub var year = @saved.value.year else new_year()
@@ -55,6 +58,15 @@ pub live expected = outlook(@year)
 
 // What he expected before this tick's digging, to show what difference that has made.
 pub var superseded: List<Reading>? = none
+
+fn read_saved(text: Str) -> Saved? {
+  // A reading can say how warm each cell of a loaded mound is.
+  claim if result is some(loaded) and loaded.year is some(resumed) {
+    every cell: Cell { -50.0 <= resumed.mound.heat.at(cell) <= 150.0 }
+  }
+
+  json.try_decode<Saved>(text)
+}
 
 fn new_year() -> Year { Year(Climate(Random.below(1_000_000))) }
 
