@@ -75,9 +75,10 @@ and stop where the page calls those and shows what they return.
 A saved game has to have 140 cells of sand, a visit for each of the hen's noons so far, whose verdict
 fits that noon's reading, and just one egg for each time that she laid. Each egg has to lie in a
 hollow, with growth and harm that fit its stage and its age. Play is proved to keep all of that.
+Every cell also has to be from −50° to 150°, which play is only tested to keep.
 
-It doesn't replay the year, so a careful forgery gets through. The cells' temperatures, the sand's
-slopes, the order of the weather and the best score are taken on trust.
+It doesn't replay the year, so a careful forgery gets through. The sand's slopes, the weather and the
+best score are taken on trust.
 
 ## What's only tested
 

@@ -65,7 +65,8 @@ fn read_saved(text: Str) -> Saved? {
     every cell: Cell { -50.0 <= resumed.mound.heat.at(cell) <= 150.0 }
   }
 
-  json.try_decode<Saved>(text)
+  found = try json.try_decode<Saved>(text)
+  if found.year is some(resumed) and not resumed.mound.heat.is_on_scale() { none } else { found }
 }
 
 fn new_year() -> Year { Year(Climate(Random.below(1_000_000))) }

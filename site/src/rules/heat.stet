@@ -59,6 +59,17 @@ pub fn Heat.of(degrees_at: fn(Cell) -> F64) -> Heat {
 
 pub fn Heat.at(self, cell: Cell) -> F64 { @degrees[index_of(cell)] }
 
+// Play stays far inside a reading's scale. That's only tested, so it can't be a claim of the type.
+pub fn Heat.is_on_scale(self) -> Bool {
+  claim result == every cell: Cell { -50.0 <= @at(cell) <= 150.0 }
+
+  for index in 0..cell_count {
+    if not (-50.0 <= @at(cell_at(index)) <= 150.0) { return false }
+  }
+
+  true
+}
+
 // A cell of sand takes its warmth with it.
 pub fn Heat.carry(edit self, from: Cell, to: Cell) {
   claim every cell: Cell {
