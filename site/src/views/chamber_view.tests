@@ -1,5 +1,5 @@
 import test_tabs { css }
-import ../helpers { hinted_button, open_game, open_game_at, play_for, text_of }
+import ../helpers { hinted_button, open_game, open_game_at, play_for, play_to_next_stop, text_of }
 import ../rules/calendar { at }
 import ../rules/outlook { tended }
 
@@ -34,4 +34,13 @@ test "the hints don't have him scrape and rake by turns until he's worn out" {
 
   expect pressed.has("Scrape off") and not pressed.has("Rake in")
   expect text_of(tab, ".effort b") != "0"
+}
+
+test "a hint that was asked for last year isn't given away in this one" {
+  tab = open_game_at(tended(1, until: at(3, 6)))
+  for button in ["Test", "Hint", "New year", "Abandon it", "Fast"] { tab.click(button) }
+  for _ in 0..4 { play_to_next_stop(tab) }
+  tab.click("Test")
+  expect text_of(tab, ".when") == "Spring · Day 3 · 06:00"
+  expect (text_of(tab, ".advice b"), text_of(tab, ".advice button")) == ("", "Hint")
 }
