@@ -126,3 +126,17 @@ test "a saved game with an impossible temperature isn't loaded" {
   tab.reload()
   expect text_of(tab, ".effort b") == "120"
 }
+
+test "nothing that was done in one year shows in another" {
+  set_time_limit(120s)
+  tab = open_game_at(tended(1, until: at(3, 6)))
+  tab.click("Test")
+  tab.click(each("Hint", "Test", "Scrape off", "Rake in", "Play"))
+  var other = tended(2, until: at(3, 6))
+  other.test_with_beak()
+  tab.store(:local, "mound", json.encode(Saved { year: other }))
+  wait(1s)
+  taken_up = tab.screen()
+  tab.reload()
+  expect taken_up == tab.screen()
+}
