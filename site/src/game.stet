@@ -51,6 +51,9 @@ pub var notice = ""
 pub var is_running = false
 pub var is_fast = false
 
+// The last day of this year on which a hint was asked for.
+pub var hinted_day: Int? = none
+
 // How much of the next tick has passed, from 0 to 1.
 pub var tick_share = 0.0
 
@@ -87,6 +90,7 @@ fn take_up(take other: Year) {
   @is_running = false
   @tick_share = 0.0
   @superseded = none
+  @hinted_day = none
   @notice = ""
 }
 
@@ -114,6 +118,8 @@ pub fn pause() {
 }
 
 pub fn toggle_speed() { @is_fast = not @is_fast }
+
+pub fn ask_for_hint() { @hinted_day = @year.day() }
 
 action announce(news: Text) {
   restart if running

@@ -7,7 +7,6 @@ import ../rules/outlook { at_next_visit }
 import ./degrees { Degrees }
 
 pub view ChamberView() {
-  var hinted_day = 0
   live counsel = advise(game.year, game.expected)
 
   <section class="panel chamber">
@@ -21,10 +20,10 @@ pub view ChamberView() {
       {@counsel.outlook}
       if @counsel.hint is some(hint) {
         " "
-        if is_teaching(game.year.day()) or @hinted_day == game.year.day() {
+        if is_teaching(game.year.day()) or game.hinted_day == game.year.day() {
           <b>{hint}</b>
         } else {
-          <button class="link" on.click={@hinted_day = game.year.day()}>"Hint"</button>
+          <button class="link" on.click={game.ask_for_hint()}>"Hint"</button>
         }
       }
     </p>
