@@ -75,3 +75,10 @@ test "Scrape off still bares the chamber after two clicks have dug a trench" {
   for _ in 0..8 { tab.click("Scrape off") }
   expect cover(tab) == 0
 }
+
+test "the keyboard can aim a kick" {
+  tab = open_game()
+  tab.focus("New year")
+  for key in ["tab", "left", "enter"] { tab.press(key) }
+  expect (cover(tab), text_of(tab, ".effort b")) == (3, "115")
+}
