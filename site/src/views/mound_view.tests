@@ -1,4 +1,6 @@
-import test_tabs { BrowserTab, css, wait }
+import json
+import random
+import test_tabs { BrowserTab, css, open_tab, wait }
 import ../helpers { color_at, cover, open_game, text_of }
 
 with test_tabs
@@ -81,4 +83,37 @@ test "the keyboard can aim a kick" {
   tab.focus("New year")
   for key in ["tab", "left", "enter"] { tab.press(key) }
   expect (cover(tab), text_of(tab, ".effort b")) == (3, "115")
+}
+
+fn saved_mound(tab: BrowserTab) -> Text {
+  json.parse(tab.stored(:local, "mound") else "").at("year").at("mound").json()
+}
+
+fn press_arrows(tab: BrowserTab, modifier: Str, steps: Int) {
+  for _ in 0..steps.abs() {
+    tab.press(modifier + (if steps < 0 { "left" } else { "right" }))
+  }
+}
+
+test "the keys can dig whatever clicks and drags can" {
+  set_time_limit(5m)
+  var generator = random.new(1)
+  (pointed, keyed) = (open_game(), open_tab("/", browser: "another"))
+  for from in [0, 40, 11, 12] + List.filled_by(6, _ => generator.below(41)) {
+    keyed.focus("New year")
+    for key in ["tab", "left"] { keyed.press(key) }
+    press_arrows(keyed, "", from - 20)
+    keyed.press("enter")
+    start = (24.0 * F64(from) + 12.0, 330.0)
+    drag(pointed, [start])
+    expect saved_mound(keyed) == saved_mound(pointed)
+
+    // The arrow's head stops at the edge.
+    to = (from + 2 + generator.below(38)) % 41
+    press_arrows(keyed, "shift+", -40)
+    press_arrows(keyed, "shift+", to)
+    keyed.press("enter")
+    drag(pointed, [start, (24.0 * F64(to) + 12.0, 330.0)])
+    expect saved_mound(keyed) == saved_mound(pointed)
+  }
 }
