@@ -15,7 +15,8 @@ It's written in Stet, whose pages are experimental. It has only been tried in Ch
 
 - **Test** (T) with his beak. For six hours you see the mound's heat, and a line of the next 24.
 - **Scrape off** (S) or **Rake in** (R) ten cells of sand, and watch that line bend. For finer work,
-  click the sand or drag across it, which kicks five cells.
+  click the sand or drag across it, which kicks five cells. Or tab to the picture, choose the sand
+  with ← and →, hold Shift to choose where it goes, and press Enter.
 - **Play** (P), fast if you like (F). The clock stops at 06:00 and 16:00, and he can work while it's
   stopped.
 

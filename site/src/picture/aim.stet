@@ -1,4 +1,4 @@
-// What a press or a drag on the picture asks him to do.
+// What a press, a drag or a key on the picture asks him to do.
 import ../rules/ground { Cell, ground_rows, pit_reach }
 import ../rules/sand { Column, Move, Sand, column_count, middle }
 import ./layout { Point, cell_height, column_at, ground_y }
@@ -24,9 +24,8 @@ fn Gesture.is_long(self) -> Bool { (@end.x - @start.x).abs() > slack }
 
 pub fn Gesture.aim(self, sand: Sand) -> Aim? {
   from = column_at(@start.x)
-  is_on_mound = (from - middle).abs() < pit_reach[ground_rows - 1]
   if @start.y > ground_y {
-    return if is_on_mound and not @has_dragged { :probe } else { none }
+    return if is_on_mound(from) and not @has_dragged { :probe } else { none }
   }
 
   if @start.y < ground_y - cell_height * F64(sand.depth(from)) - slack { return none }
@@ -34,6 +33,23 @@ pub fn Gesture.aim(self, sand: Sand) -> Aim? {
 
   // Dragging back to the start is how to change your mind.
   if @has_dragged { return none }
+  :kick(usual_kick(from))
+}
+
+fn is_on_mound(column: Column) -> Bool { (column - middle).abs() < pit_reach[ground_rows - 1] }
+
+// Unless he's told where, he kicks sand off the mound, or else onto it.
+fn usual_kick(from: Column) -> Move {
   apron = if from < middle { 4 } else { column_count - 5 }
-  :kick(Move { from, to: if is_on_mound { apron } else { middle } })
+  Move { from, to: if is_on_mound(from) { apron } else { middle } }
+}
+
+// The kick that's aimed after an arrow key. The first press starts at the middle.
+pub fn after_arrow(aimed: Move?, step: Int, moves_target: Bool) -> Move {
+  kick = aimed else return usual_kick(middle)
+  if moves_target {
+    return Move { ..kick, to: Column.of(kick.to + step) else kick.to }
+  }
+
+  usual_kick(Column.of(kick.from + step) else kick.from)
 }

@@ -27,7 +27,11 @@ pub view HelpView(on.close) {
       <li>
         <b>"Dig where you like. "</b>
         "Use the buttons, or drag from any sand to where he should kick it. Each cell costs one "
-        "effort, and takes its warmth with it."
+        "effort, and takes its warmth with it. "
+        <span class="wide-only">
+          "Or tab to the picture, choose the sand with ← and →, hold Shift to choose where it "
+          "goes, and press Enter."
+        </span>
       </li>
       <li>
         <b>"Take your time. "</b>

@@ -1,2 +1,3 @@
 canvas { display: block; width: 100%; aspect-ratio: 984 / 500; touch-action: pan-y; user-select: none; }
 .aiming { cursor: pointer; }
+canvas:focus-visible { outline: 3px solid var(--sand); outline-offset: -3px; }

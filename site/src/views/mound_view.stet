@@ -1,16 +1,24 @@
-// The canvas on which the mound is drawn, and dug with the pointer.
+// The canvas on which the mound is drawn, and dug with the pointer or the keys.
 import browser
 import ../game
-import ../picture/aim { Gesture }
+import ../picture/aim { Aim, Gesture, after_arrow }
 import ../picture/layout { Point }
 import ../picture/scene { Easel }
+import ../rules/sand { Move }
 
 var gesture: Gesture? = none
 
 // Only the pointer that began a gesture can move it or end it.
 var held_by: Int? = none
 
-live aim = @gesture?.aim(game.year.mound.sand)
+// The kick that the keys have aimed. It gives way as soon as the pointer is used.
+var keyed_kick: Move? = none
+
+live aim: Aim? = if @keyed_kick is some(move) {
+  :kick(move)
+} else {
+  @gesture?.aim(game.year.mound.sand)
+}
 
 fn paint(canvas: HTMLCanvasElement) {
   var easel: Easel? = none
@@ -29,12 +37,14 @@ fn point_of(event: PointerEvent) -> Point {
 
 fn press(event: PointerEvent) {
   if event.button != 0 or (@held_by is some(id) and id != event.id) { return }
+  @keyed_kick = none
   @held_by = event.id
   @gesture = Gesture(point_of(event))
 }
 
 fn follow(event: PointerEvent) {
   if @held_by is none and not event.touch {
+    @keyed_kick = none
     @gesture = Gesture(point_of(event))
   } else if @held_by == event.id {
     if edit @gesture is some(dragged) { dragged.drag_to(point_of(event)) }
@@ -58,10 +68,23 @@ fn forget(event: PointerEvent) {
   @gesture = none
 }
 
+fn press_key(event: KeyEvent) {
+  if @held_by is not none or event.ctrl or event.alt or event.meta { return }
+  match event.key {
+    "ArrowLeft" => @keyed_kick = after_arrow(@keyed_kick, -1, event.shift)
+    "ArrowRight" => @keyed_kick = after_arrow(@keyed_kick, 1, event.shift)
+    "Enter" => if @keyed_kick is some(move) and not event.repeat { game.kick(move) }
+    else => return
+  }
+
+  event.prevent_default()
+}
+
 pub view MoundView() {
   <canvas
     role="img"
     aria-label="The mound in cross section, with sand {game.year.mound.cover()} deep over the chamber"
+    tabindex="0"
     class.aiming={@aim is not none}
     on.mount={await paint(element)}
     on.pointerdown={press(event)}
@@ -69,5 +92,7 @@ pub view MoundView() {
     on.pointerup={release(event)}
     on.pointercancel={forget(event)}
     on.pointerleave={forget(event)}
+    on.keydown={press_key(event)}
+    on.blur={@keyed_kick = none}
   ></canvas>
 }

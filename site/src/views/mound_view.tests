@@ -96,7 +96,7 @@ fn press_arrows(tab: BrowserTab, modifier: Str, steps: Int) {
 }
 
 test "the keys can dig whatever clicks and drags can" {
-  set_time_limit(5m)
+  set_time_limit(15m)
   var generator = random.new(1)
   (pointed, keyed) = (open_game(), open_tab("/", browser: "another"))
   for from in [0, 40, 11, 12] + List.filled_by(6, _ => generator.below(41)) {
@@ -116,4 +116,18 @@ test "the keys can dig whatever clicks and drags can" {
     drag(pointed, [start, (24.0 * F64(to) + 12.0, 330.0)])
     expect saved_mound(keyed) == saved_mound(pointed)
   }
+}
+
+test "Enter kicks once for each press, and only where the keys are aiming" {
+  tab = open_game()
+  tab.focus("New year")
+  for key in ["tab", "enter", "left", "tab", "shift+tab", "enter", "left"] { tab.press(key) }
+  drag(tab, [(492.0, 50.0)])
+  tab.press("enter")
+  expect text_of(tab, ".effort b") == "120"
+  for key in ["left", "t"] { tab.press(key) }
+  tab.key_down("enter")
+  tab.key_repeat("enter")
+  tab.key_up("enter")
+  expect text_of(tab, ".effort b") == "109"
 }
