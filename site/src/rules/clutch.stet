@@ -73,7 +73,12 @@ pub fn is_visiting_time(now: Tick) -> Bool {
   strikes(now, visiting_hour) and day_of(now) <= last_laying_day
 }
 
-pub fn Clutch.chick_count(self) -> Int { @eggs.count(egg => egg.stage == :away) }
+pub fn Clutch.chick_count(self) -> Int {
+  // Every egg counts toward the score, unless it's lost or still under the sand.
+  claim result + @eggs.count(egg => egg.stage is :growing | :digging(_) | :lost(_)) == @eggs.size
+
+  @eggs.count(egg => egg.stage == :away)
+}
 
 pub spec fn Clutch.has_room(self) -> Bool {
   any hollow in hollows {

@@ -92,6 +92,13 @@ pub fn growth_rate(reading: Reading) -> Int {
   min(reading - coolest_growing, warmest_growing - reading).clamp(0, full_rate)
 }
 
+// The further an egg is from the ideal range, the more slowly it grows.
+pub proof fn slows_outside_the_range(nearer: Reading, further: Reading) {
+  claim if 260 <= further < nearer <= 320 or 360 <= nearer < further <= 420 {
+    growth_rate(further) < growth_rate(nearer)
+  }
+}
+
 pub fn harm_rate(reading: Reading) -> Int {
   claim result >= 0 and (result == 0) == (300 <= reading <= 380)
   claim if reading < 300 { result == 300 - reading }

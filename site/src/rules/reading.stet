@@ -9,11 +9,12 @@ pub fn reading_of(degrees: F64) -> Reading {
   (degrees * 10.0).round().to_int_clamped(-500, 1500)
 }
 
-// A reading is the nearest tenth of a degree, or else the nearer end of the scale.
+// A reading is the nearest tenth of a degree, or else the nearer end of the scale. What isn't a
+// number reads as the coldest, so that the hen can't take it for a good chamber.
 pub spec fn is_reading_of(degrees: F64, reading: Reading) -> Bool {
-  if degrees < -50.0 { return reading == -500 }
+  if degrees.is_nan() or degrees < -50.0 { return reading == -500 }
   if degrees > 150.0 { return reading == 1500 }
-  degrees.is_nan() or (F64(reading) - degrees * 10.0).abs() <= 0.500001
+  (F64(reading) - degrees * 10.0).abs() <= 0.500001
 }
 
 pub fn show_degrees(reading: Reading) -> Text { "{(F64(reading) / 10.0).to_fixed(1)}°" }

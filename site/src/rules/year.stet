@@ -65,6 +65,9 @@ pub type Year {
 pub Year is Json
 
 pub fn Year.new(climate: Climate) -> Year {
+  // It begins at 06:00 on day 1, with a whole day's effort and no eggs.
+  claim result.now == 36 and result.effort == 120 and result.clutch.eggs.is_empty()
+
   mound = Mound()
   Year {
     climate,
@@ -206,6 +209,9 @@ pub fn Year.pass_tick(edit self) {
         @mound.top(egg.cell.column).row,
       )
   }
+
+  // The chart's record gains the chamber's reading, and its past is never rewritten.
+  claim if not old @is_over() { @readings == old @readings + [@mound.chamber()] }
 
   // His effort only comes back at dawn, and then all of it does.
   claim @effort == old @effort or strikes(@now, 6)
