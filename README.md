@@ -11,6 +11,16 @@ It's written in Stet, whose pages are experimental. It has only been tried in Ch
     stet prove
     stet release        # writes the site to site/dist
 
+## Questions for the owner
+
+- The summary's "Too late" is always 0, since no egg lives until the deadline. Should the row go, or
+  the deadline come sooner?
+- A drag that goes less than about two columns sideways counts as a click, since a finger isn't exact.
+  So a drag to the next column throws the sand far away, as its arrow shows. Should a mouse be taken
+  more literally?
+- A save with forged slopes, weather or best score is loaded, and plays on. Should it be refused?
+- Nobody has shown that 18 chicks are possible, though the summary has praise for it. Must they be?
+
 ## How to play
 
 - **Test** (T) with his beak. For six hours you see the mound's heat, and a line of the next 24.
@@ -26,7 +36,8 @@ show for the first two days of each season, and after that you can ask for them.
 ## The rules
 
 - He has 120 effort a day, and sleeps from 20:00 to 06:00. A cell costs 1, and a test costs 6.
-- There are 140 cells of loose sand. The sand that's packed round the eggs can't be dug.
+- There are 140 cells of loose sand. The sand that's packed round the eggs can't be dug. Rake in
+  stops when the mound's flat top is eight cells deep, though kicks can heap it higher.
 - The hen tests the heart of the chamber at noon on days 1 to 18. She lays if it reads from 32.0° to
   36.0° Celsius, and one of its seven hollows is free.
 - An egg hatches after four days in that range, and grows more slowly outside it. Above 38° or below
@@ -53,11 +64,12 @@ and stop where the page calls those and shows what they return.
   She does lay one egg then, if there's room. It lies in a hollow, with no growth and no harm, and no
   two growing eggs share a place.
 - **Each egg grows, and is harmed, by the reading of its own cell.** It grows at the full rate exactly
-  when that's from 32.0° to 36.0°, and is harmed by as much as it's above 38.0° or below 30.0°. Harm
-  never heals. An egg dies as soon as its harm is fatal, and otherwise hatches as soon as it's fully
-  grown. Neither happens any sooner.
+  when that's from 32.0° to 36.0°, and ever more slowly out to 26° and 42°, where it stops. It's
+  harmed by as much as it's above 38.0° or below 30.0°. Harm never heals. An egg dies as soon as its
+  harm is fatal, and otherwise hatches as soon as it's fully grown. Neither happens any sooner.
 - **Each chick digs its own way out.** It starts in its hollow, climbs one cell each half hour, and
-  walks free on the half hour when there's no sand above it. It's never lost.
+  walks free on the half hour when there's no sand above it. It's never lost, and the score is the
+  number that have walked free.
 - **Every egg has hatched or died before dusk on day 24.** The year is over exactly when dusk on day
   18 has come and no living egg or chick is left in the mound, which is by 01:30 on day 25.
 - A kick costs 1 effort and a test costs 6. Each is accepted exactly when the year isn't over, it's
@@ -65,11 +77,14 @@ and stop where the page calls those and shows what they return.
   that's refused changes nothing. Effort comes back at dawn, in full, and at no other time.
 - A kick at another column does move sand if there's some to kick and room for it, unless it's up a
   slope of one in one or more. It goes as it was aimed, unless a wall caves in or the cell rolls.
+- A year begins at 06:00 on day 1, with full effort and no eggs. Each tick adds the chamber's reading
+  to its record, and changes no earlier one.
 - A kick, a test and a tick always finish, and never panic.
 - The helpers that those claims use are proved too. Each cell has a temperature of its own, a reading
   is that to the nearest tenth of a degree from −50° to 150°, and daytime is from 06:00 to 20:00.
 - When two cells exchange heat, the warmer never gains, and one gains what the other loses. That's
-  apart from rounding, and for amounts up to 1,000°. The rest of the heat is only tested.
+  apart from rounding, and for amounts up to 1,000°. The rest of the heat is only tested, including
+  that a tick makes it flow at all.
 
 ## What's checked when a game is loaded
 
@@ -90,7 +105,9 @@ best score are taken on trust.
   the sun in summer, and can be raked in during autumn.
 - The weather, the leaves, where the buttons and drags aim, which kicks up a steep slope are refused,
   and that digging leaves no wall too high to stand.
-- That the outlook is exactly what then happens.
+- That after random digging, Scrape off still bares the chamber and Rake in still covers it.
+- That a test lasts six hours, that the outlook is exactly what then happens, and that each hint
+  brings the peak or the low that it's about nearer its range.
 - The balance, by scripted play. On seeds 0 to 199, following the hints at 06:00 and 16:00 raises from
   13 to 17 chicks, with a median of 16. Doing nothing raises from 0 to 10, with a median of 3. Those
   aren't limits: one run of 2,000 seeds gave from 11 to 17, and from 0 to 12. Nobody has shown that 18
