@@ -11,16 +11,6 @@ It's written in Stet, whose pages are experimental. It has only been tried in Ch
     stet prove
     stet release        # writes the site to site/dist
 
-## Questions for the owner
-
-- The summary's "Too late" is always 0, since no egg lives until the deadline. Should the row go, or
-  the deadline come sooner?
-- A drag that goes less than about two columns sideways counts as a click, since a finger isn't exact.
-  So a drag to the next column throws the sand far away, as its arrow shows. Should a mouse be taken
-  more literally?
-- A save with forged slopes, weather or best score is loaded, and plays on. Should it be refused?
-- Nobody has shown that 18 chicks are possible, though the summary has praise for it. Must they be?
-
 ## How to play
 
 - **Test** (T) with his beak. For six hours you see the mound's heat, and a line of the next 24.
@@ -94,7 +84,7 @@ hollow, with growth and harm that fit its stage and its age. Play is proved to k
 Every cell also has to be from −50° to 150°, which play is only tested to keep.
 
 It doesn't replay the year, so a careful forgery gets through. The sand's slopes, the weather and the
-best score are taken on trust.
+best score are taken on trust: a save that forges them is loaded, and plays on.
 
 ## What's only tested
 
@@ -110,8 +100,8 @@ best score are taken on trust.
   brings the peak or the low that it's about nearer its range.
 - The balance, by scripted play. On seeds 0 to 199, following the hints at 06:00 and 16:00 raises from
   13 to 17 chicks, with a median of 16. Doing nothing raises from 0 to 10, with a median of 3. Those
-  aren't limits: one run of 2,000 seeds gave from 11 to 17, and from 0 to 12. Nobody has shown that 18
-  is possible.
+  aren't limits: one run of 2,000 seeds gave from 11 to 17, and from 0 to 12. The summary has praise
+  for 18, which needn't be possible.
 - The page: its figures, chart and summary, a few of the canvas's pixels, the buttons, keys, drags
   and interrupted touches, saving, two tabs, and a whole year played by its hints.
 
