@@ -33,9 +33,7 @@ show for the first two days of each season, and after that you can ask for them.
 - An egg hatches after four days in that range, and grows more slowly outside it. Above 38° or below
   30° it's harmed for good, and a day at one degree beyond those kills it.
 - A chick counts once it has climbed to the surface. The sand closes behind it.
-- The year ends when the hen has finished and no egg or chick is left in the mound. Eggs that haven't
-  hatched by dusk on day 24 are too late, though the year waits for any chick that's on its way up.
-  With these numbers no egg is ever too late, since one that slow has died of its harm by then.
+- The year ends when the hen has finished and no egg or chick is left in the mound.
 - Every year has the same days of weather, shuffled within each season.
 - The game is saved in the browser. Tabs share it, and playing in one pauses the others. If it
   fails the checks below, the page says so, a new year begins, and the best score is kept.
