@@ -32,3 +32,16 @@ test "no digging loses a cell, or leaves a wall that couldn't stand" (drags: Lis
     expect (sand.depths[column] - sand.depths[column - 1]).abs() <= 2
   }
 }
+
+test "a kick stops before a cell would go the wrong way" {
+  // The second cell would cave in from 21, and roll back to 20.
+  expect after([Move { from: 20, to: 21 }]).settle(Move { from: 20, to: 21 }) is none
+
+  // These would roll back past the column that they left.
+  expect Sand().settle(Move { from: 13, to: 14 }) is none
+  expect Sand().settle(Move { from: 27, to: 26 }) is none
+}
+
+test "a cell may cave in from where he aims, if it then rolls on the same way" {
+  expect after([Move { from: 5, to: 6 }]).settle(Move { from: 5, to: 6 }) == Move { from: 6, to: 7 }
+}
