@@ -45,3 +45,28 @@ test "a kick stops before a cell would go the wrong way" {
 test "a cell may cave in from where he aims, if it then rolls on the same way" {
   expect after([Move { from: 5, to: 6 }]).settle(Move { from: 5, to: 6 }) == Move { from: 6, to: 7 }
 }
+
+// Goes from column to column while there's a step to take, and tries the inner side first.
+fn end_of_slope(depths: [Depth], column: Int, is_step: fn(Int) -> Bool) -> Int {
+  for side in if column < 20 { [column + 1, column - 1] } else { [column - 1, column + 1] } {
+    if 0 <= side <= 40 and is_step(depths[side] - depths[column]) {
+      return end_of_slope(depths, side, is_step)
+    }
+  }
+
+  column
+}
+
+test "every kick caves in and rolls, unless that would go against its aim" (drags: List<Move>) {
+  sand = after(drags.flat_map(kick => List.filled(5, kick)))
+  for dug in 0..41 {
+    from = end_of_slope(sand.depths, dug, rise => rise >= 2)
+    for target in 0..41 {
+      to = end_of_slope(sand.depths, target, rise => rise < 0)
+      can_move = from != to and sand.depths[from] > 0 and sand.depths[to] < 12
+      is_backward = (to - from) * (target - dug) < 0
+      expected: Move? = if can_move and not is_backward { Move { from, to } } else { none }
+      expect sand.settle(Move { from: dug, to: target }) == expected
+    }
+  }
+}

@@ -141,6 +141,10 @@ pub fn Year.kick(edit self, kick: Move) -> Move {
     old @mound.sand.settle(kick) == result and is_shifted(old @mound, @mound, result)
   }
 
+  // No cell goes against the way that it was aimed.
+  claim if succeeds and kick.from < kick.to { result.from < result.to }
+  claim if succeeds and kick.from > kick.to { result.from > result.to }
+
   claim if fails { identical(self, old self) }
   claim if succeeds { is_daytime(@now) and @effort == old @effort - 1 }
   claim if succeeds {
