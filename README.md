@@ -28,6 +28,8 @@ show for the first two days of each season, and after that you can ask for them.
 - He has 120 effort a day, and sleeps from 20:00 to 06:00. A cell costs 1, and a test costs 6.
 - There are 140 cells of loose sand. The sand that's packed round the eggs can't be dug. Rake in
   stops when the mound's flat top is eight cells deep, though kicks can heap it higher.
+- A kick stops, at no further cost, before any cell that would come to rest on the wrong side of the
+  column that it leaves. One that's aimed at its own column has no wrong side.
 - The hen tests the heart of the chamber at noon on days 1 to 18. She lays if it reads from 32.0° to
   36.0° Celsius, and one of its seven hollows is free.
 - An egg hatches after four days in that range, and grows more slowly outside it. Above 38° or below
@@ -65,6 +67,7 @@ and stop where the page calls those and shows what they return.
   that's refused changes nothing. Effort comes back at dawn, in full, and at no other time.
 - A kick at another column does move sand if there's some to kick and room for it, unless it's up a
   slope of one in one or more. It goes as it was aimed, unless a wall caves in or the cell rolls.
+- **No kick moves a cell against the way that it was aimed,** even when it caves in or rolls.
 - A year begins at 06:00 on day 1, with full effort and no eggs. Each tick adds the chamber's reading
   to its record, and changes no earlier one.
 - A kick, a test and a tick always finish, and never panic.

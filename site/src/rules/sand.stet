@@ -18,6 +18,11 @@ pub type Depth = Int where 0 <= it <= max_depth
 
 pub data Move { from: Column, to: Column }
 
+// A kick at its own column is aimed neither way, so nothing opposes it.
+fn Move.opposes(self, kick: Move) -> Bool {
+  (kick.from < kick.to and @to < @from) or (kick.to < kick.from and @from < @to)
+}
+
 pub type Sand { pub readonly depths: List<Depth> }
   claim @depths.size == column_count
   // No cell of sand is ever created or lost.
@@ -65,8 +70,12 @@ spec fn Sand.steepness(self, from: Column, to: Column) -> Int {
   @depths[to] - @depths[from] - (to - from).abs()
 }
 
+spec fn is_between(column: Column, one_end: Column, other_end: Column) -> Bool {
+  one_end <= column <= other_end or other_end <= column <= one_end
+}
+
 // What a kick really does, once walls have caved in and the loose cell has stopped rolling. It's
-// none if there's no sand to kick, or if the cell would end up where it began.
+// none if there's no sand to kick, or if the cell would end up where it began or go the wrong way.
 pub fn Sand.settle(self, kick: Move) -> Move? {
   claim if result is some(move) { @allows(move) }
 
@@ -88,7 +97,7 @@ pub fn Sand.settle(self, kick: Move) -> Move? {
   }
 
   settled = Move { from: @caving_into(kick.from), to: @rolling_from(kick.to) }
-  if @allows(settled) { settled } else { none }
+  if @allows(settled) and not settled.opposes(kick) { settled } else { none }
 }
 
 // Whether a cell can be dug from this very column.
@@ -105,6 +114,9 @@ pub fn Sand.can_hold(self, column: Column) -> Bool {
 fn Sand.caving_into(self, dug: Column) -> Column {
   claim @is_firm(result) and @steepness(dug, result) >= 0
   claim if @is_firm(dug) { result == dug }
+  claim every passed: Column {
+    not is_between(passed, dug, result) or @steepness(dug, passed) >= 0
+  }
 
   var column = dug
   loop {
@@ -119,6 +131,9 @@ fn Sand.caving_into(self, dug: Column) -> Column {
 fn Sand.rolling_from(self, dropped: Column) -> Column {
   claim @is_resting_place(result) and @steepness(result, dropped) >= 0
   claim if @is_resting_place(dropped) { result == dropped }
+  claim every passed: Column {
+    not is_between(passed, dropped, result) or @steepness(passed, dropped) >= 0
+  }
 
   var column = dropped
   loop {
