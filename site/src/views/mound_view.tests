@@ -1,7 +1,10 @@
 import json
 import random
 import test_tabs { BrowserTab, css, open_tab, wait }
-import ../helpers { color_at, cover, open_game, text_of }
+import ../helpers { color_at, cover, open_game, open_game_at, text_of }
+import ../rules/sand { Sand }
+import ../rules/weather { Climate }
+import ../rules/year { Year }
 
 with test_tabs
 
@@ -130,4 +133,44 @@ test "Enter kicks once for each press, and only where the keys are aiming" {
   tab.key_repeat("enter")
   tab.key_up("enter")
   expect text_of(tab, ".effort b") == "109"
+}
+
+// The middle of a column, just above the ground. Columns count from 0.
+fn foot_of(column: Int) -> (F64, F64) { (24.0 * F64(column) + 12.0, 330.0) }
+
+// Each column that isn't as it began, and its depth.
+fn dug(tab: BrowserTab) -> List<(Int, Int)> {
+  sand = json.decode<Sand>(json.parse(saved_mound(tab)).at("sand").json())
+  List
+    .filled_by(41, column => (column, Int(sand.depth(column))))
+    .filter(((column, depth)) => depth != Sand().depth(column))
+}
+
+test "a mouse drag to the next column is a small touch" {
+  tab = open_game()
+  for _ in 0..2 {
+    drag(tab, [foot_of(20), foot_of(21)])
+    expect dug(tab) == [(20, 5), (21, 7)] and text_of(tab, ".effort b") == "119"
+  }
+}
+
+test "a mouse that slips over a column's edge clicks, and so does a finger that slides a column" {
+  tab = open_game()
+  if each(true, false) {
+    drag(tab, [(502.0, 330.0), (508.0, 330.0)])
+  } else {
+    scale = tab.bounding_box(css("canvas")).width / 984.0
+    tab.finger_down(css("canvas"), 492.0 * scale, 330.0 * scale)
+    tab.finger_move(css("canvas"), 516.0 * scale, 330.0 * scale)
+    tab.finger_up()
+  }
+
+  expect dug(tab) == [(19, 5), (20, 3), (21, 5), (34, 3), (35, 3), (36, 4), (37, 3)]
+  expect text_of(tab, ".effort b") == "115"
+}
+
+test "a mouse that goes to the next column and back does nothing" {
+  tab = open_game_at(Year(Climate(1)))
+  drag(tab, [foot_of(20), foot_of(21), foot_of(20)])
+  expect dug(tab) == [] and text_of(tab, ".effort b") == "120"
 }
