@@ -10,3 +10,25 @@ expect aim_of([(492.0, 230.0), (5000.0, -80.0)]) == :kick(Move { from: 20, to: 4
 expect aim_of([(492.0, 230.0), (800.0, 230.0), (495.0, 230.0)]) is none
 expect aim_of([(492.0, 380.0)]) == :probe
 expect aim_of([(492.0, 50.0)]) is none and aim_of([(50.0, 450.0)]) is none
+
+type Slide = Int where -60 <= it <= 60
+type Slides = List<Slide> where it.size <= 4
+
+// A pointer that's off the side of the picture is over the last column on that side.
+fn column_under(x: Int) -> Column { x.floor_div(24).clamp(0, 40) }
+
+test "wherever a press begins and goes, it's a click, a drag or nothing" (slides: Slides) {
+  for start in 0..984 {
+    path: List<Int> = [start] + slides.map(slide => start + slide)
+    dragging = path.map(x => column_under(x) != column_under(start) and (x - start).abs() >= 12)
+    expected: Aim? = if dragging.last() == true {
+      :kick(Move { from: column_under(start), to: column_under(path[slides.size]) })
+    } else if dragging.has(true) {
+      none
+    } else {
+      aim_of([(F64(start), 330.0)])
+    }
+
+    expect aim_of(path.map(x => (F64(x), 330.0))) == expected
+  }
+}
