@@ -28,6 +28,10 @@ show for the first two days of each season, and after that you can ask for them.
 - He has 120 effort a day, and sleeps from 20:00 to 06:00. A cell costs 1, and a test costs 6.
 - There are 140 cells of loose sand. The sand that's packed round the eggs can't be dug. Rake in
   stops when the mound's flat top is eight cells deep, though kicks can heap it higher.
+- With a mouse, a press is a drag while the pointer is over another column, and at least half a
+  column sideways from where it was pressed. Off the side of the picture counts as the last column.
+  A finger or a pen has to go nearly two columns. A press that never gets that far is a click, and
+  one that does and then comes back does nothing.
 - A kick stops, at no further cost, before any cell that would come to rest on the wrong side of the
   column that it leaves. One that's aimed at its own column has no wrong side.
 - The hen tests the heart of the chamber at noon on days 1 to 18. She lays if it reads from 32.0° to

@@ -1,26 +1,33 @@
 // What a press, a drag or a key on the picture asks him to do.
 import ../rules/ground { Cell, ground_rows, pit_reach }
 import ../rules/sand { Column, Move, Sand, column_count, middle }
-import ./layout { Point, cell_height, column_at, ground_y }
+import ./layout { Point, cell_height, cell_width, column_at, ground_y }
 
 pub const cells_per_kick = 5
 
-// A press this far above the sand still counts, since a finger isn't exact.
+// A finger isn't exact. So a press this far above the sand still counts, and a finger that slides
+// this far still clicks.
 const slack = 40.0
 
 pub type Aim = probe | kick(Move)
 
 // `start` is where the pointer was pressed, or just where it is if it's only hovering.
-pub data Gesture { start: Point, end: Point, has_dragged: Bool = false }
+pub data Gesture { start: Point, end: Point, is_mouse: Bool, has_dragged: Bool = false }
 
-pub fn Gesture.new(point: Point) -> Gesture { Gesture { start: point, end: point } }
+pub fn Gesture.new(point: Point, is_mouse: Bool) -> Gesture {
+  Gesture { start: point, end: point, is_mouse }
+}
 
 pub fn Gesture.drag_to(edit self, point: Point) {
   @end = point
   if @is_long() { @has_dragged = true }
 }
 
-fn Gesture.is_long(self) -> Bool { (@end.x - @start.x).abs() > slack }
+fn Gesture.is_long(self) -> Bool {
+  sideways = (@end.x - @start.x).abs()
+  if not @is_mouse { return sideways > slack }
+  sideways >= cell_width / 2.0 and column_at(@end.x) != column_at(@start.x)
+}
 
 pub fn Gesture.aim(self, sand: Sand) -> Aim? {
   from = column_at(@start.x)

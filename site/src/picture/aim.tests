@@ -1,5 +1,5 @@
-fn aim_of(points: [(F64, F64)]) -> Aim? {
-  var gesture = Gesture(Point { x: points[0].0, y: points[0].1 })
+fn aim_of(points: [(F64, F64)], is_mouse: Bool = true) -> Aim? {
+  var gesture = Gesture(Point { x: points[0].0, y: points[0].1 }, is_mouse)
   for (x, y) in points { gesture.drag_to(Point { x, y }) }
   gesture.aim(Sand())
 }
@@ -17,10 +17,21 @@ type Slides = List<Slide> where it.size <= 4
 // A pointer that's off the side of the picture is over the last column on that side.
 fn column_under(x: Int) -> Column { x.floor_div(24).clamp(0, 40) }
 
-test "wherever a press begins and goes, it's a click, a drag or nothing" (slides: Slides) {
+fn is_drag(start: Int, x: Int, is_mouse: Bool) -> Bool {
+  if is_mouse {
+    column_under(x) != column_under(start) and (x - start).abs() >= 12
+  } else {
+    (x - start).abs() > 40
+  }
+}
+
+test "wherever a press begins and goes, it's a click, a drag or nothing" (
+  slides: Slides,
+  is_mouse: Bool,
+) {
   for start in 0..984 {
     path: List<Int> = [start] + slides.map(slide => start + slide)
-    dragging = path.map(x => column_under(x) != column_under(start) and (x - start).abs() >= 12)
+    dragging = path.map(x => is_drag(start, x, is_mouse))
     expected: Aim? = if dragging.last() == true {
       :kick(Move { from: column_under(start), to: column_under(path[slides.size]) })
     } else if dragging.has(true) {
@@ -29,6 +40,6 @@ test "wherever a press begins and goes, it's a click, a drag or nothing" (slides
       aim_of([(F64(start), 330.0)])
     }
 
-    expect aim_of(path.map(x => (F64(x), 330.0))) == expected
+    expect aim_of(path.map(x => (F64(x), 330.0)), is_mouse) == expected
   }
 }

@@ -35,17 +35,21 @@ fn point_of(event: PointerEvent) -> Point {
   Point { x: event.x * scale, y: event.y * scale }
 }
 
+fn gesture_at(event: PointerEvent) -> Gesture {
+  Gesture(point_of(event), is_mouse: not event.touch and not event.pen)
+}
+
 fn press(event: PointerEvent) {
   if event.button != 0 or (@held_by is some(id) and id != event.id) { return }
   @keyed_kick = none
   @held_by = event.id
-  @gesture = Gesture(point_of(event))
+  @gesture = gesture_at(event)
 }
 
 fn follow(event: PointerEvent) {
   if @held_by is none and not event.touch {
     @keyed_kick = none
-    @gesture = Gesture(point_of(event))
+    @gesture = gesture_at(event)
   } else if @held_by == event.id {
     if edit @gesture is some(dragged) { dragged.drag_to(point_of(event)) }
   }
