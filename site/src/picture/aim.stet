@@ -1,6 +1,8 @@
 // What a press, a drag or a key on the picture asks him to do.
 import ../rules/ground { Cell, ground_rows, pit_reach }
+import ../rules/reading { show_degrees }
 import ../rules/sand { Column, Move, Sand, column_count, middle }
+import ../rules/year { Year }
 import ./layout { Point, cell_height, cell_width, column_at, ground_y }
 
 pub const cells_per_kick = 5
@@ -10,6 +12,18 @@ pub const cells_per_kick = 5
 const slack = 40.0
 
 pub type Aim = probe | kick(Move)
+
+// The words that go with an aim. It's none if the aim isn't shown.
+pub fn Aim.tag(self, year: Year) -> Text? {
+  if year.obstacle(1) is not none { return none }
+  :kick(move) = self else return "Test with his beak"
+  var label = "Kick {cells_per_kick} cells"
+  if year.senses_heat() {
+    label += " · {show_degrees(year.mound.reading_at(year.mound.top(move.from)))}"
+  }
+
+  label
+}
 
 // `start` is where the pointer was pressed, or just where it is if it's only hovering.
 pub data Gesture { start: Point, end: Point, is_mouse: Bool, has_dragged: Bool = false }

@@ -2,23 +2,23 @@
 import browser
 import math { tau }
 import ../rules/ground { chamber_heart }
-import ../rules/reading { show_degrees }
 import ../rules/sand { Move }
 import ../rules/year { Year }
-import ./aim { Aim, cells_per_kick }
+import ./aim { Aim }
 import ./cast { along_flight }
 import ./layout { center, width }
 import ./pen { Pen, oval, polygon, stroke }
 import ./stage { Stage, probing_seconds }
 
 pub fn draw_aim(pen: Pen, aim: Aim, stage: Stage, year: Year) {
+  label = aim.tag(year) else return
   match aim {
-    :probe => draw_tag(pen, "Test with his beak", width / 2.0, center(chamber_heart).y + 60.0)
-    :kick(move) => draw_kick(pen, move, stage, year)
+    :probe => draw_tag(pen, label, width / 2.0, center(chamber_heart).y + 60.0)
+    :kick(move) => draw_kick(pen, move, stage, label)
   }
 }
 
-fn draw_kick(pen: Pen, move: Move, stage: Stage, year: Year) {
+fn draw_kick(pen: Pen, move: Move, stage: Stage, label: Str) {
   dots = 8 + (move.to - move.from).abs()
   for dot in 0..dots {
     share = (F64(dot) + (stage.seconds * 2.0).floor_mod(1.0)) / F64(dots)
@@ -34,11 +34,6 @@ fn draw_kick(pen: Pen, move: Move, stage: Stage, year: Year) {
     (end.x, end.y),
   ])
   start = along_flight(stage, move.from, move.to, 0.0)
-  var label = "Kick {cells_per_kick} cells"
-  if year.senses_heat() {
-    label += " · {show_degrees(year.mound.reading_at(year.mound.top(move.from)))}"
-  }
-
   draw_tag(pen, label, start.x, start.y + 42.0)
 }
 

@@ -47,5 +47,5 @@ pub fn Easel.draw(self, year: Year, tick_share: F64, stage: Stage, aim: Aim?) {
   draw_nightfall(@pen, hour)
   draw_young(@pen, stage, year)
   if stage.cock.activity == :probing { draw_ripples(@pen, stage) }
-  if aim is some(aimed) and year.obstacle(1) is none { draw_aim(@pen, aimed, stage, year) }
+  if aim is some(aimed) { draw_aim(@pen, aimed, stage, year) }
 }

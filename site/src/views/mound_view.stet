@@ -88,6 +88,7 @@ pub view MoundView() {
   <canvas
     role="img"
     aria-label="The mound in cross section, with sand {game.year.mound.cover()} deep over the chamber"
+    aria-description={@aim?.tag(game.year)}
     tabindex="0"
     class.aiming={@aim is not none}
     on.mount={await paint(element)}

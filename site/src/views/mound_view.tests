@@ -174,3 +174,14 @@ test "a mouse that goes to the next column and back does nothing" {
   drag(tab, [foot_of(20), foot_of(21), foot_of(20)])
   expect dug(tab) == [] and text_of(tab, ".effort b") == "120"
 }
+
+fn tag(tab: BrowserTab) -> Text? { tab.attribute(css("canvas"), "aria-description") }
+
+test "the picture's description is the tag of whatever is aimed at" {
+  tab = open_game()
+  expect tag(tab) is none
+  point(tab, 492.0, 380.0)
+  expect tag(tab) == "Test with his beak"
+  point(tab, 492.0, 330.0)
+  expect tag(tab) == "Kick 5 cells"
+}
