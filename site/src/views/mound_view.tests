@@ -2,6 +2,8 @@ import json
 import random
 import test_tabs { BrowserTab, css, open_tab, wait }
 import ../helpers { color_at, cover, open_game, open_game_at, text_of }
+import ../rules/calendar { at }
+import ../rules/reading { show_degrees }
 import ../rules/sand { Sand }
 import ../rules/weather { Climate }
 import ../rules/year { Year }
@@ -184,4 +186,103 @@ test "the picture's description is the tag of whatever is aimed at" {
   expect tag(tab) == "Test with his beak"
   point(tab, 492.0, 330.0)
   expect tag(tab) == "Kick 5 cells"
+}
+
+type Device = mouse | finger | keys
+
+// Aims a kick and makes it, and returns what its tag said in between.
+fn kick_with(tab: BrowserTab, device: Device, from: Int, to: Int) -> Text? {
+  before = (tab.stored(:local, "mound"), cover(tab), text_of(tab, ".effort b"))
+  (start, end) = (foot_of(from), foot_of(to))
+  match device {
+    :mouse => {
+      point(tab, start.0, start.1)
+      tab.pointer_down()
+      point(tab, end.0, end.1)
+    }
+    :finger => {
+      scale = tab.bounding_box(css("canvas")).width / 984.0
+      tab.finger_down(css("canvas"), start.0 * scale, start.1 * scale)
+      tab.finger_move(css("canvas"), end.0 * scale, end.1 * scale)
+    }
+    :keys => {
+      tab.press_in(css("canvas"), "left")
+      press_arrows(tab, "", from - 20)
+      usual = after_arrow(Move { from, to }, 0, moves_target: false)
+      press_arrows(tab, "shift+", to - usual.to)
+    }
+  }
+
+  // Aiming changes nothing, even once it has been drawn.
+  wait(250ms)
+  expect (tab.stored(:local, "mound"), cover(tab), text_of(tab, ".effort b")) == before
+  promised = tag(tab)
+  match device {
+    :mouse => tab.pointer_up()
+    :finger => tab.finger_up()
+    :keys => tab.press("enter")
+  }
+
+  promised
+}
+
+test "the tag counts only the cells that are there to kick" {
+  set_time_limit(120s)
+  tab = open_game()
+  expect kick_with(tab, each(Device.all), 35, 5) == "Kick 4 cells"
+  expect text_of(tab, ".effort b") == "116"
+}
+
+test "the tag counts only the cells that would go the aimed way" {
+  set_time_limit(120s)
+  (from, promised, effort, changes) = each<(Int, Str, Str, List<(Int, Int)>)>(
+    (20, "Kick 1 cell", "119", [(20, 5), (21, 7)]),
+    (5, "Kick 2 cells", "118", [(5, 1), (7, 3)]),
+    (13, "Can’t kick", "120", []),
+  )
+  tab = open_game_at(Year(Climate(1)))
+  expect kick_with(tab, each(Device.mouse, Device.keys), from, from + 1) == promised
+  expect dug(tab) == changes and text_of(tab, ".effort b") == effort
+  expect tab.is_visible("There’s no sand there that he can move that way.") == changes.is_empty()
+}
+
+test "the tag follows the sand, when the same kick is aimed again" {
+  set_time_limit(120s)
+  tab = open_game()
+  expect kick_with(tab, :keys, 20, 21) == "Kick 1 cell"
+  expect tag(tab) == "Can’t kick"
+  tab.press("enter")
+  expect kick_with(tab, :mouse, 20, 21) == "Can’t kick"
+  expect dug(tab) == [(20, 5), (21, 7)] and text_of(tab, ".effort b") == "119"
+}
+
+test "the tag counts only the cells that he has the effort for" {
+  var year = Year(Climate(1))
+  for turn in 0..117 {
+    _ = year.kick(if turn % 2 == 0 { Move { from: 18, to: 22 } } else { Move { from: 22, to: 18 } })
+  }
+
+  tab = open_game_at(year)
+  expect kick_with(tab, :mouse, 35, 5) == "Kick 3 cells"
+  expect text_of(tab, ".effort b") == "0"
+  expect kick_with(tab, :mouse, 20, 5) == "Can’t kick"
+}
+
+test "at night the tag is drawn, and says that he can't kick" {
+  var year = Year(Climate(1))
+  while year.now < at(1, 21) { year.pass_tick() }
+  tab = open_game_at(year)
+  plain = color_at(tab, 852.0, 333.0)
+  point(tab, 852.0, 330.0)
+  expect color_at(tab, 852.0, 333.0).0 < plain.0 - 30
+  expect kick_with(tab, :mouse, 35, 5) == "Can’t kick"
+  expect dug(tab) == [] and text_of(tab, ".notice") == "He’s asleep until dawn."
+}
+
+test "the tag gives the sand's temperature while he senses it, even if he can't kick" {
+  var year = Year(Climate(1))
+  year.test_with_beak()
+  (from, to, promised) = each((35, 5, "Kick 4 cells"), (13, 14, "Can’t kick"))
+  degrees = show_degrees(year.mound.reading_at(year.mound.top(from)))
+  expect kick_with(open_game_at(year), :mouse, from, to) == "{promised} · {degrees}"
 }
