@@ -1,14 +1,14 @@
 // The game in progress: the year, its clock, and what the player can do to them.
 import json { Json }
 import storage
-import ./picture/aim { cells_per_kick }
 import ./picture/stage { Clod, Stage }
 import ./rules/calendar { is_daytime, strikes, ticks_per_hour, waking_hour }
-import ./rules/chores { Chore, cells_per_chore }
+import ./rules/chores { Chore }
+import ./rules/digging { Bout }
 import ./rules/ground { Cell }
 import ./rules/outlook { outlook }
 import ./rules/reading { Reading }
-import ./rules/sand { Move, Sand }
+import ./rules/sand { Move }
 import ./rules/weather { Climate }
 import ./rules/year { Year }
 import ./sound
@@ -141,23 +141,15 @@ pub fn test_with_beak() {
   save()
 }
 
-pub fn do_chore(chore: Chore) {
-  dig(cells_per_chore, words.chore_done(chore), sand => chore.next_move(sand))
-}
+pub fn do_chore(chore: Chore) { dig(:chore(chore), words.chore_done(chore)) }
 
-pub fn kick(aimed: Move) { dig(cells_per_kick, words.explain(:no_sand), _ => aimed) }
+pub fn kick(aimed: Move) { dig(:kick(aimed), words.explain(:no_sand)) }
 
-// Moves up to `cells` cells. `excuse` is what to say if there isn't even one to move.
-fn dig(cells: Int, excuse: Str, choose: fn(Sand) -> Move?) {
+// `excuse` is what to say if there isn't even one cell to move.
+fn dig(bout: Bout, excuse: Str) {
   if @year.obstacle(1) is some(refusal) { return announce(words.explain(refusal)) }
   before = copy @expected
-  var clods = List<Clod>()
-  for _ in 0..cells {
-    chosen = choose(@year.mound.sand) else break
-    move = @year.kick(chosen) catch _ { break }
-    clods.push(Clod { move, degrees: @year.mound.heat.at(@year.mound.top(move.to)) })
-  }
-
+  clods = digging.dig(edit @year, bout).map(cell => Clod { move: cell.move, degrees: cell.degrees })
   if clods.is_empty() { return announce(excuse) }
   @stage.add_kicks(clods)
   if @superseded is none { @superseded = before }

@@ -1,11 +1,10 @@
 // What a press, a drag or a key on the picture asks him to do.
+import ../rules/digging { cells_to_kick }
 import ../rules/ground { Cell, ground_rows, pit_reach }
 import ../rules/reading { show_degrees }
 import ../rules/sand { Column, Move, Sand, column_count, middle }
 import ../rules/year { Year }
 import ./layout { Point, cell_height, cell_width, column_at, ground_y }
-
-pub const cells_per_kick = 5
 
 // A finger isn't exact. So a press this far above the sand still counts, and a finger that slides
 // this far still clicks.
@@ -17,7 +16,7 @@ pub type Aim = probe | kick(Move)
 pub fn Aim.tag(self, year: Year) -> Text? {
   if year.obstacle(1) is not none { return none }
   :kick(move) = self else return "Test with his beak"
-  var label = "Kick {cells_per_kick} cells"
+  var label = "Kick {cells_to_kick(year, move)} cells"
   if year.senses_heat() {
     label += " · {show_degrees(year.mound.reading_at(year.mound.top(move.from)))}"
   }

@@ -1,3 +1,6 @@
+import ../rules/digging { dig }
+import ../rules/weather { Climate }
+
 fn aim_of(points: [(F64, F64)], is_mouse: Bool = true) -> Aim? {
   var gesture = Gesture(Point { x: points[0].0, y: points[0].1 }, is_mouse)
   for (x, y) in points { gesture.drag_to(Point { x, y }) }
@@ -41,5 +44,33 @@ test "wherever a press begins and goes, it's a click, a drag or nothing" (
     }
 
     expect aim_of(path.map(x => (F64(x), 330.0)), is_mouse) == expected
+  }
+}
+
+type Times = Int where 1 <= it <= 16
+type Step = kicks(Move, Times) | to_and_fro(Move, Times) | hours(Times)
+type Steps = List<Step> where it.size <= 12
+
+const tags = [
+  "Can’t kick", "Kick 1 cell", "Kick 2 cells", "Kick 3 cells", "Kick 4 cells", "Kick 5 cells",
+]
+
+fn kick_as_tagged(edit year: Year, aimed: Move) {
+  (promised, effort) = (Aim.kick(aimed).tag(year), year.effort)
+  moved = dig(edit year, :kick(aimed)).size
+  expect promised == tags[moved] and year.effort == effort - moved
+}
+
+test "after any digging and at any hour, the tag says what the kick then does" (steps: Steps) {
+  var year = Year(Climate(1))
+  for step in steps {
+    match step {
+      :kicks(aimed, times) => for _ in 0..times { kick_as_tagged(edit year, aimed) }
+      :to_and_fro(aimed, times) => for _ in 0..times {
+        kick_as_tagged(edit year, aimed)
+        kick_as_tagged(edit year, Move { from: aimed.to, to: aimed.from })
+      }
+      :hours(hours) => for _ in 0..6 * hours { year.pass_tick() }
+    }
   }
 }
