@@ -15,8 +15,8 @@ It's written in Stet, whose pages are experimental. It has only been tried in Ch
 
 - **Test** (T) with his beak. For six hours you see the mound's heat, and a line of the next 24.
 - **Scrape off** (S) or **Rake in** (R) ten cells of sand, and watch that line bend. For finer work,
-  click the sand or drag across it, which kicks five cells. Or tab to the picture, choose the sand
-  with ← and →, hold Shift to choose where it goes, and press Enter.
+  click the sand or drag across it, which kicks up to five cells. Or tab to the picture, choose the
+  sand with ← and →, hold Shift to choose where it goes, and press Enter.
 - **Play** (P), fast if you like (F). The clock stops at 06:00 and 16:00, and he can work while it's
   stopped.
 
@@ -34,6 +34,8 @@ show for the first two days of each season, and after that you can ask for them.
   one that does and then comes back does nothing.
 - A kick stops, at no further cost, before any cell that would come to rest on the wrong side of the
   column that it leaves. One that's aimed at its own column has no wrong side.
+- An aim's tag gives the number of cells that the kick would move now. If that's none, for any reason,
+  it says "Can’t kick". Aiming changes nothing: no sand, no heat and no effort.
 - The hen tests the heart of the chamber at noon on days 1 to 18. She lays if it reads from 32.0° to
   36.0° Celsius, and one of its seven hollows is free.
 - An egg hatches after four days in that range, and grows more slowly outside it. Above 38° or below
@@ -51,9 +53,9 @@ The numbers were chosen for play, and aren't field data. A real egg takes about 
 These hold for every mound, every move and any weather. They're about the rules, in site/src/rules,
 and stop where the page calls those and shows what they return.
 
-- **No sand is created or lost.** There are always 140 cells, and passing time moves none. A kick
-  takes one off a column and puts one on another, as warm as it was. It leaves the other cells' heat,
-  the leaves and the eggs as they were.
+- **No sand is created or lost.** There are always 140 cells, and passing time moves none. Kicking
+  a cell takes one off a column and puts one on another, as warm as it was. It leaves the other cells'
+  heat, the leaves and the eggs as they were.
 - **The hen lays only when the chamber reads from 32.0° to 36.0°,** and only at noon on days 1 to 18.
   She does lay one egg then, if there's room. It lies in a hollow, with no growth and no harm, and no
   two growing eggs share a place.
@@ -66,12 +68,14 @@ and stop where the page calls those and shows what they return.
   number that have walked free.
 - **Every egg has hatched or died before dusk on day 24.** The year is over exactly when dusk on day
   18 has come and no living egg or chick is left in the mound, which is by 01:30 on day 25.
-- A kick costs 1 effort and a test costs 6. Each is accepted exactly when the year isn't over, it's
+- A cell costs 1 effort and a test costs 6. Each is accepted exactly when the year isn't over, it's
   daytime, he has the effort, and there's sand that would move or he hasn't only just tested. One
   that's refused changes nothing. Effort comes back at dawn, in full, and at no other time.
 - A kick at another column does move sand if there's some to kick and room for it, unless it's up a
   slope of one in one or more. It goes as it was aimed, unless a wall caves in or the cell rolls.
 - **No kick moves a cell against the way that it was aimed,** even when it caves in or rolls.
+- **The number that's worked out for the tag is the number of cells that the kick moves, and the effort
+  that it costs.** That's five, unless the next cell is refused. Putting it into words is only tested.
 - A year begins at 06:00 on day 1, with full effort and no eggs. Each tick adds the chamber's reading
   to its record, and changes no earlier one.
 - A kick, a test and a tick always finish, and never panic.

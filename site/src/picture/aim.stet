@@ -14,9 +14,15 @@ pub type Aim = probe | kick(Move)
 
 // The words that go with an aim. It's none if the aim isn't shown.
 pub fn Aim.tag(self, year: Year) -> Text? {
-  if year.obstacle(1) is not none { return none }
-  :kick(move) = self else return "Test with his beak"
-  var label = "Kick {cells_to_kick(year, move)} cells"
+  match self {
+    :probe => if year.obstacle(1) is none { "Test with his beak" } else { none }
+    :kick(move) => kick_tag(move, year)
+  }
+}
+
+fn kick_tag(move: Move, year: Year) -> Text {
+  cells = cells_to_kick(year, move)
+  var label = if cells == 0 { "Can’t kick" } else { "Kick {cells.with_noun("cell", "cells")}" }
   if year.senses_heat() {
     label += " · {show_degrees(year.mound.reading_at(year.mound.top(move.from)))}"
   }

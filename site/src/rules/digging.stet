@@ -30,6 +30,8 @@ pub fn dig(edit year: Year, bout: Bout) -> List<Dug> {
   }
 
   claim if result.is_empty() { identical(year, old year) }
+  claim never panics
+  claim terminates
 
   // A kick moves five cells, unless he can't go on.
   claim if bout is :kick(aimed) and result.size != 5 {
@@ -55,11 +57,12 @@ spec fn gain(cells: [Dug], column: Column) -> Int {
   cells.count(cell => cell.move.to == column) - cells.count(cell => cell.move.from == column)
 }
 
-// The number on an aim's tag.
+// How many cells a kick would move now. It's tried on a copy, so aiming changes nothing.
 pub fn cells_to_kick(year: Year, aimed: Move) -> Int {
   claim result == cost_of_kick(year, aimed)
 
-  cells_per_kick
+  var trial = copy year
+  dig(edit trial, :kick(aimed)).size
 }
 
 spec fn cost_of_kick(year: Year, aimed: Move) -> Int {
