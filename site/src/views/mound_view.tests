@@ -286,3 +286,14 @@ test "the tag gives the sand's temperature while he senses it, even if he can't 
   degrees = show_degrees(year.mound.reading_at(year.mound.top(from)))
   expect kick_with(open_game_at(year), :mouse, from, to) == "{promised} · {degrees}"
 }
+
+test "a finished year offers neither a test nor a kick" {
+  var year = Year(Climate(1))
+  while not year.is_over() { year.pass_tick() }
+  tab = open_game_at(year)
+  tab.click("Look at the mound")
+  point(tab, 492.0, 380.0)
+  expect tag(tab) is none
+  expect kick_with(tab, :mouse, 20, 5) == "Can’t kick"
+  expect dug(tab) == []
+}

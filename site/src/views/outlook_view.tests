@@ -1,6 +1,8 @@
 import test_tabs { BrowserTab, css }
 import ../helpers { color_at, open_game, open_game_at, play_for, text_of }
 import ../rules/outlook { tended }
+import ../rules/weather { Climate }
+import ../rules/year { Year }
 
 with test_tabs
 
@@ -59,4 +61,24 @@ test "days later, the past line still ends where the expected one begins" {
   tab.click("Test")
   expect curve(tab, "past").last() == curve(tab, "expected").first()
   expect curve(tab, "expected")[0].0 == 3 * 144 + 16 * 6
+}
+
+// A finished year in which he did nothing, but for a test at each of these ticks.
+fn run_out(seed: Int, tests: [Int] = []) -> Year {
+  var year = Year(Climate(seed))
+  while not year.is_over() {
+    if tests.has(year.now) { year.test_with_beak() }
+    year.pass_tick()
+  }
+
+  year
+}
+
+test "a year that ran out with no work says so, and shows its last twelve hours" {
+  year = run_out(1)
+  tab = open_game_at(year)
+  tab.click("Look at the mound")
+  expect text_of(tab, ".outlook p > span") == "The year is over."
+  expect curve(tab, "past").count(point => point.0 >= year.now - 72) == 73
+  expect tab.count(css(".curve-expected")) == 0
 }
