@@ -17,6 +17,8 @@ const highest_good_low = 340
 // The chamber's temperature now and at each tick of the next 24 hours, if no more sand is moved.
 // It's none unless he can sense the heat.
 pub fn outlook(year: Year) -> List<Reading>? {
+  claim (result is none) == (year.is_over() or not year.senses_heat())
+
   if year.senses_heat() { run_ahead(year, year.mound) } else { none }
 }
 

@@ -91,6 +91,9 @@ pub fn Year.senses_heat(self) -> Bool {
 
 // A test tells him all that the chamber has been through, up to when that test wears off.
 pub fn Year.known_readings(self) -> [Reading] {
+  claim result == @readings[..result.size]
+  claim if @is_over() { result.size == @readings.size }
+
   tested = @last_test else return @readings[..0]
   @readings[..=min(tested + sensing_ticks, @now) - first_tick]
 }

@@ -82,3 +82,18 @@ test "a year that ran out with no work says so, and shows its last twelve hours"
   expect curve(tab, "past").count(point => point.0 >= year.now - 72) == 73
   expect tab.count(css(".curve-expected")) == 0
 }
+
+test "whenever he last tested, a finished year's chart is its record and no more" {
+  set_time_limit(120s)
+  end = at(20, 15) + 1
+  year = run_out(1, tests: [each(first_tick, end - 37, end - 36, end - 1)])
+  tab = open_game_at(year)
+  tab.click("Look at the mound")
+  expect text_of(tab, ".outlook p > span") == "The year is over."
+  expect tab.count(css(".outlook polyline")) == 1
+  expect tab.name_of(css(".outlook svg")) == "The chamber’s temperature, up to the year’s end"
+  record = List
+    .filled_by(73, step => end - 72 + step)
+    .map(tick => (tick, Int(year.readings[tick - first_tick]).clamp(270, 410)))
+  expect curve(tab, "past").filter(point => point.0 >= end - 72) == record
+}
