@@ -41,7 +41,8 @@ show for the first two days of each season, and after that you can ask for them.
 - An egg hatches after four days in that range, and grows more slowly outside it. Above 38° or below
   30° it's harmed for good, and a day at one degree beyond those kills it.
 - A chick counts once it has climbed to the surface. The sand closes behind it.
-- The year ends when the hen has finished and no egg or chick is left in the mound.
+- The year ends when the hen has finished and no egg or chick is left in the mound. The chart then
+  shows the chamber's record up to the last moment, tested or not, and no forecast.
 - Every year has the same days of weather, shuffled within each season.
 - The game is saved in the browser. Tabs share it, and playing in one pauses the others. If it
   fails the checks below, the page says so, a new year begins, and the best score is kept.
@@ -67,7 +68,8 @@ and stop where the page calls those and shows what they return.
   walks free on the half hour when there's no sand above it. It's never lost, and the score is the
   number that have walked free.
 - **Every egg has hatched or died before dusk on day 24.** The year is over exactly when dusk on day
-  18 has come and no living egg or chick is left in the mound, which is by 01:30 on day 25.
+  18 has come and no living egg or chick is left in the mound, which is by 01:30 on day 25. Then
+  there's no outlook, and the whole of the chamber's record is known.
 - A cell costs 1 effort and a test costs 6. Each is accepted exactly when the year isn't over, it's
   daytime, he has the effort, and there's sand that would move or he hasn't only just tested. One
   that's refused changes nothing. Effort comes back at dawn, in full, and at no other time.

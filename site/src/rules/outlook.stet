@@ -15,11 +15,11 @@ const lowest_good_low = 320
 const highest_good_low = 340
 
 // The chamber's temperature now and at each tick of the next 24 hours, if no more sand is moved.
-// It's none unless he can sense the heat.
+// It's none unless he can sense the heat, and the year is still going.
 pub fn outlook(year: Year) -> List<Reading>? {
   claim (result is none) == (year.is_over() or not year.senses_heat())
 
-  if year.senses_heat() { run_ahead(year, year.mound) } else { none }
+  if year.senses_heat() and not year.is_over() { run_ahead(year, year.mound) } else { none }
 }
 
 fn run_ahead(year: Year, take mound: Mound) -> List<Reading> {

@@ -89,11 +89,13 @@ pub fn Year.senses_heat(self) -> Bool {
   @last_test is some(tested) and @now - tested <= sensing_ticks
 }
 
-// A test tells him all that the chamber has been through, up to when that test wears off.
+// A test tells him all that the chamber has been through, up to when that test wears off. Once the
+// year is over, nothing is hidden.
 pub fn Year.known_readings(self) -> [Reading] {
   claim result == @readings[..result.size]
   claim if @is_over() { result.size == @readings.size }
 
+  if @is_over() { return @readings }
   tested = @last_test else return @readings[..0]
   @readings[..=min(tested + sensing_ticks, @now) - first_tick]
 }

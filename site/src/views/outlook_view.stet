@@ -20,11 +20,14 @@ fn marks_around(today: Int) -> List<Mark> {
 pub view OutlookView() {
   live now = game.year.now
   live today = game.year.day()
+  live is_over = game.year.is_over()
 
   <section class="outlook">
     <p>
       <b>"Chamber" <span class="wide-only">" temperature"</span></b>
-      if game.expected is none {
+      if @is_over {
+        <span>"The year is over."</span>
+      } else if game.expected is none {
         <span>"Test the mound to see what’s coming."</span>
       } else {
         if game.superseded is not none { <span class="key before">"before digging"</span> }
@@ -32,7 +35,7 @@ pub view OutlookView() {
       }
     </p>
     <Chart
-      label="The chamber’s temperature, past and expected"
+      label="The chamber’s temperature, {if @is_over { "up to the year’s end" } else { "past and expected" }}"
       from={@now - ticks_per_day / 2}
       to={@now + ticks_per_day}
       marks={marks_around(@today)}
