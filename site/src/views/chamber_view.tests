@@ -2,6 +2,8 @@ import test_tabs { css }
 import ../helpers { hinted_button, open_game, open_game_at, play_for, play_to_next_stop, text_of }
 import ../rules/calendar { at }
 import ../rules/outlook { tended }
+import ../rules/weather { Climate }
+import ../rules/year { Year }
 
 with test_tabs
 
@@ -43,4 +45,16 @@ test "a hint that was asked for last year isn't given away in this one" {
   tab.click("Test")
   expect text_of(tab, ".when") == "Spring · Day 3 · 06:00"
   expect (text_of(tab, ".advice b"), text_of(tab, ".advice button")) == ("", "Hint")
+}
+
+test "from noon until midnight, the hen's noon is tomorrow's" {
+  (now, noon) = each(
+    (at(1, 12) - 1, "At noon"),
+    (at(1, 12), "At noon tomorrow"),
+    (at(2, 0) - 1, "At noon tomorrow"),
+    (at(2, 0), "At noon"),
+  )
+  var year = Year(Climate(1))
+  while year.now < now { year.pass_tick() }
+  expect text_of(open_game_at(year), ".hen") == "{noon} the hen wants 32° to 36°."
 }
