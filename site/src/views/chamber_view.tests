@@ -1,4 +1,4 @@
-import test_tabs { css }
+import test_tabs { css, wait }
 import ../helpers { hinted_button, open_game, open_game_at, play_for, play_to_next_stop, text_of }
 import ../rules/calendar { at }
 import ../rules/outlook { tended }
@@ -57,4 +57,25 @@ test "from noon until midnight, the hen's noon is tomorrow's" {
   var year = Year(Climate(1))
   while year.now < now { year.pass_tick() }
   expect text_of(open_game_at(year), ".hen") == "{noon} the hen wants 32° to 36°."
+}
+
+test "as the clock runs, the page always speaks of the noon that the clutch is waiting for" {
+  set_time_limit(5m)
+  tab = open_game_at(tended(1, until: at(17, 6)))
+  var forms = Set<Text>()
+  while text_of(tab, ".awaited").cut(' ').0.to_int() is some(awaited) {
+    if text_of(tab, ".play") == "Play" {
+      for button in ["Test", "Play"] { tab.click(button) }
+    }
+
+    (noon, some(rest)) = text_of(tab, ".hen").cut_text(" the hen ") else panic("she isn't expected")
+    is_today = text_of(tab, ".when").contains("Day {awaited} ")
+    expect noon == if is_today { "At noon" } else { "At noon tomorrow" }
+    forms.add("{noon} {rest.cut(' ').0}")
+    wait(500ms)
+  }
+
+  // That was both days, with a forecast and without.
+  expect forms.size == 4
+  expect text_of(tab, ".hen") == "The hen has finished laying."
 }
