@@ -2,12 +2,15 @@
 import ../advice { advise, is_teaching }
 import ../game
 import ../picture/color { heat_color }
-import ../rules/clutch { last_laying_day }
+import ../rules/calendar { at }
+import ../rules/clutch { last_laying_day, visiting_hour }
 import ../rules/outlook { at_next_visit }
 import ./degrees { Degrees }
 
 pub view ChamberView() {
   live counsel = advise(game.year, game.expected)
+  live has_hen_been = game.year.now >= at(game.year.day(), visiting_hour)
+  live noon = if @has_hen_been { "noon tomorrow" } else { "noon" }
 
   <section class="panel chamber">
     <h2>
@@ -32,9 +35,9 @@ pub view ChamberView() {
         "The hen has finished laying."
       } else if game.expected is some(readings)
           and at_next_visit(game.year.now, readings) is some(reading) {
-        "At noon the hen will find " <Degrees reading={reading}/> "."
+        "At {@noon} the hen will find " <Degrees reading={reading}/> "."
       } else {
-        "At noon the hen wants 32° to 36°."
+        "At {@noon} the hen wants 32° to 36°."
       }
     </p>
     <HeatScale/>
