@@ -39,7 +39,8 @@ show for the first two days of each season, and after that you can ask for them.
 - The hen tests the heart of the chamber at noon on days 1 to 18. She lays if it reads from 32.0° to
   36.0° Celsius, and one of its seven hollows is free.
 - An egg hatches after four days in that range, and grows more slowly outside it. Above 38° or below
-  30° it's harmed for good, and a day at one degree beyond those kills it.
+  30° it's harmed for good, and a day at one degree beyond those kills it. A harmed egg's health bar is
+  green from 67%, amber from 34% to 66%, and red below that.
 - A chick counts once it has climbed to the surface. The sand closes behind it.
 - The year ends when the hen has finished and no egg or chick is left in the mound. The chart then
   shows the chamber's record up to the last moment, tested or not, and no forecast.

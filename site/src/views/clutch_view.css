@@ -32,5 +32,8 @@ li {
 }
 
 progress { width: 28px; height: 3px; background: #ffffff30; }
-progress::-webkit-progress-value { background: #f2604c; }
-progress::-moz-progress-bar { background: #f2604c; }
+progress.green { --health: var(--good); }
+progress.amber { --health: #ffbf3c; }
+progress.red { --health: #f2604c; }
+progress::-webkit-progress-value { background: var(--health); }
+progress::-moz-progress-bar { background: var(--health); }

@@ -29,6 +29,12 @@ pub view ClutchView() {
   </section>
 }
 
+table health_color(percent: Int) -> Literal {
+  67..=100 => "green"
+  34..=66  => "amber"
+  else     => "red"
+}
+
 view EggTile(egg: Egg) {
   <li data-tip={words.describe_egg(egg)} tabindex="0">
     match egg.stage {
@@ -43,6 +49,7 @@ view EggTile(egg: Egg) {
         }
         if egg.percent_health() < 100 {
           <progress
+            class={health_color(egg.percent_health())}
             aria-label="Health of egg {egg.day()}"
             max="100"
             value={egg.percent_health()}

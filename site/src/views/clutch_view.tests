@@ -1,3 +1,4 @@
+import json
 import test_tabs { css }
 import ../helpers { open_game_at }
 import ../rules/calendar { at }
@@ -19,4 +20,20 @@ test "an egg's health bar shows the heat that it has been through" {
   expect 0 < health < 100
   tab = open_game_at(year)
   expect tab.attribute(css(".clutch li:first-child progress"), "value") == "{health}"
+}
+
+test "a health bar is green from 67%, amber from 34% to 66%, and red below that" {
+  set_time_limit(120s)
+  (harm, percent, color) = each(
+    (15, "99", "green"),
+    (489, "67", "green"),
+    (490, "66", "amber"),
+    (964, "34", "amber"),
+    (965, "33", "red"),
+    (1439, "1", "red"),
+  )
+  var year = Year(Climate(1))
+  while year.now < at(1, 13) { year.pass_tick() }
+  harmed = json.decode<Year>(json.encode(year).replace(`"harm":0`, `"harm":` + "{harm}"))
+  expect open_game_at(harmed).attribute(css(".clutch progress.{color}"), "value") == percent
 }
