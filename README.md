@@ -29,7 +29,7 @@ show for the first two days of each season, and after that you can ask for them.
 - There are 140 cells of loose sand. The sand that's packed round the eggs can't be dug. Rake in
   stops when the mound's flat top is eight cells deep, though kicks can heap it higher.
 - With a mouse, a press is a drag while the pointer is over another column, and at least half a
-  column sideways from where it was pressed. Off the side of the picture counts as the last column.
+  column sideways from where it was pressed. Off the side of the picture counts as the column at that edge.
   A finger or a pen has to go nearly two columns. A press that never gets that far is a click, and
   one that does and then comes back does nothing.
 - A kick stops, at no further cost, before any cell that would come to rest on the wrong side of the
@@ -107,6 +107,8 @@ best score are taken on trust: a save that forges them is loaded, and plays on.
   the sun in summer, and can be raked in during autumn.
 - The weather, the leaves, where the buttons and drags aim, which kicks up a steep slope are refused,
   and that digging leaves no wall too high to stand.
+- Whether a press is a click or a drag, and that aiming leaves the game and its save alone. No test
+  uses a pen.
 - That after random digging, Scrape off still bares the chamber and Rake in still covers it.
 - That a test lasts six hours, that the outlook is exactly what then happens, and that each hint
   brings the peak or the low that it's about nearer its range.
@@ -114,8 +116,9 @@ best score are taken on trust: a save that forges them is loaded, and plays on.
   13 to 17 chicks, with a median of 16. Doing nothing raises from 0 to 10, with a median of 3. Those
   aren't limits: one run of 2,000 seeds gave from 11 to 17, and from 0 to 12. The summary has praise
   for 18, which needn't be possible.
-- The page: its figures, chart and summary, a few of the canvas's pixels, the buttons, keys, drags
-  and interrupted touches, saving, two tabs, and a whole year played by its hints.
+- The page: its figures, chart and summary, the tag's words, which noon the hen is due, a few of the
+  canvas's pixels, the buttons, keys, drags and interrupted touches, saving, two tabs, and a whole
+  year played by its hints.
 
 The rest of the picture was only looked at. The sounds run without error, but nobody has heard them.
 
