@@ -35,7 +35,8 @@ show for the first two days of each season, and after that you can ask for them.
 - A kick stops, at no further cost, before any cell that would come to rest on the wrong side of the
   column that it leaves. One that's aimed at its own column has no wrong side.
 - An aim's tag gives the number of cells that the kick would move now. If that's none, for any reason,
-  it says "Can’t kick". Aiming changes nothing: no sand, no heat and no effort.
+  it says "Can’t kick". Aiming changes nothing: no sand, no heat and no effort. "Test with his beak"
+  is offered only when he can afford it.
 - The hen tests the heart of the chamber at noon on days 1 to 18. She lays if it reads from 32.0° to
   36.0° Celsius, and one of its seven hollows is free.
 - An egg hatches after four days in that range, and grows more slowly outside it. Above 38° or below
@@ -43,10 +44,33 @@ show for the first two days of each season, and after that you can ask for them.
   green from 67%, amber from 34% to 66%, and red below that.
 - A chick counts once it has climbed to the surface. The sand closes behind it.
 - The year ends when the hen has finished and no egg or chick is left in the mound. The chart then
-  shows the chamber's record up to the last moment, tested or not, and no forecast.
-- Every year has the same days of weather, shuffled within each season.
-- The game is saved in the browser. Tabs share it, and playing in one pauses the others. If it
-  fails the checks below, the page says so, a new year begins, and the best score is kept.
+  shows the chamber's record up to the last moment, tested or not, and no forecast. The season's panel
+  gives only that day's weather, and Test doesn't glow.
+
+### His life
+
+- A life has five years, and its score is all their chicks. Year 1 is Usual, with 4 loads of leaves.
+  The other four kinds come once each, in an order that's drawn when the life begins.
+- Every year has its own shuffle of the usual days, within each season. In a **Warm** year the air is
+  always 4° warmer, and in a **Cold** one 3° colder. In a **Wet** year every cloudy day is rainy. In a
+  **Dry** one every rainy day is clear, and the leaves begin 50% damp, not 90%.
+- A winter follows each of years 1 to 4. It has no clock, digging or testing. Five loads of leaves
+  fall in the scrub in the first, and three in each later one.
+- He takes from 1 to 6 loads for the pit, but no more than lie in the scrub. The choice starts at 3,
+  and can change until "Begin spring". The rest wait for later winters. Last year's heap is gone.
+- The leaves' heat is in proportion to the loads, so "Heat from the leaves" can pass 100%, where its
+  bar is full. They dry and rot at the same pace in any heap, and the pit keeps its size.
+- Spring begins with the sand where he left it. Every cell's temperature, the time, his effort and the
+  empty clutch are as in year 1.
+- Any finished year can be the best year, and only a finished life the best life. "New life" asks
+  first, unless the life is finished.
+- The whole life is saved in the browser from the moment that it begins, so reloading never redraws the
+  order or the weather. Tabs share it, winter's choice included, and playing in one pauses the others.
+  A save from before there were lives goes on as year 1. If a save fails the checks below, the page
+  says so, a new life begins, and both bests are kept.
+
+These must always hold: no load is created or lost, a life's total counts each finished year's chicks
+exactly once, and winter moves no sand.
 
 The numbers were chosen for play, and aren't field data. A real egg takes about two months.
 
