@@ -17,7 +17,7 @@ pub fn advise(year: Year, expected: List<Reading>?) -> Advice {
     else return Advice { outlook: "Only his beak can tell how warm it is down there. Press Test." }
 
   felt = hunch(year.now, readings)
-  outlook = "Left like this, it {prospect(felt, readings)}."
+  outlook = "Left like this, {prospect(felt, readings)}."
   chore = felt.chore() else return Advice { outlook, hint: "Let the hours pass." }
   hint: Text? = if felt.would_help(year) {
     remedy(felt)
@@ -32,13 +32,13 @@ pub fn advise(year: Year, expected: List<Reading>?) -> Advice {
 
 fn prospect(felt: Hunch, readings: [Reading]) -> Text {
   match felt {
-    :shade(peak) => "peaks at {show_degrees(peak)}"
-    :sun(peak) => "peaks at only {show_degrees(peak)}"
-    :vent(low) => "cools to only {show_degrees(low)} tomorrow"
-    :blanket(low) => "sinks to {show_degrees(low)} tomorrow"
+    :shade(peak) => "it peaks at {show_degrees(peak)}"
+    :sun(peak) => "it peaks at only {show_degrees(peak)}"
+    :vent(low) => "it’s still {show_degrees(low)} at its coolest tomorrow"
+    :blanket(low) => "it sinks to {show_degrees(low)} tomorrow"
     :content => {
       rising = readings.sorted()
-      "ranges from {show_degrees(rising[0])} to {show_degrees(rising[rising.size - 1])}"
+      "it ranges from {show_degrees(rising[0])} to {show_degrees(rising[rising.size - 1])}"
     }
   }
 }
@@ -58,3 +58,5 @@ pub table lore(season: Season) -> Str {
 }
 
 expect [1, 2, 3, 7, 8, 9, 10, 16, 17].filter(is_teaching) == [1, 2, 8, 9, 16]
+expect prospect(:vent(356), [333, 356]) == "it’s still 35.6° at its coolest tomorrow"
+expect prospect(:blanket(310), [333, 310]) == "it sinks to 31.0° tomorrow"
