@@ -3,7 +3,7 @@ import ../rules/digging { cells_to_kick }
 import ../rules/ground { Cell, ground_rows, pit_reach }
 import ../rules/reading { show_degrees }
 import ../rules/sand { Column, Move, Sand, column_count, middle }
-import ../rules/year { Year }
+import ../rules/year { Year, test_cost }
 import ./layout { Point, cell_height, cell_width, column_at, ground_y }
 
 // A finger isn't exact. So a press this far above the sand still counts, and a finger that slides
@@ -15,7 +15,7 @@ pub type Aim = probe | kick(Move)
 // The words that go with an aim. It's none if the aim isn't shown.
 pub fn Aim.tag(self, year: Year) -> Text? {
   match self {
-    :probe => if year.obstacle(1) is none { "Test with his beak" } else { none }
+    :probe => if year.obstacle(test_cost) is none { "Test with his beak" } else { none }
     :kick(move) => kick_tag(move, year)
   }
 }

@@ -74,3 +74,11 @@ test "after any digging and at any hour, the tag says what the kick then does" (
     }
   }
 }
+
+test "a test is offered only while he has the six effort that it costs" {
+  var year = Year(Climate(1))
+  for turn in 0..120 {
+    _ = year.kick(if turn % 2 == 0 { Move { from: 18, to: 22 } } else { Move { from: 22, to: 18 } })
+    expect (Aim.probe.tag(year) == "Test with his beak") == (year.effort >= 6)
+  }
+}
