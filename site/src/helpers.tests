@@ -17,6 +17,15 @@ pub fn open_game_at(year: Year, best: Int = 0) -> BrowserTab {
   tab
 }
 
+// Leaves a year alone until just before its last tick.
+pub fn nearly_over(take year: Year) -> Year {
+  loop {
+    before = copy year
+    year.pass_tick()
+    if year.is_over() { return before }
+  }
+}
+
 pub fn text_of(tab: BrowserTab, selector: Str) -> Text { tab.texts(css(selector)).join(" | ") }
 
 pub fn cover(tab: BrowserTab) -> Int? {

@@ -46,7 +46,7 @@ pub view Controls() {
       </Job>
       <Job
         label="Test"
-        class.beckoning={game.year.last_test is none}
+        class.beckoning={game.year.last_test is none and not game.year.is_over()}
         cost={test_cost}
         least={test_cost}
         data-tip="See the heat for six hours"

@@ -7,6 +7,7 @@ import ../rules/weather { Sky }
 
 pub view SeasonView() {
   live today = game.year.day()
+  live days_shown = if game.year.is_over() { 1 } else { 3 }
   live vigor = (game.year.mound.compost.vigor() * 100.0).round()
 
   <section class="panel">
@@ -17,7 +18,7 @@ pub view SeasonView() {
     </h2>
     <p class="muted">{lore(season_of(@today))}</p>
     <ol class="forecast">
-      for day in @today..@today + 3 {
+      for day in @today..@today + @days_shown {
         sky = game.year.climate.sky(day)
         <li class.hot={sky == :heatwave} class.cold={sky is :cold_snap | :rain}>
           <small>

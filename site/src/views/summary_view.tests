@@ -1,20 +1,11 @@
 import json
 import test_tabs { BrowserTab, css }
-import ../helpers { open_game_at, play_for, play_to_next_stop, text_of }
+import ../helpers { nearly_over, open_game_at, play_for, play_to_next_stop, text_of }
 import ../rules/outlook { tended }
 import ../rules/weather { Climate }
 import ../rules/year { Year }
 
 with test_tabs
-
-// Leaves a year alone until just before its last tick.
-fn nearly_over(take year: Year) -> Year {
-  loop {
-    before = copy year
-    year.pass_tick()
-    if year.is_over() { return before }
-  }
-}
 
 test "a chick hatches, digs for some hours, and only then is counted" {
   tab = open_game_at(tended(1, until: at(5, 11)))
