@@ -1,4 +1,4 @@
-// The weather, which follows from a year's seed and the time alone.
+// The weather, which follows from a year's kind, its seed and the time alone.
 import json { Json }
 import math { pi, tau }
 import random
@@ -25,22 +25,43 @@ pub table Sky | title: Str  | sunshine: F64 | warmth: F64 | swing: F64 {
 
 pub Sky is Json
 
+// The kinds of year. `warmth` is added to the air at all times.
+pub table Kind | title: Str | warmth: F64 {
+  usual        | "Usual"    | 0.0
+  warm         | "Warm"     | 4.0
+  cold         | "Cold"     | -3.0
+  wet          | "Wet"      | 0.0
+  dry          | "Dry"      | 0.0
+}
+
+pub Kind is Json
+
+// What one of the usual days turns into, in each kind of year.
+table sky_in(kind: Kind, usual: Sky) -> Sky {
+  :wet | :cloudy => :rain
+  :dry | :rain   => :clear
+  _    | _       => usual
+}
+
 // `air` is in degrees Celsius, and `sunshine` is 1 at noon on a clear day.
 pub data Weather { air: F64, sunshine: F64 = 0.0, is_raining: Bool = false }
 
-// Every year has the same days in a different order, so that scores can be compared.
+// Every year starts from the same days in a different order, so that scores can be compared.
 table skies_of(season: Season) -> List<Sky> {
   :spring => [:clear, :clear, :cloudy, :rain, :rain, :cold_snap]
   :summer => [:clear, :clear, :clear, :cloudy, :heatwave, :heatwave]
   :autumn => [:clear, :clear, :clear, :clear, :clear, :clear, :cloudy, :cloudy, :cold_snap]
 }
 
-pub data Climate { skies: List<Sky> }
+// `skies` has the days as they'd be in a usual year.
+pub data Climate { skies: List<Sky>, kind: Kind = :usual }
 
 pub Climate is Json
 
 // Each season opens with a clear day, on which to learn its ways.
-pub fn Climate.new(seed: Int) -> Climate {
+pub fn Climate.new(seed: Int, kind: Kind = :usual) -> Climate {
+  claim result.kind == kind
+
   var generator = random.new(seed), skies = List<Sky>()
   for season in Season.all {
     var rest = skies_of(season)
@@ -49,16 +70,22 @@ pub fn Climate.new(seed: Int) -> Climate {
     skies.append(rest)
   }
 
-  Climate { skies }
+  Climate { skies, kind }
 }
 
-pub fn Climate.sky(self, day: Int) -> Sky { @skies.get(day - 1) else :clear }
+pub fn Climate.sky(self, day: Int) -> Sky {
+  claim if @kind == :wet { result != :cloudy }
+  claim if @kind == :dry { result != :rain }
+
+  sky_in(@kind, @skies.get(day - 1) else :clear)
+}
 
 pub fn Climate.weather(self, tick: Tick) -> Weather {
   sky = @sky(day_of(tick))
   hour = hour_of(tick)
+  mean = mean_air(tick) + @kind.warmth + sky.warmth
   Weather {
-    air: mean_air(tick) + sky.warmth + sky.swing * (tau * (hour - warmest_hour) / 24.0).cos(),
+    air: mean + sky.swing * (tau * (hour - warmest_hour) / 24.0).cos(),
     sunshine: sky.sunshine * max(sun_height(hour), 0.0),
     is_raining: sky == :rain and rain_starts <= hour < rain_ends,
   }
