@@ -22,7 +22,7 @@ claim every material: Material {
 // Full sun holds the surface this many degrees above the air.
 const sun_degrees = 34.0
 
-// The freshest, dampest leaves gain this much heat in a tick.
+// The freshest, dampest leaves in the usual heap gain this much heat in a tick.
 const rot_per_tick = 0.23
 const deep_earth_degrees = 24.0
 
@@ -79,7 +79,7 @@ pub fn Heat.carry(edit self, from: Cell, to: Cell) {
   @degrees[index_of(to)] = @at(from)
 }
 
-// Lets one tick pass. `vigor` is how hard the leaves are rotting, from 0 to 1.
+// Lets one tick pass. `vigor` is how much heat the leaves are giving, from 0 to 1.5.
 pub fn Heat.flow(edit self, sand: Sand, weather: Weather, vigor: F64) {
   var gains = @conducted(sand)
   outside = weather.air + sun_degrees * weather.sunshine

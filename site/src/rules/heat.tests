@@ -1,8 +1,9 @@
 import random
 import ./calendar { at }
+import ./compost { Compost }
 import ./mound { Mound }
 import ./sand { Move }
-import ./weather { Climate }
+import ./weather { Climate, Kind }
 
 // Besides random dragging, these are the extremes, and a comb that's steeper than dragging can
 // make.
@@ -146,5 +147,18 @@ test "a mound that's dug all year stays from 0° to 80°" (kicks: List<Move>, se
 
     mound.pass_tick(climate.weather(tick))
     expect is_earthly(mound.heat)
+  }
+}
+
+// A Cold year's air is 3° colder than that, and a Warm one's 4° warmer.
+test "in any kind of year, the smallest and the biggest heap stay from −3° to 84°" {
+  set_time_limit(120s)
+  kind = each(Kind.all)
+  climate = Climate(each(1, 2), kind)
+  sand = sand_of(each(Shape.dragged(1), Shape.heaped_left, Shape.heaped_high, Shape.comb))
+  var mound = Mound { ..Mound(), sand, compost: Compost(kind, each(1, 6)) }
+  for tick in at(1, 6)..at(25, 2) {
+    mound.pass_tick(climate.weather(tick))
+    expect mound.heat.degrees.all(degrees => -3.0 < degrees < 84.0)
   }
 }

@@ -61,6 +61,17 @@ test "in spring the heat comes from the leaves" {
   expect waited(dead, at(1, 6), 48).chamber() <= 300
 }
 
+test "each load of leaves adds as much warmth as the last" {
+  warmth = List.filled_by(6, less => {
+    mound = Mound { ..Mound(), compost: Compost(:usual, less + 1) }
+    waited(mound, at(1, 6), 48).heat.at(chamber_heart)
+  })
+
+  step = warmth[1] - warmth[0]
+  expect step > 1.0
+  for more in 2..6 { expect (warmth[more] - warmth[more - 1]).is_near(step, 1e-9) }
+}
+
 test "in summer the heat comes from the sun, and a high pile keeps it out" {
   low = worked(spent_mound(34.0), :scrape, 18)
   expect waited(low, at(10, 6), 12).chamber() > 380

@@ -1,11 +1,12 @@
 import random
 import ./calendar { at, strikes }
-import ./weather { Climate }
+import ./weather { Climate, Kind }
 
 // Plays as a careful person would: tests at dawn and in the afternoon, and does what the hints
 // say until they say to wait.
-pub fn tended(seed: Int, until: Int = at(30, 0)) -> Year {
-  var year = Year(Climate(seed))
+pub fn tended(seed: Int, until: Int = at(30, 0)) -> Year { tended_from(Year(Climate(seed)), until) }
+
+pub fn tended_from(take year: Year, until: Int = at(30, 0)) -> Year {
   while year.now < until and not year.is_over() {
     if strikes(year.now, 6) or strikes(year.now, 16) { tend(edit year) }
     year.pass_tick()
@@ -47,8 +48,10 @@ fn trouble(year: Year) -> Int {
   }
 }
 
-test "the outlook is exactly what then happens" {
-  var year = tended(1, until: at(each(3, 9), 6))
+test "the outlook is exactly what then happens, in every kind of year and with any heap" {
+  set_time_limit(120s)
+  spring = Year(Climate(1, each(Kind.all)), loads: each(1..=6))
+  var year = tended_from(spring, until: at(each(3, 9), 6))
   year.test_with_beak()
   expected = outlook(year) else panic("he has just tested")
   expect expected.size == 145

@@ -5,10 +5,11 @@ import ./calendar {
   waking_hour,
 }
 import ./clutch { Clutch, Visit, is_new_laid, is_visiting_time, last_laying_day, visiting_hour }
+import ./compost { Compost, Loads, usual_loads }
 import ./egg { growth_rate, is_next }
 import ./mound { Mound, is_shifted }
 import ./reading { Reading }
-import ./sand { Move }
+import ./sand { Move, Sand }
 import ./weather { Climate, Weather }
 
 pub const first_tick = at(1, waking_hour)
@@ -64,11 +65,13 @@ pub type Year {
 
 pub Year is Json
 
-pub fn Year.new(climate: Climate) -> Year {
+pub fn Year.new(climate: Climate, loads: Loads = usual_loads, sand: Sand = Sand()) -> Year {
   // It begins at 06:00 on day 1, with a whole day's effort and no eggs.
   claim result.now == 36 and result.effort == 120 and result.clutch.eggs.is_empty()
+  claim result.climate == climate and result.mound.compost.loads == loads
+  claim identical(result.mound.sand, sand) and result.last_test is none
 
-  mound = Mound()
+  mound = Mound { ..Mound(), sand, compost: Compost(climate.kind, loads) }
   Year {
     climate,
     now: first_tick,
