@@ -30,6 +30,7 @@ pub fn dig(edit year: Year, bout: Bout) -> List<Dug> {
   }
 
   claim if result.is_empty() { identical(year, old year) }
+  claim if old year.is_over() { result.is_empty() }
   claim never panics
   claim terminates
 

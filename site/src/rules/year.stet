@@ -65,7 +65,7 @@ pub type Year {
 
 pub Year is Json
 
-pub fn Year.new(climate: Climate, loads: Loads = usual_loads, sand: Sand = Sand()) -> Year {
+pub fn Year.new(climate: Climate, loads: Loads = usual_loads, take sand: Sand = Sand()) -> Year {
   // It begins at 06:00 on day 1, with a whole day's effort and no eggs.
   claim result.now == 36 and result.effort == 120 and result.clutch.eggs.is_empty()
   claim result.climate == climate and result.mound.compost.loads == loads

@@ -56,6 +56,13 @@ fn hold(edit year: Year, degrees: F64, until: Tick) {
   }
 }
 
+// Ends a year that has just begun, with exactly this many chicks. The hen refuses the first days.
+pub fn raising(take year: Year, chicks: Int) -> Year {
+  hold(edit year, 31.0, at(19 - chicks, 0))
+  hold(edit year, 34.0, at(30, 0))
+  year
+}
+
 test "the last egg's fate is known before dusk on day 24, however slowly it grows" {
   (degrees, end, chicks) = each(
     (29.9, at(24, 19) + 3, 1),  // It hatches at 15:50, and climbs eight cells.

@@ -1,0 +1,212 @@
+// His life: five years of nesting, and the winters between them, when he rakes in the leaves.
+import json { Json }
+import random
+import ./clutch { last_laying_day }
+import ./compost { Loads, most_loads, usual_loads }
+import ./digging { Bout, Dug }
+import ./weather { Climate, Kind }
+import ./year { Year }
+
+pub const years_in_life = 5
+
+// How many loads have fallen in all, once there have been this many winters.
+const fallen_by_winter = [0, 5, 8, 11, 14]
+const first_choice = 3
+
+pub type Chicks = Int where 0 <= it <= last_laying_day
+
+// All that's remembered of a finished year.
+pub data Outcome { kind: Kind, loads: Loads, chicks: Chicks }
+
+pub Outcome is Json
+
+pub type Life {
+  // The years before this one.
+  past: List<Outcome>,
+  // In winter this is still the year that has ended, so nothing more can happen in it.
+  pub readonly year: Year,
+  pub readonly coming: List<Climate>,
+  // The loads that are chosen for the pit. It's none unless it's winter.
+  pub readonly choice: Loads?,
+}
+  claim @past.size + 1 + @coming.size == 5
+
+  // Year 1 is Usual, with 4 loads, and each kind of year comes once.
+  claim kinds_of(@past, @year.climate.kind, @coming)[0] == :usual
+  claim heaps_of(@past, @year.mound.compost.loads)[0] == 4
+  claim every kind in Kind.all { kinds_of(@past, @year.climate.kind, @coming).has(kind) }
+
+  // He has never raked in leaves that hadn't yet fallen.
+  // allow(slow-guard): There are at most four winters.
+  claim every winter in 1..=@past.size {
+    heaps_of(@past, @year.mound.compost.loads)[1..=winter].sum() <= 5 + 3 * (winter - 1)
+  }
+
+  claim if @choice is some(loads) {
+    @year.is_over()
+      and not @coming.is_empty()
+      and heaps_of(@past, @year.mound.compost.loads)[1..].sum() + loads <= 5 + 3 * @past.size
+  }
+
+pub Life is Json
+
+fn kinds_of(past: [Outcome], present: Kind, coming: [Climate]) -> List<Kind> {
+  past.map(outcome => outcome.kind) + [present] + coming.map(climate => climate.kind)
+}
+
+fn heaps_of(past: [Outcome], present: Loads) -> List<Int> {
+  past.map(outcome => Int(outcome.loads)) + [present]
+}
+
+// The order of the years and all their weather are drawn now.
+pub fn Life.new(seed: Int) -> Life {
+  claim result.number() == 1 and result.year.now == 36 and not result.is_winter()
+
+  Life { past: [], year: Year(Climate(seed)), coming: later_climates(seed), choice: none }
+}
+
+fn later_climates(seed: Int) -> List<Climate> {
+  claim result.size == 4
+  claim every kind: Kind {
+    kind == :usual or result.map(climate => climate.kind).has(kind)
+  }
+
+  var generator = random.stream(seed, 1)
+  var kinds: List<Kind> = [:warm, :cold, :wet, :dry]
+  generator.shuffle(edit kinds)
+  kinds.map(kind => Climate(generator.below(1_000_000), kind))
+}
+
+// Which year it is, or in winter, which has just ended.
+pub fn Life.number(self) -> Int { @past.size + 1 }
+
+pub fn Life.is_winter(self) -> Bool { @choice is not none }
+
+pub fn Life.is_finished(self) -> Bool {
+  claim result == (@number() == 5 and @year.is_over())
+
+  @coming.is_empty() and @year.is_over()
+}
+
+pub fn Life.kinds(self) -> List<Kind> { kinds_of(@past, @year.climate.kind, @coming) }
+
+// The years that have finished, in order.
+pub fn Life.outcomes(self) -> List<Outcome> {
+  if not @year.is_over() { return @past }
+  (kind, loads) = (@year.climate.kind, @year.mound.compost.loads)
+  @past + [Outcome { kind, loads, chicks: @year.clutch.chick_count() }]
+}
+
+pub fn Life.total(self) -> Int {
+  claim result
+    == @past.sum(outcome => Int(outcome.chicks))
+      + (if @year.is_over() { @year.clutch.chick_count() } else { 0 })
+
+  @outcomes().sum(outcome => Int(outcome.chicks))
+}
+
+fn Life.winters(self) -> Int {
+  @past.size + (if @is_winter() { 1 } else { 0 })
+}
+
+// The loads that have gone into the pit over the winters. Year 1's were there already.
+fn Life.raked(self) -> Int { heaps_of(@past, @year.mound.compost.loads)[1..].sum() }
+
+// The loads that lie in the scrub. Those that are chosen don't leave it until spring.
+pub fn Life.scrub(self) -> Int {
+  // No load is created or lost.
+  claim result >= 0
+  claim result + @raked() == if @winters() == 0 { 0 } else { 5 + 3 * (@winters() - 1) }
+
+  fallen_by_winter[@winters()] - @raked()
+}
+
+pub fn Life.largest_choice(self) -> Int { min(most_loads, @scrub()) }
+
+// This does nothing unless one of years 1 to 4 has just ended.
+pub fn Life.begin_winter(edit self) {
+  spec is_due = old (@year.is_over() and @number() <= 4 and not @is_winter())
+  claim if not is_due { identical(self, old self) }
+
+  // Nothing else changes, so no sand moves and no chick is counted again.
+  claim if is_due { identical(self, Life { ..old self, choice: 3 }) }
+  claim if is_due {
+    @scrub() == old @scrub() + (if @number() == 1 { 5 } else { 3 })
+  }
+
+  if @year.is_over() and not @coming.is_empty() and not @is_winter() { @choice = first_choice }
+}
+
+// A choice that he can't make is ignored.
+pub fn Life.choose(edit self, loads: Int) {
+  spec is_allowed = old @is_winter() and 1 <= loads <= 6 and loads <= old @scrub()
+  claim if is_allowed {
+    @choice is some(chosen) and chosen == loads
+  } else {
+    @choice == old @choice
+  }
+
+  claim identical(self, Life { ..old self, choice: @choice })
+
+  if @is_winter() and 1 <= loads <= @largest_choice() { @choice = loads }
+}
+
+// This does nothing unless it's winter.
+pub fn Life.begin_spring(edit self) {
+  claim if not old @is_winter() { identical(self, old self) }
+
+  // Winter moves no sand, and each finished year still counts just once.
+  claim identical(@year.mound.sand, old @year.mound.sand)
+  claim @outcomes() == old @outcomes() and @total() == old @total()
+
+  // The loads that leave the scrub are those that are now in the pit.
+  claim if old @choice is some(loads) {
+    @year.mound.compost.loads == loads and @scrub() == old @scrub() - loads
+  }
+
+  // It's the next year, with the weather that was drawn for it, and it begins as year 1 did.
+  claim if old @is_winter() {
+    @number() == old @number() + 1 and not @is_winter() and [@year.climate] + @coming == old @coming
+  }
+
+  claim if old @is_winter() {
+    @year.now == 36
+      and @year.effort == 120
+      and @year.clutch.eggs.is_empty()
+      and @year.last_test is none
+  }
+
+  loads = @choice else return
+  self = Life {
+    past: @outcomes(),
+    year: Year(@coming[0], loads, @year.mound.sand),
+    coming: copy @coming[1..],
+    choice: none,
+  }
+}
+
+// Play changes only the year that's being played, and nothing at all once that has ended.
+spec fn Life.is_played_from(self, before: Life) -> Bool {
+  identical(self, Life { ..before, year: @year })
+    and identical(@year.climate, before.year.climate)
+    and @year.mound.compost.loads == before.year.mound.compost.loads
+    and (identical(self, before) or not (before.is_winter() or before.year.is_over()))
+}
+
+pub fn Life.pass_tick(edit self) {
+  claim @is_played_from(old self)
+
+  @year.pass_tick()
+}
+
+pub fn Life.test_with_beak(edit self) {
+  claim @is_played_from(old self)
+
+  @year.test_with_beak()
+}
+
+pub fn Life.dig(edit self, bout: Bout) -> List<Dug> {
+  claim @is_played_from(old self)
+
+  digging.dig(edit @year, bout)
+}
