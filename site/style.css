@@ -38,6 +38,7 @@ main {
 }
 
 .when { top: 10px; left: 10px; }
+.which { top: 10px; right: 10px; }
 .notice { bottom: 8px; left: 50%; width: max-content; max-width: 94%; translate: -50%; text-align: center; }
 .scene > .notice:empty { padding: 0; }
 

@@ -3,6 +3,7 @@ import widgets/tooltips
 import ./commands
 import ./game
 import ./rules/calendar { clock, season_of }
+import ./rules/life { years_in_life }
 import ./views/chamber_view { ChamberView }
 import ./views/clutch_view { ClutchView }
 import ./views/controls { Controls }
@@ -29,6 +30,9 @@ view Page() {
         <p class="when">
           <b>{season_of(game.year.day()).title}</b>
           " · Day {game.year.day()} · {clock(game.year.now)}"
+        </p>
+        <p class="which">
+          "Year {game.life.number()} of {years_in_life} · " <b>{game.year.climate.kind.title}</b>
         </p>
         <p class="notice" role="status">{game.notice}</p>
       </div>

@@ -1,15 +1,16 @@
-// The game in progress: the year, its clock, and what the player can do to them.
+// The game in progress: his life, its clock, and what the player can do to them.
 import json { Json }
 import storage
 import ./picture/stage { Clod, Stage }
+import ./rules/bests { Bests }
 import ./rules/calendar { is_daytime, strikes, ticks_per_hour, waking_hour }
 import ./rules/chores { Chore }
 import ./rules/digging { Bout }
 import ./rules/ground { Cell }
+import ./rules/life { Life }
 import ./rules/outlook { outlook }
 import ./rules/reading { Reading }
 import ./rules/sand { Move }
-import ./rules/weather { Climate }
 import ./rules/year { Year }
 import ./sound
 import ./words
@@ -24,17 +25,20 @@ const ticks_between_saves = 2 * ticks_per_hour
 const stopping_hours = [waking_hour, 16]
 
 data Saved {
+  life: Life? = none,
+  // Only a save from before there were lives has this.
   year: Year? = none,
-  // The most chicks that a finished year has had.
+  // The most chicks that a finished year has had, and a finished life.
   best: Int = 0,
+  best_life: Int = 0,
   // Other tabs hear of a save only if its text differs, so each one has a new number.
   serial: u32 = 0,
 }
 
 Saved is Json
 
-// What can still be read of a save whose year is refused.
-data Salvage { best: Int }
+// What can still be read of a save whose life is refused.
+data Salvage { best: Int = 0, best_life: Int = 0 }
 
 Salvage is Json
 
@@ -43,9 +47,10 @@ const save_key = "mound"
 live saved =
   storage.slot(save_key, Saved {}, from_text: read_saved, on.outside_change: follow_other_tab())
 
-pub live best = @saved.value.best
+pub live bests = Bests { year: @saved.value.best, life: @saved.value.best_life }
 
-pub var year = @saved.value.year else new_year()
+pub var life = @saved.value.life else new_life()
+pub live year = @life.year
 pub var stage = Stage(@year)
 pub var notice = ""
 pub var is_running = false
@@ -64,29 +69,31 @@ pub var superseded: List<Reading>? = none
 
 fn read_saved(text: Str) -> Saved? {
   // A reading can say how warm each cell of a loaded mound is.
-  claim if result is some(loaded) and loaded.year is some(resumed) {
-    every cell: Cell { -50.0 <= resumed.mound.heat.at(cell) <= 150.0 }
+  claim if result is some(loaded) and loaded.life is some(resumed) {
+    every cell: Cell { -50.0 <= resumed.year.mound.heat.at(cell) <= 150.0 }
   }
 
-  found = try json.try_decode<Saved>(text)
-  if found.year is some(resumed) and not resumed.mound.heat.is_on_scale() { none } else { found }
+  var found = try json.try_decode<Saved>(text)
+  if found.year.take() is some(first) { found.life = try Life.from_first_year(first) }
+  if found.life is some(resumed) and not resumed.year.mound.heat.is_on_scale() { return none }
+  found
 }
 
-fn new_year() -> Year { Year(Climate(Random.below(1_000_000))) }
+fn new_life() -> Life { Life(Random.below(1_000_000)) }
 
 pub fn start_over() {
-  take_up(new_year())
+  take_up(new_life())
   save()
 }
 
 // There's one game in a browser, and the tab that last played it has the say.
 fn follow_other_tab() {
-  if @saved.value.year is some(theirs) { take_up(theirs) }
+  if @saved.value.life is some(theirs) { take_up(theirs) }
 }
 
-fn take_up(take other: Year) {
-  @stage = Stage(other)
-  @year = other
+fn take_up(take other: Life) {
+  @stage = Stage(other.year)
+  @life = other
   @is_running = false
   @tick_share = 0.0
   @superseded = none
@@ -95,17 +102,19 @@ fn take_up(take other: Year) {
 }
 
 fn save() {
-  chicks = if @year.is_over() { @year.clutch.chick_count() } else { 0 }
+  best = earlier_bests().counting(@life)
   @saved.set(Saved {
-    year: @year,
-    best: max(earlier_best(), chicks),
+    life: @life,
+    best: best.year,
+    best_life: best.life,
     serial: @saved.value.serial +% 1,
   })
 }
 
-fn earlier_best() -> Int {
-  if not @saved.is_unreadable { return @best }
-  json.try_decode<Salvage>(Storage.get(:local, save_key) else "")?.best else 0
+fn earlier_bests() -> Bests {
+  if not @saved.is_unreadable { return @bests }
+  kept = json.try_decode<Salvage>(Storage.get(:local, save_key) else "") else return Bests {}
+  Bests { year: kept.best, life: kept.best_life }
 }
 
 pub fn toggle_clock() {
@@ -129,14 +138,17 @@ action announce(news: Text) {
   @notice = ""
 }
 
-task report_refused_save {
+task keep_first_life {
   if @saved.is_unreadable {
     announce("The saved year couldn’t be read, so a new one has begun.")
   }
+
+  // It's saved at once, so that a reload can't draw its weather again.
+  if @saved.value.life is none { save() }
 }
 
 pub fn test_with_beak() {
-  @year.test_with_beak() catch refusal { return announce(words.explain(refusal)) }
+  @life.test_with_beak() catch refusal { return announce(words.explain(refusal)) }
   @stage.errands.push(:probe)
   save()
 }
@@ -149,7 +161,7 @@ pub fn kick(aimed: Move) { dig(:kick(aimed), words.explain(:no_sand)) }
 fn dig(bout: Bout, excuse: Str) {
   if @year.obstacle(1) is some(refusal) { return announce(words.explain(refusal)) }
   before = copy @expected
-  clods = digging.dig(edit @year, bout).map(cell => Clod { move: cell.move, degrees: cell.degrees })
+  clods = @life.dig(bout).map(cell => Clod { move: cell.move, degrees: cell.degrees })
   if clods.is_empty() { return announce(excuse) }
   @stage.add_kicks(clods)
   if @superseded is none { @superseded = before }
@@ -187,7 +199,7 @@ fn pass_time(seconds: F64) {
 
 fn pass_tick() {
   stages = @year.clutch.eggs.map(egg => egg.stage)
-  @year.pass_tick()
+  @life.pass_tick()
   @superseded = none
   if @year.clutch.eggs.size > stages.size { sound.play(:boom) }
   for number, before in stages {

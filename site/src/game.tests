@@ -1,7 +1,10 @@
 import random
-import test_tabs { wait }
-import ./helpers { cover, open_game, open_game_at, play_for, play_to_next_stop, text_of }
+import test_tabs { BrowserTab, wait }
+import ./helpers {
+  cover, open_game, open_game_at, open_life, open_save, play_for, play_to_next_stop, text_of,
+}
 import ./rules/calendar { at }
+import ./rules/life { after_winter, lived }
 import ./rules/outlook { tended }
 
 with test_tabs
@@ -38,14 +41,14 @@ test "a saved game that has gained a cell of sand isn't loaded" {
 }
 
 test "a saved game with an impossible egg isn't loaded" {
-  life = each(
+  history = each(
     `"laid":9000,"stage":"away","growth":-5,"harm":-5`,
     `"laid":72,"stage":"away","growth":34560,"harm":0`,
   )
   tab = open_game()
   tab.click("Test")
   text = tab.stored(:local, "mound") else ""
-  eggs = `"eggs":[{"cell":{"column":19,"row":6},` + life + `}]`
+  eggs = `"eggs":[{"cell":{"column":19,"row":6},` + history + `}]`
   tab.store(:local, "mound", text.replace(`"eggs":[]`, eggs))
   tab.reload()
   expect (text_of(tab, ".score"), text_of(tab, ".effort b")) == ("0 chicks", "120")
@@ -64,11 +67,11 @@ test "two tabs share one game, and only one runs its clock" {
 test "a mound is only abandoned once that's confirmed" {
   tab = open_game_at(tended(1, until: at(3, 9)))
   tab.click("Play")
-  tab.click("New year")
+  tab.click("New life")
   wait(3s)
   tab.click("Cancel")
   expect text_of(tab, ".when") == "Spring · Day 3 · 09:00"
-  tab.click("New year")
+  tab.click("New life")
   tab.click("Abandon it")
   tab.reload()
   expect (text_of(tab, ".when"), cover(tab)) == ("Spring · Day 1 · 06:00", 6)
@@ -134,9 +137,60 @@ test "nothing that was done in one year shows in another" {
   tab.click(each("Hint", "Test", "Scrape off", "Rake in", "Play"))
   var other = tended(2, until: at(3, 6))
   other.test_with_beak()
-  tab.store(:local, "mound", json.encode(Saved { year: other }))
+  tab.store(:local, "mound", json.encode(Saved { life: Life.from_first_year(other) }))
   wait(1s)
   taken_up = tab.screen()
   tab.reload()
   expect taken_up == tab.screen()
+}
+
+fn stored(tab: BrowserTab) -> Saved { json.decode<Saved>(tab.stored(:local, "mound") else "") }
+
+test "a fresh browser begins a life with a Usual year, and a reload draws nothing again" {
+  tab = open_game()
+  expect (text_of(tab, ".which"), text_of(tab, ".air")) == ("Year 1 of 5 · Usual", "Air 10°")
+  expect text_of(tab, ".leaves") == "Heat from the leaves 90%"
+  drawn = stored(tab).life else panic("it wasn't saved")
+  tab.reload()
+  tab.click("Test")
+  expect text_of(tab, ".reading") == "35.4°"
+  played = stored(tab).life else panic("it wasn't saved")
+  expect played.year.climate == drawn.year.climate and played.coming == drawn.coming
+}
+
+// What the game saved before there were lives.
+pub fn old_save(year: Year, best: Int) -> Text {
+  text = json.fill(`{"year":?,"best":?,"serial":7}`, year, best)
+  text.replace(`,"kind":"usual"`, "").replace(`,"loads":4`, "")
+}
+
+test "a save from before there were lives goes on as year 1, always with the same years to come" {
+  first = tended(1, until: at(10, 9))
+  text = old_save(first, 15)
+  expect not text.contains("kind") and not text.contains("loads")
+  tab = open_save(text)
+  expect text_of(tab, ".which") == "Year 1 of 5 · Usual"
+  expect (text_of(tab, ".when"), text_of(tab, ".notice")) == ("Summer · Day 10 · 09:00", "")
+  for button in ["Play", "Pause"] { tab.click(button) }
+  expect stored(tab).life?.year == first and stored(tab).life == read_saved(text)?.life
+  expect (stored(tab).best, stored(tab).best_life) == (15, 0)
+  for forged in [`"dampness":`, `"skies":`] {
+    expect read_saved(text.replace(forged, `"loads":6,"kind":"warm",` + forged)) is none
+  }
+}
+
+test "a save with impossible loads, kinds or chicks is refused, and both bests are kept" {
+  set_time_limit(120s)
+  (real, forged) = each(
+    (`"loads":5`, `"loads":6`),
+    (`"kind":"warm"`, `"kind":"cold"`),
+    (`"chicks":16`, `"chicks":19`),
+  )
+  tab = open_life(after_winter(lived([16]), 5), best: 17, best_life: 62)
+  expect text_of(tab, ".which").starts_with("Year 2 of 5")
+  tab.store(:local, "mound", (tab.stored(:local, "mound") else "").replace(real, forged))
+  tab.reload()
+  expect text_of(tab, ".notice") == "The saved year couldn’t be read, so a new one has begun."
+  expect text_of(tab, ".which") == "Year 1 of 5 · Usual"
+  expect stored(tab).life?.number() == 1 and (stored(tab).best, stored(tab).best_life) == (17, 62)
 }

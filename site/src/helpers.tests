@@ -1,5 +1,6 @@
 import json
 import test_tabs { BrowserTab, css, open_blank_tab, open_tab, wait }
+import ./rules/life { Life }
 import ./rules/year { Year }
 
 // Four frames a second is one frame for each tick of the day, and keeps the tests quick.
@@ -10,8 +11,16 @@ pub fn open_game() -> BrowserTab {
 }
 
 pub fn open_game_at(year: Year, best: Int = 0) -> BrowserTab {
+  open_life(Life.from_first_year(year) else panic("that can't be a year 1"), best)
+}
+
+pub fn open_life(life: Life, best: Int = 0, best_life: Int = 0) -> BrowserTab {
+  open_save(json.fill(`{"life": ?, "best": ?, "best_life": ?}`, life, best, best_life))
+}
+
+pub fn open_save(text: Str) -> BrowserTab {
   tab = open_blank_tab()
-  tab.store(:local, "mound", json.fill(`{"year": ?, "best": ?}`, year, best))
+  tab.store(:local, "mound", text)
   tab.visit("/")
   tab.set_frame_rate(4)
   tab

@@ -55,7 +55,10 @@ test "dry leaves neither rot nor warm" {
   expect dry.vigor() == 0.0 and dry.after_tick(false, 3) == dry
 }
 
-test "any heap dries and rots at the usual pace, and heats in proportion" (loads: Loads, rains: List<Bool>) {
+test "any heap dries and rots at the usual pace, and heats in proportion" (
+  loads: Loads,
+  rains: List<Bool>,
+) {
   var usual = Compost {}, heap = Compost(:usual, loads)
   for is_raining in rains {
     usual = usual.after_tick(is_raining, 3)

@@ -65,6 +65,20 @@ pub fn Life.new(seed: Int) -> Life {
   Life { past: [], year: Year(Climate(seed)), coming: later_climates(seed), choice: none }
 }
 
+// Carries on from a year that was saved before there were lives. The later years follow from its
+// weather, so they're the same however often it's loaded. It's none if that can't be a year 1.
+pub fn Life.from_first_year(year: Year) -> Life? {
+  claim (result is none) == (year.climate.kind != :usual or year.mound.compost.loads != 4)
+  claim if result is some(life) {
+    identical(life.year, year) and life.number() == 1 and not life.is_winter()
+  }
+
+  if year.climate.kind != :usual or year.mound.compost.loads != usual_loads { return none }
+  var seed = 0
+  for sky in year.climate.skies { seed = seed *% 5 +% Int(sky) }
+  Life { past: [], year, coming: later_climates(seed), choice: none }
+}
+
 fn later_climates(seed: Int) -> List<Climate> {
   claim result.size == 4
   claim every kind: Kind {

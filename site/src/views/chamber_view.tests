@@ -40,7 +40,7 @@ test "the hints don't have him scrape and rake by turns until he's worn out" {
 
 test "a hint that was asked for last year isn't given away in this one" {
   tab = open_game_at(tended(1, until: at(3, 6)))
-  for button in ["Test", "Hint", "New year", "Abandon it", "Fast"] { tab.click(button) }
+  for button in ["Test", "Hint", "New life", "Abandon it", "Fast"] { tab.click(button) }
   for _ in 0..4 { play_to_next_stop(tab) }
   tab.click("Test")
   expect text_of(tab, ".when") == "Spring · Day 3 · 06:00"

@@ -8,11 +8,11 @@ import ./help_view { HelpView }
 action ask_to_start_over() {
   skip if running
 
-  if game.year.is_over() { return game.start_over() }
+  if game.life.is_finished() { return game.start_over() }
   game.pause()
   is_sure = await dialog.confirm(
-    "Abandon this mound?",
-    detail: "Its eggs will be lost, and a new spring will begin.",
+    "Abandon this life?",
+    detail: "Its eggs and its total will be lost, and he’ll begin again at year 1.",
     accept: "Abandon it",
     is_destructive: true,
   )
@@ -34,7 +34,7 @@ pub view Masthead() {
     <Tool label="Sound" aria-pressed={sound.is_on} on.click={sound.toggle()}>
       <Icon name={if sound.is_on { icons.volume_2 } else { icons.volume_x }}/>
     </Tool>
-    <Tool label="New year" on.click={ask_to_start_over()}><Icon name={icons.rotate_ccw}/></Tool>
+    <Tool label="New life" on.click={ask_to_start_over()}><Icon name={icons.rotate_ccw}/></Tool>
   </header>
   if @shows_help { <HelpView on.close={@shows_help = false}/> }
   <dialog.ConfirmDialog/>

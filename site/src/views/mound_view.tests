@@ -85,13 +85,13 @@ test "Scrape off still bares the chamber after two clicks have dug a trench" {
 
 test "the keyboard can aim a kick" {
   tab = open_game()
-  tab.focus("New year")
+  tab.focus("New life")
   for key in ["tab", "left", "enter"] { tab.press(key) }
   expect (cover(tab), text_of(tab, ".effort b")) == (3, "115")
 }
 
 fn saved_mound(tab: BrowserTab) -> Text {
-  json.parse(tab.stored(:local, "mound") else "").at("year").at("mound").json()
+  json.parse(tab.stored(:local, "mound") else "").at("life").at("year").at("mound").json()
 }
 
 fn press_arrows(tab: BrowserTab, modifier: Str, steps: Int) {
@@ -105,7 +105,7 @@ test "the keys can dig whatever clicks and drags can" {
   var generator = random.new(1)
   (pointed, keyed) = (open_game(), open_tab("/", browser: "another"))
   for from in [0, 40, 11, 12] + List.filled_by(6, _ => generator.below(41)) {
-    keyed.focus("New year")
+    keyed.focus("New life")
     for key in ["tab", "left"] { keyed.press(key) }
     press_arrows(keyed, "", from - 20)
     keyed.press("enter")
@@ -125,7 +125,7 @@ test "the keys can dig whatever clicks and drags can" {
 
 test "Enter kicks once for each press, and only where the keys are aiming" {
   tab = open_game()
-  tab.focus("New year")
+  tab.focus("New life")
   for key in ["tab", "enter", "left", "tab", "shift+tab", "enter", "left"] { tab.press(key) }
   drag(tab, [(492.0, 50.0)])
   tab.press("enter")

@@ -53,6 +53,6 @@ view Tally() {
     <div><dt>"Laid"</dt><dd>"{eggs.size} of {last_laying_day}"</dd></div>
     <div><dt>"Cooked"</dt><dd>"{eggs.count(egg => egg.stage == :lost(:overheated))}"</dd></div>
     <div><dt>"Chilled"</dt><dd>"{eggs.count(egg => egg.stage == :lost(:chilled))}"</dd></div>
-    <div><dt>"Your best"</dt><dd>"{game.best}"</dd></div>
+    <div><dt>"Best year"</dt><dd>"{game.bests.year}"</dd></div>
   </dl>
 }

@@ -29,11 +29,11 @@ test "the summary agrees with the clutch" {
   expect tiles.count(tile => tile == "cooked") == 8 and tiles.count(tile => tile == "chilled") == 1
   expect text_of(tab, ".summary h2") == "4 chicks dug free"
   expect text_of(tab, ".names li") == "Twig | Pebble | Gum | Opal"
-  expect text_of(tab, ".tally dt") == "Laid | Cooked | Chilled | Your best"
+  expect text_of(tab, ".tally dt") == "Laid | Cooked | Chilled | Best year"
   expect text_of(tab, ".tally dd") == "13 of 18 | 8 | 1 | 4"
   tab.click("Look at the mound")
   expect tab.is_disabled("Play")
-  tab.click("New year")
+  for button in ["New life", "Abandon it"] { tab.click(button) }
   expect (text_of(tab, ".when"), text_of(tab, ".score")) == ("Spring · Day 1 · 06:00", "0 chicks")
 }
 
