@@ -12,11 +12,13 @@ import ./views/mound_view { MoundView }
 import ./views/outlook_view { OutlookView }
 import ./views/season_view { SeasonView }
 import ./views/summary_view { SummaryView }
+import ./views/winter_view { WinterView }
 
 var keys = shortcuts.Listener()
 
 // A key that's held down would spend a day's effort in a second, so repeats are ignored.
 fn press_key(event: KeyEvent) {
+  if game.life.is_winter() { return }
   order = @keys.press(event, commands.all) else return
   if not event.repeat { commands.carry_out(order) }
 }
@@ -24,27 +26,31 @@ fn press_key(event: KeyEvent) {
 view Page() {
   <main class="dark" on.keydown={press_key(event)}>
     <Masthead/>
-    <section class="board" aria-label="The mound">
-      <div class="scene">
-        <MoundView/>
-        <p class="when">
-          <b>{season_of(game.year.day()).title}</b>
-          " · Day {game.year.day()} · {clock(game.year.now)}"
-        </p>
-        <p class="which">
-          "Year {game.life.number()} of {years_in_life} · " <b>{game.year.climate.kind.title}</b>
-        </p>
-        <p class="notice" role="status">{game.notice}</p>
-      </div>
-      <Controls/>
-      <OutlookView/>
-    </section>
-    <aside>
-      <ChamberView/>
-      <SeasonView/>
-      <ClutchView/>
-    </aside>
-    if game.year.is_over() { <SummaryView/> }
+    if game.life.choice is some(choice) { <WinterView choice={choice}/> } else { <YearView/> }
     <tooltips.Tooltips/>
   </main>
+}
+
+view YearView() {
+  <section class="board" aria-label="The mound">
+    <div class="scene">
+      <MoundView/>
+      <p class="when">
+        <b>{season_of(game.year.day()).title}</b>
+        " · Day {game.year.day()} · {clock(game.year.now)}"
+      </p>
+      <p class="which">
+        "Year {game.life.number()} of {years_in_life} · " <b>{game.year.climate.kind.title}</b>
+      </p>
+      <p class="notice" role="status">{game.notice}</p>
+    </div>
+    if game.year.is_over() { <SummaryView key={game.life.number()}/> }
+    <Controls/>
+    <OutlookView/>
+  </section>
+  <aside>
+    <ChamberView/>
+    <SeasonView/>
+    <ClutchView/>
+  </aside>
 }

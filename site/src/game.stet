@@ -86,6 +86,23 @@ pub fn start_over() {
   save()
 }
 
+pub fn begin_winter() {
+  @life.begin_winter()
+  save()
+}
+
+pub fn choose(loads: Int) {
+  @life.choose(loads)
+  save()
+}
+
+pub fn begin_spring() {
+  var next = copy @life
+  next.begin_spring()
+  take_up(next)
+  save()
+}
+
 // There's one game in a browser, and the tab that last played it has the say.
 fn follow_other_tab() {
   if @saved.value.life is some(theirs) { take_up(theirs) }

@@ -9,8 +9,9 @@ import ./year { Year }
 
 pub const years_in_life = 5
 
-// How many loads have fallen in all, once there have been this many winters.
-const fallen_by_winter = [0, 5, 8, 11, 14]
+// These are in loads of leaves.
+const first_fall = 5
+const later_fall = 3
 const first_choice = 3
 
 pub type Chicks = Int where 0 <= it <= last_laying_day
@@ -132,7 +133,13 @@ pub fn Life.scrub(self) -> Int {
   claim result >= 0
   claim result + @raked() == if @winters() == 0 { 0 } else { 5 + 3 * (@winters() - 1) }
 
-  fallen_by_winter[@winters()] - @raked()
+  if @winters() == 0 { return 0 }
+  first_fall + later_fall * (@winters() - 1) - @raked()
+}
+
+// How many loads fall in the winter after this year.
+pub fn Life.winters_fall(self) -> Int {
+  if @past.is_empty() { first_fall } else { later_fall }
 }
 
 pub fn Life.largest_choice(self) -> Int { min(most_loads, @scrub()) }

@@ -85,6 +85,13 @@ fn press_key(event: KeyEvent) {
 }
 
 pub view MoundView() {
+  // Winter takes the canvas away with no event to end what was being aimed.
+  task forget_last_year {
+    @gesture = none
+    @held_by = none
+    @keyed_kick = none
+  }
+
   <canvas
     role="img"
     aria-label="The mound in cross section, with sand {game.year.mound.cover()} deep over the chamber"

@@ -5,3 +5,5 @@ li { display: flex; align-items: center; gap: 4px; padding: 3px 10px; border-rad
 .tally { display: flex; flex-wrap: wrap; justify-content: space-between; gap: 8px; margin: 32px 0 0; }
 dt { color: var(--muted-foreground); font-size: 0.8rem; }
 dd { margin: 0; font: 1.4rem var(--font-heading); }
+.onward { padding: 12px 16px 0; }
+.onward button { width: 100%; min-height: 42px; font-weight: 600; }

@@ -15,6 +15,8 @@ pub view SummaryView() {
   var is_dismissed = false
   live chicks = game.year.clutch.chick_count()
 
+  if @is_dismissed { <p class="onward"><Onward/></p> }
+
   // The last chick gets to run off first.
   if not @is_dismissed and game.stage.runners.is_empty() {
     <dialog.Dialog class="summary" aria-label="The year’s end" on.close={@is_dismissed = true}>
@@ -40,10 +42,22 @@ pub view SummaryView() {
       <Tally/>
       <footer>
         <button on.click={@is_dismissed = true}>"Look at the mound"</button>
-        <button class="primary" autofocus on.click={game.start_over()}>"Nest again"</button>
+        <Onward autofocus/>
       </footer>
     </dialog.Dialog>
   }
+}
+
+view Onward(...button) {
+  live is_last = game.life.is_finished()
+
+  <button
+    class="primary"
+    on.click={if @is_last { game.start_over() } else { game.begin_winter() }}
+    ...
+  >
+    if @is_last { "Begin a new life" } else { "On to winter" }
+  </button>
 }
 
 view Tally() {

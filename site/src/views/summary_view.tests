@@ -42,7 +42,7 @@ test "a worse year leaves the best as it was" {
   play_to_next_stop(tab)
   tab.reload()
   expect tab.texts(css(".tally dd")).last() == "11"
-  tab.click("Nest again")
+  for button in ["On to winter", "Begin spring"] { tab.click(button) }
   expect text_of(tab, ".when") == "Spring · Day 1 · 06:00"
 }
 
@@ -77,7 +77,7 @@ test "the best is that of all his finished years, whatever befalls the saved one
   play_to_next_stop(tab)
   expect tab.texts(css(".tally dd")).last() == "{best}"
   tab.set_storage_full(false)
-  tab.click("Nest again")
+  for button in ["On to winter", "Begin spring"] { tab.click(button) }
   expect saved_text(tab).contains(mishap.real)
   tab.store(:local, "mound", saved_text(tab).replace(mishap.real, mishap.damaged))
   tab.reload()

@@ -1,0 +1,13 @@
+.chooser { display: flex; flex-wrap: wrap; align-items: center; gap: 12px 24px; padding: 14px 16px; }
+.chooser > :first-child { flex: 1 1 14rem; }
+.chooser h2 { margin: 0; font: 1.25rem var(--font-heading); }
+.stock, .chosen { color: var(--muted-foreground); }
+.chosen { text-align: center; font-variant-numeric: tabular-nums; }
+.chosen b { color: var(--sand); }
+.heap { flex: 1 1 17rem; display: grid; grid-template-columns: auto minmax(0, 1fr) auto; align-items: center; gap: 10px; }
+input { width: 100%; }
+button { min-width: 44px; min-height: 44px; font-weight: 600; touch-action: manipulation; }
+
+@media (width < 640px) {
+  button.primary { width: 100%; }
+}

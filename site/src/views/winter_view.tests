@@ -1,0 +1,105 @@
+import json
+import test_tabs { BrowserTab, css, wait }
+import ../helpers { cover, open_game, open_life, text_of }
+import ../rules/life { Life, in_winter, lived }
+
+with test_tabs
+
+const slider = "Loads for the pit"
+
+fn saved_life(tab: BrowserTab) -> Life {
+  json.parse(tab.stored(:local, "mound") else "").at("life").decode<Life>()
+}
+
+test "the first winter offers from 1 to 5 loads, and spring has the sand as he left it" {
+  set_time_limit(120s)
+  var life = Life(1)
+  for _ in 0..2 { _ = life.dig(:chore(:rake)) }
+  while not life.year.is_over() { life.pass_tick() }
+  tab = open_life(life)
+  if each(true, false) { tab.click("Look at the mound") }
+  tab.click("On to winter")
+  expect text_of(tab, ".stock")
+    == "5 loads have fallen this winter. The scrub has 5, and he may take up to 5."
+  expect text_of(tab, ".chosen") == "3 loads for the pit, 2 left"
+  for _ in 0..2 { tab.click("Fewer leaves") }
+  tab.press("enter")
+  expect text_of(tab, ".chosen") == "1 load for the pit, 4 left"
+  for _ in 0..4 { tab.click("More leaves") }
+  tab.press("enter")
+  expect text_of(tab, ".chosen") == "5 loads for the pit, 0 left" and tab.value(slider) == "5"
+
+  before = (tab.screen(), tab.stored(:local, "mound"))
+  for key in ["t", "s", "r", "p"] { tab.press(key) }
+  wait(1s)
+  expect (tab.screen(), tab.stored(:local, "mound")) == before
+  expect tab.count(css(".controls")) == 0
+
+  tab.click("Begin spring")
+  wait(1s)
+  expect text_of(tab, ".which") == "Year 2 of 5 · {life.kinds()[1].title}"
+  expect (text_of(tab, ".when"), text_of(tab, ".effort b")) == ("Spring · Day 1 · 06:00", "120")
+  expect (text_of(tab, ".reading"), tab.count(css(".awaited")), cover(tab)) == ("?", 18, 8)
+  depths = saved_life(tab).year.mound.sand.depths
+  expect depths[17..24] == [8; 7] and depths[..7] == [1; 7]
+  tab.click("Test")
+  expect text_of(tab, ".reading") == "35.4°"
+}
+
+test "the keys alone get through a winter, and take no more than 6 of 7 loads" {
+  tab = open_life(lived([16, 12], loads: [1]))
+  for key in ["enter", "left"] { tab.press(key) }
+  expect text_of(tab, ".stock")
+    == "3 loads have fallen this winter. The scrub has 7, and he may take up to 6."
+  expect text_of(tab, ".chosen") == "2 loads for the pit, 5 left"
+  for _ in 0..6 { tab.press("right") }
+  expect text_of(tab, ".chosen") == "6 loads for the pit, 1 left"
+  for key in ["tab", "tab", "enter"] { tab.press(key) }
+  life = saved_life(tab)
+  expect (life.number(), life.year.mound.compost.loads, life.scrub()) == (3, 6, 1)
+}
+
+test "winter's choice outlasts a reload, and tabs share it" {
+  set_time_limit(120s)
+  first = open_life(lived([16]))
+  for button in ["On to winter", "More leaves"] { first.click(button) }
+  before = first.screen()
+  first.reload()
+  expect first.screen() == before and first.value(slider) == "4"
+
+  second = open_game()
+  second.click("More leaves")
+  expect first.value(slider) == "5"
+  first.click("Fewer leaves")
+  second.click("Begin spring")
+  expect text_of(first, ".which").starts_with("Year 2 of 5") and first.screen() == second.screen()
+  var life = saved_life(first)
+  while not life.year.is_over() { life.pass_tick() }
+  expect in_winter(life).scrub() == 4
+}
+
+test "a kick that was being aimed when another tab brought winter is forgotten by spring" {
+  set_time_limit(120s)
+  first = open_life(lived([0]))
+  first.click("Look at the mound")
+  if each(true, false) {
+    first.press_in(css("canvas"), "left")
+  } else {
+    first.finger_down(css("canvas"), 440.0, 230.0)
+  }
+
+  expect first.attribute(css("canvas"), "aria-description") == "Can’t kick"
+  second = open_game()
+  for button in ["On to winter", "Begin spring"] { second.click(button) }
+  expect first.attribute(css("canvas"), "aria-description") is none
+}
+
+test "winter fits a phone, and works by touch" {
+  set_time_limit(120s)
+  tab = open_life(in_winter(lived([16])))
+  tab.resize(each(340, 390, 700), 800)
+  tab.tap("More leaves")
+  expect not tab.overflows_horizontally(css("html, .chooser"))
+  tab.tap("Begin spring")
+  expect saved_life(tab).year.mound.compost.loads == 4
+}
