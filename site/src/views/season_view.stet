@@ -8,13 +8,14 @@ import ../rules/weather { Sky }
 pub view SeasonView() {
   live today = game.year.day()
   live days_shown = if game.year.is_over() { 1 } else { 3 }
+
+  // It's a whole number, so that a slight frost isn't shown as "-0°".
+  live air = game.year.weather().air.round().to_int() else panic("the air is always a number")
   live vigor = (game.year.mound.compost.vigor() * 100.0).round()
 
   <section class="panel">
     <h2>
-      {season_of(@today).title} <small class="air">
-        "Air {game.year.weather().air.to_fixed(0)}°"
-      </small>
+      {season_of(@today).title} <small class="air">"Air {@air}°"</small>
     </h2>
     <p class="muted">{lore(season_of(@today))}</p>
     <ol class="forecast">
