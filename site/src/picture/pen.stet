@@ -1,6 +1,7 @@
 // Small helpers for drawing on a canvas.
 import browser
 import math { tau }
+import ./layout
 
 pub type Pen = CanvasRenderingContext2D
 
@@ -10,6 +11,24 @@ pub fn new_layer(width: Int, height: Int) -> Pen? {
   canvas.width = width
   canvas.height = height
   canvas.get_context("2d")
+}
+
+// How many pixels across the canvas needs, to be sharp at its size on the screen.
+pub fn pixels_for(canvas: HTMLCanvasElement) -> Int {
+  (F64(canvas.client_width) * window.device_pixel_ratio).to_int_clamped(300, 2000)
+}
+
+// Sizes the canvas, and returns pens in the picture's units: its own, and those of two layers.
+pub fn fit_canvas(canvas: HTMLCanvasElement, pixels_across: Int) -> (Pen, Pen, Pen)? {
+  scale = F64(pixels_across) / layout.width
+  pixels_down = (layout.height * scale).to_int_clamped(1)
+  canvas.width = pixels_across
+  canvas.height = pixels_down
+  pen = try canvas.get_context("2d")
+  scrub = try new_layer(pixels_across, pixels_down)
+  strata = try new_layer(pixels_across, pixels_down)
+  for layer in [pen, scrub, strata] { layer.scale(scale, scale) }
+  (pen, scrub, strata)
 }
 
 pub fn oval(pen: Pen, color: Str, x: F64, y: F64, across: F64, down: F64, tilt: F64 = 0.0) {

@@ -9,7 +9,7 @@ import ./cast { draw_clods, draw_cock, draw_distant_chicks, draw_steam, draw_you
 import ./guides { draw_aim, draw_ripples }
 import ./hen { draw_hen }
 import ./layout { height, width }
-import ./pen { Pen, new_layer }
+import ./pen { Pen, fit_canvas, new_layer }
 import ./scrub { draw_scrub }
 import ./section { draw_heat_map, draw_section, draw_strata }
 import ./sky { draw_nightfall, draw_rain, draw_sky }
@@ -19,14 +19,7 @@ pub type Easel { pen: Pen, scrub: Pen, strata: Pen, heat_map: Pen, pub readonly 
 
 // Sizes the canvas, and prepares the layers that never change.
 pub fn Easel.set_up(canvas: HTMLCanvasElement, pixels_across: Int) -> Easel? {
-  scale = F64(pixels_across) / width
-  pixels_down = (height * scale).to_int_clamped(1)
-  canvas.width = pixels_across
-  canvas.height = pixels_down
-  pen = try canvas.get_context("2d")
-  scrub = try new_layer(pixels_across, pixels_down)
-  strata = try new_layer(pixels_across, pixels_down)
-  for layer in [pen, scrub, strata] { layer.scale(scale, scale) }
+  (pen, scrub, strata) = try fit_canvas(canvas, pixels_across)
   draw_scrub(scrub)
   draw_strata(strata)
   Easel { pen, scrub, strata, heat_map: try new_layer(column_count, row_count), pixels_across }

@@ -14,13 +14,13 @@ const leaf_shades = ["#6d4a24", "#87652c", "#20150c", "#5c5a2a", "#a0712f"]
 
 // Draws the ground with sand heaped to the top of the picture. Each frame cuts the mound's real
 // shape out of that.
-pub fn draw_strata(pen: Pen) {
+pub fn draw_strata(pen: Pen, has_leaves: Bool = true) {
   pen.fill_style = "#d5a465"
   pen.fill_rect(0, 0, width, ground_y)
   draw_earth(pen)
   polygon(pen, "#382514", bowl(pit_reach))
   for cell in cells() {
-    if material_at(cell) == :leaves { draw_leaves(pen, cell) }
+    if has_leaves and material_at(cell) == :leaves { draw_leaves(pen, cell) }
   }
 
   polygon(pen, "#d5a465", bowl(chamber_reach))
@@ -129,10 +129,7 @@ pub fn draw_heat_map(pen: Pen, mound: Mound) {
 // `glow` is how plainly the heat shows, from 0 to 1.
 pub fn draw_section(pen: Pen, depths: [F64], strata: Pen, heat_map: Pen, glow: F64) {
   pen.save()
-  trace_surface(pen, depths)
-  pen.line_to(width, height)
-  pen.line_to(0, height)
-  pen.clip()
+  clip_to_ground(pen, depths)
   pen.draw_image(strata.canvas, 0, 0, width, height)
   if glow > 0.0 {
     map_height = F64(row_count) * cell_height
@@ -151,8 +148,23 @@ pub fn draw_section(pen: Pen, depths: [F64], strata: Pen, heat_map: Pen, glow: F
   stroke(pen, "#f6d9a2", 3.5)
 }
 
+// Just the ground and the sand, with no heat.
+pub fn draw_cut(pen: Pen, depths: [F64], strata: Pen) {
+  pen.save()
+  clip_to_ground(pen, depths)
+  pen.draw_image(strata.canvas, 0, 0, width, height)
+  pen.restore()
+}
+
+fn clip_to_ground(pen: Pen, depths: [F64]) {
+  trace_surface(pen, depths)
+  pen.line_to(width, height)
+  pen.line_to(0, height)
+  pen.clip()
+}
+
 // Runs along the tops of the columns, rounding off each corner.
-fn trace_surface(pen: Pen, depths: [F64]) {
+pub fn trace_surface(pen: Pen, depths: [F64]) {
   pen.begin_path()
   pen.move_to(0, surface_y(depths, 0.0))
   for column in 0..column_count {

@@ -55,7 +55,19 @@ pub fn draw_sky(pen: Pen, hour: F64, sky: Sky) {
   pen.fill_style = air
   pen.fill_rect(0, 0, width, ground_y)
   draw_sun(pen, hour, min(sky.sunshine, 1.0))
-  for cloud in 0..cloud_count(sky) { draw_cloud(pen, cloud, hour, sky) }
+  color = if sky == :rain { "#626e7c" } else { "#ffffff" }
+  for cloud in 0..cloud_count(sky) { draw_cloud(pen, cloud, hour, color, 0.7 * brightness(hour)) }
+}
+
+// Winter has no clock, so its sun stays low, and only the clouds move.
+pub fn draw_winter_sky(pen: Pen, seconds: F64) {
+  air = pen.create_linear_gradient(0, 0, 0, 240)
+  air.add_color_stop(0, "#66799a")
+  air.add_color_stop(1, "#e3e2ea")
+  pen.fill_style = air
+  pen.fill_rect(0, 0, width, ground_y)
+  draw_sun(pen, 17.5, 0.6)
+  for cloud in 0..7 { draw_cloud(pen, cloud, seconds / 4.0, "#eef2f8", 0.4) }
 }
 
 fn draw_sun(pen: Pen, hour: F64, strength: F64) {
@@ -72,7 +84,7 @@ fn draw_sun(pen: Pen, hour: F64, strength: F64) {
   pen.global_alpha = 1
 }
 
-fn draw_cloud(pen: Pen, cloud: Int, hour: F64, sky: Sky) {
+fn draw_cloud(pen: Pen, cloud: Int, hour: F64, color: Str, opacity: F64) {
   drift = hour * (9.0 + 12.0 * scatter(cloud, 1))
   x = (F64(cloud) * 457.0 + 330.0 + drift).floor_mod(width + 240.0) - 120.0
   y = 50.0 + 80.0 * scatter(cloud, 2)
@@ -82,8 +94,8 @@ fn draw_cloud(pen: Pen, cloud: Int, hour: F64, sky: Sky) {
     pen.arc(x + offset * size, y, radius * size, pi, 0)
   }
 
-  pen.global_alpha = 0.7 * brightness(hour)
-  pen.fill_style = if sky == :rain { "#626e7c" } else { "#ffffff" }
+  pen.global_alpha = opacity
+  pen.fill_style = color
   pen.fill()
   pen.global_alpha = 1
 }

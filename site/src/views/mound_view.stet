@@ -3,6 +3,7 @@ import browser
 import ../game
 import ../picture/aim { Aim, Gesture, after_arrow }
 import ../picture/layout { Point }
+import ../picture/pen { pixels_for }
 import ../picture/scene { Easel }
 import ../rules/sand { Move }
 
@@ -24,7 +25,7 @@ fn paint(canvas: HTMLCanvasElement) {
   var easel: Easel? = none
   loop {
     _ = await Window.next_frame()
-    pixels = (F64(canvas.client_width) * window.device_pixel_ratio).to_int_clamped(300, 2000)
+    pixels = pixels_for(canvas)
     if easel?.pixels_across != pixels { easel = Easel.set_up(canvas, pixels) }
     if easel is some(ready) { ready.draw(game.year, game.tick_share, game.stage, @aim) }
   }

@@ -1,3 +1,4 @@
+canvas { display: block; width: 100%; aspect-ratio: 984 / 500; }
 .chooser { display: flex; flex-wrap: wrap; align-items: center; gap: 12px 24px; padding: 14px 16px; }
 .chooser > :first-child { flex: 1 1 14rem; }
 .chooser h2 { margin: 0; font: 1.25rem var(--font-heading); }

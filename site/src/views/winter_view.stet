@@ -1,10 +1,36 @@
 // Winter, when the player chooses how many loads of leaves go in the pit.
+import browser
 import icons { Icon }
 import ../game
+import ../picture/pen { pixels_for }
+import ../picture/winter { WinterEasel, rake_toward }
 import ../rules/compost { Loads }
+import ../rules/life { years_in_life }
+
+fn paint(canvas: HTMLCanvasElement) {
+  var easel: WinterEasel? = none, raked = 0.0, last_frame: F64? = none
+  loop {
+    seconds = await Window.next_frame() / 1000.0
+    chosen = game.life.choice else continue
+    raked = rake_toward(raked, chosen, seconds - (last_frame else seconds))
+    last_frame = seconds
+    pixels = pixels_for(canvas)
+    if easel?.pixels_across != pixels { easel = WinterEasel.set_up(canvas, pixels) }
+    if easel is some(ready) { ready.draw(game.life, raked, seconds) }
+  }
+}
 
 pub view WinterView(choice: Loads) {
   <section class="board" aria-label="Winter">
+    <div class="scene">
+      <canvas
+        role="img"
+        aria-label="The mound in winter, with {choice} of {game.life.scrub()} loads of leaves in the pit"
+        on.mount={await paint(element)}
+      ></canvas>
+      <p class="when"><b>"Winter"</b></p>
+      <p class="which">"After year {game.life.number()} of {years_in_life}"</p>
+    </div>
     <Chooser choice={choice}/>
   </section>
 }

@@ -1,6 +1,6 @@
 import json
 import test_tabs { BrowserTab, css, wait }
-import ../helpers { cover, open_game, open_life, text_of }
+import ../helpers { color_at, cover, open_game, open_life, text_of }
 import ../rules/life { Life, in_winter, lived }
 
 with test_tabs
@@ -102,4 +102,29 @@ test "winter fits a phone, and works by touch" {
   expect not tab.overflows_horizontally(css("html, .chooser"))
   tab.tap("Begin spring")
   expect saved_life(tab).year.mound.compost.loads == 4
+}
+
+// Leaves are far less blue than the frosted scrub or the empty pit.
+fn has_leaves(tab: BrowserTab, x: F64, y: F64) -> Bool {
+  [x - 6.0, x, x + 6.0].any(nearby => {
+    (red, _, blue) = color_at(tab, nearby, y)
+    red > 2 * blue
+  })
+}
+
+test "the leaves move between the scrub and the pit as the choice changes" {
+  set_time_limit(120s)
+  tab = open_life(in_winter(lived([16])))
+  expect (text_of(tab, ".when"), text_of(tab, ".which")) == ("Winter", "After year 1 of 5")
+  for loads in [1, 5, 1] {
+    tab.type(slider, "{loads}")
+    wait(4s)
+    expect tab.name_of(css("canvas"))
+      == "The mound in winter, with {loads} of 5 loads of leaves in the pit"
+
+    // These are the second load's pile, halfway up the pit, and its floor.
+    expect has_leaves(tab, 946.0, 278.0) == (loads == 1)
+    expect has_leaves(tab, 492.0, 430.0) == (loads == 5)
+    expect has_leaves(tab, 492.0, 470.0)
+  }
 }

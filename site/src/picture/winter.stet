@@ -1,0 +1,84 @@
+// The picture in winter: frost on the scrub, leaves coming down, and the pit that he's filling.
+import browser
+import ../rules/life { Life }
+import ./birds { draw_adult }
+import ./layout { Point, between, ground_y, height, surface_y, width }
+import ./litter { draw_leaf, draw_litter }
+import ./pen { Pen, fit_canvas, oval, scatter, stroke }
+import ./scrub { draw_scrub }
+import ./section { draw_cut, draw_strata, trace_surface }
+import ./sky { draw_winter_sky }
+
+const loads_per_second = 1.1
+
+pub type WinterEasel { pen: Pen, scrub: Pen, strata: Pen, pub readonly pixels_across: Int }
+
+pub fn WinterEasel.set_up(canvas: HTMLCanvasElement, pixels_across: Int) -> WinterEasel? {
+  (pen, scrub, strata) = try fit_canvas(canvas, pixels_across)
+  draw_scrub(scrub)
+  draw_strata(strata, has_leaves: false)
+  chill(scrub, "#dbe7f299")
+  chill(strata, "#9db4d633")
+  WinterEasel { pen, scrub, strata, pixels_across }
+}
+
+// Tints just what has been drawn on a layer.
+fn chill(layer: Pen, color: Str) {
+  layer.global_composite_operation = :source_atop
+  layer.fill_style = color
+  layer.fill_rect(0, 0, width, height)
+}
+
+// The loads that are drawn in the pit follow the choice, one at a time. He hurries if he's behind.
+pub fn rake_toward(raked: F64, chosen: Int, seconds: F64) -> F64 {
+  step = loads_per_second * seconds * max((F64(chosen) - raked).abs(), 1.0)
+  F64(chosen).clamp(raked - step, raked + step)
+}
+
+pub fn WinterEasel.draw(self, life: Life, raked: F64, seconds: F64) {
+  chosen = life.choice else return
+  depths = life.year.mound.sand.depths.map(depth => F64(depth))
+  draw_winter_sky(@pen, seconds)
+  @pen.draw_image(@scrub.canvas, 0, 0, width, height)
+  draw_leaf_fall(@pen, seconds)
+  draw_raker(@pen, depths, F64(chosen) - raked, seconds)
+  draw_cut(@pen, depths, @strata)
+  draw_frost(@pen, depths, seconds)
+  draw_litter(@pen, depths, life.scrub(), raked)
+}
+
+fn draw_leaf_fall(pen: Pen, seconds: F64) {
+  for leaf in 0..18 {
+    age = (seconds * 0.11 + scatter(leaf, 60)).floor_mod(1.0)
+    sway = (14.0 * age + F64(leaf)).sin()
+    tree_x = if leaf % 2 == 0 { 66.0 } else { 930.0 }
+    x = tree_x + 190.0 * (scatter(leaf, 61) - 0.5) + 12.0 * sway
+    pen.global_alpha = min(10.0 * age * (1.0 - age), 1.0)
+    draw_leaf(pen, leaf, Point { x, y: between(160.0, 290.0, age) }, sway)
+  }
+
+  pen.global_alpha = 1
+}
+
+// `owed` is how many loads he has yet to rake in, or below 0, to throw out. He kicks backward.
+fn draw_raker(pen: Pen, depths: [F64], owed: F64, seconds: F64) {
+  x = 365.0
+  pose = if owed == 0.0 { birds.standing(seconds) } else { birds.kicking(seconds) }
+  draw_adult(
+    pen,
+    Point { x, y: surface_y(depths, x) },
+    if owed > 0.0 { -1.0 } else { 1.0 },
+    1.15,
+    pose,
+  )
+}
+
+fn draw_frost(pen: Pen, depths: [F64], seconds: F64) {
+  trace_surface(pen, depths)
+  stroke(pen, "#f3f8ff", 5.0)
+  for glint in 0..70 {
+    x = scatter(glint, 62) * width
+    size = 1.1 + 0.9 * (2.0 * seconds + F64(glint)).sin()
+    oval(pen, "#ffffff", x, surface_y(depths, x) + 3.0 + 12.0 * scatter(glint, 63), size, size)
+  }
+}
