@@ -2,6 +2,7 @@
 import ./rules/calendar { Season, season_of }
 import ./rules/outlook { Hunch, hunch }
 import ./rules/reading { Reading, show_degrees }
+import ./rules/weather { Kind }
 import ./rules/year { Year, test_cost }
 import ./words
 
@@ -55,6 +56,22 @@ pub table lore(season: Season) -> Str {
   :spring => "The heat comes from below. Deep sand holds it in, and thin sand lets rain stoke the leaves."
   :summer => "The heat comes from above. Pile on cool sand at dawn, and throw it off once it’s baked."
   :autumn => "The leaves are spent. Spread sand in the morning sun, and rake it in while it’s warm."
+}
+
+pub table meaning(kind: Kind) -> Str {
+  :usual => "The weather is as usual."
+  :warm  => "The air is always 4° warmer."
+  :cold  => "The air is always 3° colder."
+  :wet   => "Every cloudy day is rainy, which stokes the leaves."
+  :dry   => "Every rainy day is clear, and the leaves begin 50% damp, not 90%."
+}
+
+// These go by what the hints raise with each heap, which outlook.tests measures.
+pub table heap_advice(kind: Kind) -> Str {
+  :warm          => "It wants a small heap, of about 2 loads."
+  :cold          => "It wants a big heap, of about 5 loads."
+  :usual or :wet => "It wants a middling heap, of 3 or 4 loads."
+  :dry           => "It wants a big heap, but gains only a little by it."
 }
 
 expect [1, 2, 3, 7, 8, 9, 10, 16, 17].filter(is_teaching) == [1, 2, 8, 9, 16]

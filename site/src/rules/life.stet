@@ -11,7 +11,7 @@ pub const years_in_life = 5
 
 // These are in loads of leaves.
 const first_fall = 5
-const later_fall = 3
+pub const later_fall = 3
 const first_choice = 3
 
 pub type Chicks = Int where 0 <= it <= last_laying_day

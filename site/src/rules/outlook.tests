@@ -87,6 +87,23 @@ test "over 200 years, his hunches raise from 13 to 17 chicks, and neglect from 0
   expect (without[0], without[100], without[199]) == (0, 3, 10)
 }
 
+// README.md quotes these too. Each has the least, the median and the most, for 1 to 6 loads.
+test "what his hunches raise depends on the kind of year and the heap" {
+  set_time_limit(20m)
+  (kind, raised) = each(
+    (Kind.warm, [(14, 16, 17), (16, 18, 18), (16, 17, 18), (11, 13, 16), (8, 9, 14), (5, 7, 11)]),
+    (Kind.cold, [(4, 6, 6), (5, 8, 10), (8, 11, 13), (11, 12, 15), (12, 13, 14), (8, 12, 13)]),
+    (Kind.wet, [(7, 9, 12), (10, 12, 14), (14, 15, 17), (13, 15, 17), (8, 11, 15), (5, 7, 11)]),
+    (Kind.dry, [(9, 12, 14), (9, 13, 14), (13, 13, 15), (12, 14, 15), (14, 14, 16), (14, 14, 16)]),
+  )
+  for loads in 1..=6 {
+    chicks = List
+      .filled_by(11, seed => tended_from(Year(Climate(seed, kind), loads)).clutch.chick_count())
+      .sorted()
+    expect (chicks[0], chicks[5], chicks[10]) == raised[loads - 1]
+  }
+}
+
 test "raking for shade is advised at dawn, but not once the sand has baked" {
   (hour, advised) = each((6, some(Chore.rake)), (13, none))
   var year = Year(Climate(1))

@@ -1,11 +1,13 @@
 // Winter, when the player chooses how many loads of leaves go in the pit.
 import browser
 import icons { Icon }
+import ../advice { heap_advice, meaning }
 import ../game
 import ../picture/pen { pixels_for }
 import ../picture/winter { WinterEasel, rake_toward }
 import ../rules/compost { Loads }
-import ../rules/life { years_in_life }
+import ../rules/life { later_fall, years_in_life }
+import ./years_view { YearsView }
 
 fn paint(canvas: HTMLCanvasElement) {
   var easel: WinterEasel? = none, raked = 0.0, last_frame: F64? = none
@@ -32,7 +34,22 @@ pub view WinterView(choice: Loads) {
       <p class="which">"After year {game.life.number()} of {years_in_life}"</p>
     </div>
     <Chooser choice={choice}/>
+    <ComingYears/>
   </section>
+  <aside>
+    <section class="panel life">
+      <h2>"His life"</h2>
+      <YearsView/>
+      <p class="muted">
+        "More leaves give more heat, and last year’s are gone. "
+        if game.life.coming.size > 1 {
+          "Any that he doesn’t take will wait in the scrub, and {later_fall} more loads fall each winter."
+        } else {
+          "This is his last winter, so there’s nothing to save up for."
+        }
+      </p>
+    </section>
+  </aside>
 }
 
 view Chooser(choice: Loads) {
@@ -76,4 +93,15 @@ view Chooser(choice: Loads) {
 // At its limit it's dimmed but not disabled, so that it keeps the focus.
 view Step(label: Str, children: view(), ...button) {
   <button class="icon" aria-label={label} ...>children()</button>
+}
+
+view ComingYears() {
+  <ol class="coming" aria-label="The years to come">
+    for ahead, climate in game.life.coming key ahead {
+      <li>
+        <h3>"Year {game.life.number() + 1 + ahead} · {climate.kind.title}"</h3>
+        <p>{meaning(climate.kind)} " " <b>{heap_advice(climate.kind)}</b></p>
+      </li>
+    }
+  </ol>
 }

@@ -1,6 +1,7 @@
 import json
 import test_tabs { BrowserTab, css, wait }
-import ../helpers { color_at, cover, open_game, open_life, text_of }
+import ../game { old_save }
+import ../helpers { color_at, cover, open_game, open_life, open_save, text_of }
 import ../rules/life { Life, in_winter, lived }
 
 with test_tabs
@@ -99,7 +100,7 @@ test "winter fits a phone, and works by touch" {
   tab = open_life(in_winter(lived([16])))
   tab.resize(each(340, 390, 700), 800)
   tab.tap("More leaves")
-  expect not tab.overflows_horizontally(css("html, .chooser"))
+  expect not tab.overflows_horizontally(css("html, .chooser, .coming, .years > div"))
   tab.tap("Begin spring")
   expect saved_life(tab).year.mound.compost.loads == 4
 }
@@ -127,4 +128,27 @@ test "the leaves move between the scrub and the pit as the choice changes" {
     expect has_leaves(tab, 492.0, 430.0) == (loads == 5)
     expect has_leaves(tab, 492.0, 470.0)
   }
+}
+
+test "winter lists the five years, and says what each coming one means and wants" {
+  life = in_winter(lived([16, 12], loads: [2]))
+  expect life.kinds() == [:usual, :warm, :dry, :wet, :cold]
+  tab = open_life(life)
+  expect text_of(tab, ".years th") == "Year | Kind | Loads | Chicks"
+  expect text_of(tab, ".years tbody tr") == "1 Usual 4 16 | 2 Warm 2 12 | 3 Dry | 4 Wet | 5 Cold"
+  expect text_of(tab, ".total") == "Total 28"
+  expect tab.texts(css(".coming li")) == [
+    "Year 3 · Dry Every rainy day is clear, and the leaves begin 50% damp, not 90%. "
+      + "It wants a big heap, but gains only a little by it.",
+    "Year 4 · Wet Every cloudy day is rainy, which stokes the leaves. "
+      + "It wants a middling heap, of 3 or 4 loads.",
+    "Year 5 · Cold The air is always 3° colder. It wants a big heap, of about 5 loads.",
+  ]
+}
+
+test "an old save whose year had ended goes on to winter, with its chicks as the total" {
+  tab = open_save(old_save(lived([4]).year, 15))
+  expect tab.texts(css(".tally dd")).last() == "15"
+  tab.click("On to winter")
+  expect text_of(tab, ".total") == "Total 4"
 }
