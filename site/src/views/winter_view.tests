@@ -152,3 +152,11 @@ test "an old save whose year had ended goes on to winter, with its chicks as the
   tab.click("On to winter")
   expect text_of(tab, ".total") == "Total 4"
 }
+
+test "a double click on On to winter doesn't go on to the Begin spring that appears under it" {
+  tab = open_life(lived([16]))
+  tab.click("Look at the mound")
+  tab.point_at("On to winter", tab.bounding_box("On to winter").width - 40.0, 30.0)
+  tab.double_click("On to winter")
+  expect text_of(tab, ".when") == "Winter"
+}
