@@ -13,6 +13,13 @@ pub fn lived(chicks: [Int], loads: [Int] = [3, 3, 3, 3], seed: Int = 1) -> Life 
   life
 }
 
+// Takes a year that has just begun to its last tick but one.
+pub fn nearly_raising(take life: Life, chicks: Int) -> Life {
+  end = raising(life.year, chicks).now
+  life.year = raising(life.year, chicks, until: end - 1)
+  life
+}
+
 pub fn in_winter(take life: Life) -> Life {
   life.begin_winter()
   life

@@ -57,9 +57,9 @@ fn hold(edit year: Year, degrees: F64, until: Tick) {
 }
 
 // Ends a year that has just begun, with exactly this many chicks. The hen refuses the first days.
-pub fn raising(take year: Year, chicks: Int) -> Year {
-  hold(edit year, 31.0, at(19 - chicks, 0))
-  hold(edit year, 34.0, at(30, 0))
+pub fn raising(take year: Year, chicks: Int, until: Tick = at(30, 0)) -> Year {
+  hold(edit year, 31.0, min(at(19 - chicks, 0), until))
+  hold(edit year, 34.0, until)
   year
 }
 

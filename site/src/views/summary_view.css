@@ -7,3 +7,11 @@ dt { color: var(--muted-foreground); font-size: 0.8rem; }
 dd { margin: 0; font: 1.4rem var(--font-heading); }
 .onward { padding: 12px 16px 0; }
 .onward button { width: 100%; min-height: 42px; font-weight: 600; }
+.life { display: grid; grid-template-columns: 1fr 2fr; gap: 8px 24px; margin-top: 12px; padding-top: 12px; border-top: 1px solid #ffffff20; }
+.life hgroup { align-content: start; }
+h3 { font: 1.4rem var(--font-heading); }
+.best-life b { color: var(--foreground); font: 1.4rem var(--font-heading); }
+
+@media (width < 640px) {
+  .life { grid-template-columns: minmax(0, 1fr); }
+}

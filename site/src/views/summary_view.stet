@@ -7,6 +7,7 @@ import ../rules/clutch { last_laying_day }
 import ../rules/year { first_tick }
 import ../words
 import ./chart { Chart, Curve, Mark }
+import ./years_view { YearsView }
 
 const seasons =
   Season.all.map(season => Mark { tick: at(season.first_day + 3, 12), label: season.title })
@@ -22,7 +23,7 @@ pub view SummaryView() {
     <dialog.Dialog class="summary" aria-label="The year’s end" on.close={@is_dismissed = true}>
       <hgroup>
         <h2>"{@chicks.with_noun("chick", "chicks")} dug free"</h2>
-        <p>{words.judge_year(@chicks)}</p>
+        <p>{words.judge_year(@chicks, game.life.is_finished())}</p>
       </hgroup>
       <ul class="names">
         for egg in game.year.clutch.eggs key egg.laid {
@@ -40,6 +41,15 @@ pub view SummaryView() {
         <Curve kind={:past} start={first_tick} readings={game.year.readings}/>
       </Chart>
       <Tally/>
+      if game.life.is_finished() {
+        <section class="life">
+          <hgroup>
+            <h3>"His five years"</h3>
+            <p class="best-life">"Best life " <b>"{game.bests.life}"</b></p>
+          </hgroup>
+          <YearsView/>
+        </section>
+      }
       <footer>
         <button on.click={@is_dismissed = true}>"Look at the mound"</button>
         <Onward autofocus/>

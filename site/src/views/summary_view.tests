@@ -1,6 +1,7 @@
 import json
-import test_tabs { BrowserTab, css }
-import ../helpers { nearly_over, open_game_at, play_for, play_to_next_stop, text_of }
+import test_tabs { BrowserTab, css, wait }
+import ../helpers { nearly_over, open_game_at, open_life, play_for, play_to_next_stop, text_of }
+import ../rules/life { Life, after_winter, lived, nearly_raising }
 import ../rules/outlook { tended }
 import ../rules/weather { Climate }
 import ../rules/year { Year }
@@ -86,4 +87,61 @@ test "the best is that of all his finished years, whatever befalls the saved one
   expect text_of(tab, ".notice").is_empty() == (mishap == :nothing)
   tab.click("Test")
   expect saved_best(tab) == best
+}
+
+fn scores(tab: BrowserTab) -> List<Text> {
+  [".total", ".best-life", ".tally div:last-child"].map(selector => text_of(tab, selector))
+}
+
+fn finish_life(chicks: Int, best_life: Int = 0) -> BrowserTab {
+  fifth = after_winter(lived([16, 12, 9, 14], loads: [1, 6, 4]), 2)
+  tab = open_life(nearly_raising(fifth, chicks), best_life: best_life)
+  play_to_next_stop(tab)
+  wait(6s)
+  tab
+}
+
+test "the fifth summary has the five years, their total and the bests, which a reload leaves alone" {
+  set_time_limit(120s)
+  (earlier, best) = each((61, 62), (70, 70))
+  tab = finish_life(11, best_life: earlier)
+  for _ in 0..2 {
+    expect text_of(tab, ".years tbody tr")
+      == "1 Usual 4 16 | 2 Warm 1 12 | 3 Dry 6 9 | 4 Wet 4 14 | 5 Cold 2 11"
+    expect scores(tab) == ["Total 62", "Best life {best}", "Best year 16"]
+    expect text_of(tab, ".summary button.primary") == "Begin a new life"
+    tab.reload()
+  }
+
+  // Neither way of beginning again asks first.
+  for button in each<List<Str>>(["Begin a new life"], ["Look at the mound", "New life"]) {
+    tab.click(button)
+  }
+
+  expect (text_of(tab, ".which"), text_of(tab, ".score")) == ("Year 1 of 5 · Usual", "0 chicks")
+  expect (saved_best(tab), saved_best_life(tab)) == (16, best)
+}
+
+fn saved_best_life(tab: BrowserTab) -> Int { json.parse(saved_text(tab)).at("best_life").int() }
+
+test "a life that's abandoned in winter can have the best year, but isn't the best life" {
+  set_time_limit(120s)
+  best_life = each(62, 5)
+  tab = open_life(nearly_raising(Life(1), 17), best: 16, best_life: best_life)
+  play_to_next_stop(tab)
+  wait(6s)
+  expect scores(tab) == ["", "", "Best year 17"]
+  for button in ["On to winter", "New life", "Cancel"] { tab.click(button) }
+  expect text_of(tab, ".total") == "Total 17"
+  for button in ["New life", "Abandon it"] { tab.click(button) }
+  expect text_of(tab, ".which") == "Year 1 of 5 · Usual"
+  expect (saved_best(tab), saved_best_life(tab)) == (17, best_life)
+}
+
+test "a silent fifth year promises no winter, and its summary fits a phone" {
+  set_time_limit(120s)
+  tab = finish_life(0)
+  expect tab.is_visible("The mound stayed silent.") and text_of(tab, ".total") == "Total 51"
+  tab.resize(340, 700)
+  expect not tab.overflows_horizontally(css("html, .summary, .years > div"))
 }
