@@ -37,6 +37,17 @@ pub view HelpView(on.close) {
         <b>"Take your time. "</b>
         "The clock stops at dawn and at four, and he can work while it’s stopped."
       </li>
+      <li>
+        <b>"He lives five years, "</b>
+        "and your score is all their chicks. After a Usual year come a Warm, a Cold, a Wet and a "
+        "Dry one, in any order. Each spring finds the sand where he left it."
+      </li>
+      <li>
+        <b>"Choose his heap in winter. "</b>
+        "Five loads of leaves fall in the first, and three in each later one. He can take from 1 "
+        "to 6, and more give more heat. The rest wait, so save up for the Cold year. "
+        <span class="wide-only">"← and → move the slider."</span>
+      </li>
     </ul>
     <shortcuts.Sheet class="wide-only" commands={commands.all}/>
     <footer><button class="primary" on.click={on.close()}>"Back to the mound"</button></footer>
