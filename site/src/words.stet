@@ -43,10 +43,10 @@ pub fn describe_egg(egg: Egg) -> Text {
 }
 
 pub table judge_year(chicks: Int, is_last: Bool) -> Str {
-  0 | true => "The mound stayed silent."
-  0 | false => "The mound stayed silent. He’ll rake up new leaves in winter, and try again."
-  1..=7 | _ => "A hard year. Test at dawn and at four, and keep the dashed line in the green."
-  8..=13 | _ => "A fair year. They’ll never meet their father, and can fly within a day."
-  14..=17 | _ => "A fine year. The scrub is rustling with them."
-  _ | _ => "Every egg that she could lay. There’s no better mound in the mallee."
+  0       | true  => "The mound stayed silent."
+  0       | false => "The mound stayed silent. He’ll rake up new leaves in winter, and try again."
+  1..=7   | _     => "A hard year. Test at dawn and at four, and keep the dashed line in the green."
+  8..=13  | _     => "A fair year. They’ll never meet their father, and can fly within a day."
+  14..=17 | _     => "A fine year. The scrub is rustling with them."
+  _       | _     => "Every egg that she could lay. There’s no better mound in the mallee."
 }

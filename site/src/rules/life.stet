@@ -4,6 +4,7 @@ import random
 import ./clutch { last_laying_day }
 import ./compost { Loads, most_loads, usual_loads }
 import ./digging { Bout, Dug }
+import ./heat { Heat }
 import ./weather { Climate, Kind }
 import ./year { Year }
 
@@ -62,6 +63,7 @@ fn heaps_of(past: [Outcome], present: Loads) -> List<Int> {
 // The order of the years and all their weather are drawn now.
 pub fn Life.new(seed: Int) -> Life {
   claim result.number() == 1 and result.year.now == 36 and not result.is_winter()
+  claim result.total() == 0 and result.scrub() == 0
 
   Life { past: [], year: Year(Climate(seed)), coming: later_climates(seed), choice: none }
 }
@@ -107,6 +109,10 @@ pub fn Life.kinds(self) -> List<Kind> { kinds_of(@past, @year.climate.kind, @com
 
 // The years that have finished, in order.
 pub fn Life.outcomes(self) -> List<Outcome> {
+  claim result.size == @number() - (if @year.is_over() { 0 } else { 1 })
+  claim result[..@past.size] == @past
+  claim if @year.is_over() { result[@past.size].chicks == @year.clutch.chick_count() }
+
   if not @year.is_over() { return @past }
   (kind, loads) = (@year.climate.kind, @year.mound.compost.loads)
   @past + [Outcome { kind, loads, chicks: @year.clutch.chick_count() }]
@@ -131,6 +137,7 @@ fn Life.raked(self) -> Int { heaps_of(@past, @year.mound.compost.loads)[1..].sum
 pub fn Life.scrub(self) -> Int {
   // No load is created or lost.
   claim result >= 0
+  claim if @choice is some(loads) { loads <= result }
   claim result + @raked() == if @winters() == 0 { 0 } else { 5 + 3 * (@winters() - 1) }
 
   if @winters() == 0 { return 0 }
@@ -190,6 +197,7 @@ pub fn Life.begin_spring(edit self) {
     @number() == old @number() + 1 and not @is_winter() and [@year.climate] + @coming == old @coming
   }
 
+  claim if old @is_winter() { identical(@year.mound.heat, Heat()) }
   claim if old @is_winter() {
     @year.now == 36
       and @year.effort == 120

@@ -1,4 +1,5 @@
 import ./heat { Heat }
+import ./outlook { tended_from }
 import ./sand { Move }
 import ./year { raising }
 
@@ -74,6 +75,25 @@ test "spring has the sand that he left, and all else as in year 1" {
   leaves = year.mound.compost
   expect leaves.fuel == 1.0 and leaves.loads == loads
   expect leaves.dampness == if year.climate.kind == :dry { 0.5 } else { 0.9 }
+}
+
+test "a life that's played by the hints, with the heaps that winter advises, is a good one" {
+  set_time_limit(120s)
+  var life = Life(each(1, 2))
+  life.year = tended_from(life.year)
+  while life.coming.first() is some(next) {
+    wanted = match next.kind {
+      :warm => 2
+      :cold => 5
+      else => 3
+    }
+
+    life = after_winter(life, wanted)
+    life.year = tended_from(life.year)
+    expect json.try_decode<Life>(json.encode(life)) == life and life.year.mound.heat.is_on_scale()
+  }
+
+  expect life.is_finished() and life.total() >= 70
 }
 
 type Wish = Int where -1 <= it <= 8

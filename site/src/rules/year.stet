@@ -70,6 +70,7 @@ pub fn Year.new(climate: Climate, loads: Loads = usual_loads, take sand: Sand = 
   claim result.now == 36 and result.effort == 120 and result.clutch.eggs.is_empty()
   claim result.climate == climate and result.mound.compost.loads == loads
   claim identical(result.mound.sand, sand) and result.last_test is none
+  claim identical(result.mound.heat, Mound().heat)
 
   mound = Mound { ..Mound(), sand, compost: Compost(climate.kind, loads) }
   Year {
