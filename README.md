@@ -1,8 +1,8 @@
 # The Malleefowl’s Mound
 
-A game for the browser, of about ten minutes. The malleefowl hatches his eggs in a heap of sand over
-rotting leaves. You see the mound in cross section, and keep its chamber from 32° to 36° through
-spring, summer and autumn, though whatever you do takes hours to reach the eggs.
+A game for the browser, of five years that take about ten minutes each. The malleefowl hatches his eggs
+in a heap of sand over rotting leaves. You see the mound in cross section, and keep its chamber from
+32° to 36° through spring, summer and autumn, though whatever you do takes hours to reach the eggs.
 
 It's written in Stet, whose pages are experimental. It has only been tried in Chromium.
 
@@ -19,9 +19,26 @@ It's written in Stet, whose pages are experimental. It has only been tried in Ch
   sand with ← and →, hold Shift to choose where it goes, and press Enter.
 - **Play** (P), fast if you like (F). The clock stops at 06:00 and 16:00, and he can work while it's
   stopped.
+- **In winter,** choose the heap with − and +, or with the slider, which ← and → move. Each kind of year
+  wants a different heap, and leaves that you don't take can be used later.
 
 To cool the eggs, keep the sand high by day and low by night. To warm them, do the reverse. Hints
 show for the first two days of each season, and after that you can ask for them.
+
+### What the hints raise
+
+These are the chicks from following the hints at 06:00 and 16:00, on seeds 0 to 10, with year 1's
+sand: the median, and then the least and the most. They aren't limits. The Usual year always has 4
+loads, and raises 16 (13–17) on seeds 0 to 199.
+
+| Kind | 1 load | 2 | 3 | 4 | 5 | 6 | Winter advises |
+|-|-|-|-|-|-|-|-|
+| Warm | 16 (14–17) | 18 (16–18) | 17 (16–18) | 13 (11–16) | 9 (8–14) | 7 (5–11) | small, about 2 |
+| Cold | 6 (4–6) | 8 (5–10) | 11 (8–13) | 12 (11–15) | 13 (12–14) | 12 (8–13) | big, about 5 |
+| Wet | 9 (7–12) | 12 (10–14) | 15 (14–17) | 15 (13–17) | 11 (8–15) | 7 (5–11) | middling, 3 or 4 |
+| Dry | 12 (9–14) | 13 (9–14) | 13 (13–15) | 14 (12–15) | 14 (14–16) | 14 (14–16) | big, for a small gain |
+
+In one run of 100 seeds, no median moved by more than 1.
 
 ## The rules
 
@@ -105,6 +122,18 @@ and stop where the page calls those and shows what they return.
   that it costs.** That's five, unless the next cell is refused. Putting it into words is only tested.
 - A year begins at 06:00 on day 1, with full effort and no eggs. Each tick adds the chamber's reading
   to its record, and changes no earlier one.
+- **No load of leaves is created or lost.** Those in the scrub, plus those raked in over the winters,
+  equal the 5, 8, 11 or 14 that have fallen. Winter's choice starts at 3, and another is accepted exactly
+  when it's from 1 to 6 and no more than lie in the scrub. Just that many leave the scrub for the pit.
+- **A life's total counts each finished year's chicks exactly once.** It starts at 0, gains a year's
+  chicks when that year is over, and isn't changed by winter or the start of spring.
+- **Winter moves no sand.** A tick, a test or digging changes nothing then. Winter can begin exactly when
+  one of years 1 to 4 is over. Spring has that sand, year 1's temperatures, no test, and the weather
+  that was drawn for it.
+- Year 1 is Usual, with 4 loads, and each kind comes once. A Wet year has no cloudy day, and a Dry one
+  no rainy day. The rest of what the kinds and the loads do is only tested.
+- Counting a life never lowers a best. It raises the best year just to its best finished year, and the
+  best life only to a finished total. Keeping the bests in the save is only tested.
 - A kick, a test and a tick always finish, and never panic.
 - The helpers that those claims use are proved too. Each cell has a temperature of its own, a reading
   is that to the nearest tenth of a degree from −50° to 150°, and daytime is from 06:00 to 20:00.
@@ -119,39 +148,46 @@ fits that noon's reading, and just one egg for each time that she laid. Each egg
 hollow, with growth and harm that fit its stage and its age. Play is proved to keep all of that.
 Every cell also has to be from −50° to 150°, which play is only tested to keep.
 
-It doesn't replay the year, so a careful forgery gets through. The sand's slopes, the weather and the
-best score are taken on trust: a save that forges them is loaded, and plays on.
+The life has to have each of the five kinds once, beginning with Usual and 4 loads. Each later heap,
+and winter's choice, has to be from 1 to 6 loads, and no more than lay in the scrub that winter. Each
+earlier year has from 0 to 18 chicks, and a winter has to follow a finished year that isn't the last.
+Play is proved to keep that too.
+
+It doesn't replay the years, so a careful forgery gets through. The sand's slopes, the order of the
+days, the leaves' dampness and the bests are taken on trust: a save that forges them is loaded, and
+plays on.
 
 ## What's only tested
 
 - The heat on shapes that random dragging makes, on the highest heaps, and on a steeper comb: that a
   tick agrees with a plain model, that conduction makes and loses none, and that every cell stays
-  from 0° to 80° for a year, whether the sand is left alone or dug.
+  from 0° to 80° for a year, whether the sand is left alone or dug. That's a Usual year. In
+  every kind, with 1 load or 6 and the sand left alone, they stay from −3° to 84°.
 - The heat on mounds that the buttons make: that it's hours late, comes from the leaves in spring and
   the sun in summer, and can be raked in during autumn.
+- That each kind changes the air, the days and the leaves as it should, that every order is drawn, and
+  that the leaves' heat goes by the loads while their pace doesn't.
 - The weather, the leaves, where the buttons and drags aim, which kicks up a steep slope are refused,
   and that digging leaves no wall too high to stand.
 - Whether a press is a click or a drag, and that aiming leaves the game and its save alone. No test
   uses a pen.
 - That after random digging, Scrape off still bares the chamber and Rake in still covers it.
-- That a test lasts six hours, that the outlook is exactly what then happens, and that each hint
-  brings the peak or the low that it's about nearer its range.
-- The balance, by scripted play. On seeds 0 to 199, following the hints at 06:00 and 16:00 raises from
+- That a test lasts six hours, that the outlook is exactly what then happens in every kind of year and
+  with any heap, and that each hint brings the peak or the low that it's about nearer its range.
+- The balance, by scripted play. That's the table above. In year 1, on seeds 0 to 199, the hints raise from
   13 to 17 chicks, with a median of 16. Doing nothing raises from 0 to 10, with a median of 3. Those
-  aren't limits: one run of 2,000 seeds gave from 11 to 17, and from 0 to 12. The summary has praise
-  for 18, which needn't be possible.
+  aren't limits: one run of 2,000 seeds gave from 11 to 17, and from 0 to 12.
 - The page: its figures, chart and summary, the tag's words, which noon the hen is due, a few of the
-  canvas's pixels, the buttons, keys, drags and interrupted touches, saving, two tabs, and a whole
-  year played by its hints.
+  canvas's pixels, the buttons, keys, drags and interrupted touches, saving, old saves, two tabs, winter
+  by keys and on a phone, the life's summary, and a whole year played by its hints.
 
 The rest of the picture was only looked at. The sounds run without error, but nobody has heard them.
 
 ## The code
 
-In site/src, rules/ has the game, with no vars or views. Start at rules/year.stet. game.stet has the
-state and the clock, picture/ draws the canvas, and views/ has the markup.
+In site/src, rules/ has the game, with no vars or views. Start at rules/year.stet, and then
+rules/life.stet. game.stet has the state and the clock, picture/ draws the canvas, and views/ has the markup.
 
-The page uses Stet's look, icons, dialogs, tooltips and shortcuts. It leaves out toasts, because news
-of an egg belongs on the picture, by the chamber, and each item should replace the last. It leaves out
-extra/zoomable, because a drag on the picture digs. The clutch is a row of pictures and not a table,
-so there's no extra/data_table.
+The page uses Stet's look, icons, dialogs, tooltips and shortcuts, and extra/data_table for the five
+years. It leaves out toasts, because news of an egg belongs on the picture, by the chamber, and each
+item should replace the last. It leaves out extra/zoomable, because a drag on the picture digs.
