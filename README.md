@@ -174,9 +174,9 @@ plays on.
 - That after random digging, Scrape off still bares the chamber and Rake in still covers it.
 - That a test lasts six hours, that the outlook is exactly what then happens in every kind of year and
   with any heap, and that each hint brings the peak or the low that it's about nearer its range.
-- The balance, by scripted play. That's the table above. In year 1, on seeds 0 to 199, the hints raise from
-  13 to 17 chicks, with a median of 16. Doing nothing raises from 0 to 10, with a median of 3. Those
-  aren't limits: one run of 2,000 seeds gave from 11 to 17, and from 0 to 12.
+- The balance, by scripted play. That's the table above. In year 1, on seeds 0 to 199, the hints
+  raise from 13 to 17 chicks, with a median of 16. Doing nothing raises from 0 to 10, with a median
+  of 3. Those aren't limits: one run of 2,000 seeds gave from 11 to 17, and from 0 to 12.
 - The page: its figures, chart and summary, the tag's words, which noon the hen is due, a few of the
   canvas's pixels, the buttons, keys, drags and interrupted touches, saving, old saves, two tabs, winter
   by keys and on a phone, the life's summary, and a whole year played by its hints.
@@ -186,7 +186,8 @@ The rest of the picture was only looked at. The sounds run without error, but no
 ## The code
 
 In site/src, rules/ has the game, with no vars or views. Start at rules/year.stet, and then
-rules/life.stet. game.stet has the state and the clock, picture/ draws the canvas, and views/ has the markup.
+rules/life.stet. game.stet has the state and the clock, picture/ draws the canvas, and views/ has the
+markup.
 
 The page uses Stet's look, icons, dialogs, tooltips and shortcuts, and extra/data_table for the five
 years. It leaves out toasts, because news of an egg belongs on the picture, by the chamber, and each
