@@ -11,12 +11,22 @@ It's written in Stet, whose pages are experimental. It has only been tried in Ch
     stet prove
     stet release        # writes the site to site/dist
 
+## An open question
+
+Should he be able to add leaves when the scrub has none? He's meant to add them "on any day, as often
+as he can afford, up to a heap of 6", but each load comes from the scrub, and no load may be created.
+So that press is refused, with "There are no leaves in the scrub." Nothing falls before the first
+winter, so **Add leaves never works in year 1.** To allow it there, a life could begin with some loads
+in the scrub, though that would change what each winter offers.
+
 ## How to play
 
 - **Test** (T) with his beak. For six hours you see the mound's heat, and a line of the next 24.
 - **Scrape off** (S) or **Rake in** (R) ten cells of sand, and watch that line bend. For finer work,
   click the sand or drag across it, which kicks up to five cells. Or tab to the picture, choose the
   sand with ← and →, hold Shift to choose where it goes, and press Enter.
+- **Add leaves** (L) if the heap proves too small. He fetches one of the loads that were left in the
+  scrub, so there's one fewer for later winters.
 - **Play** (P), fast if you like (F). The clock stops at 06:00 and 16:00, and he can work while it's
   stopped.
 - **In winter,** choose the heap with − and +, or with the slider, which ← and → move. Each kind of year
@@ -42,7 +52,8 @@ In one run of 100 seeds, no median moved by more than 1.
 
 ## The rules
 
-- He has 120 effort a day, and sleeps from 20:00 to 06:00. A cell costs 1, and a test costs 6.
+- He has 120 effort a day, and sleeps from 20:00 to 06:00. A cell costs 1, a test costs 6,
+  and a load of leaves costs 30.
 - There are 140 cells of loose sand. The sand that's packed round the eggs can't be dug. Rake in
   stops when the mound's flat top is eight cells deep, though kicks can heap it higher.
 - With a mouse, a press is a drag while the pointer is over another column, and at least half a
@@ -77,8 +88,16 @@ In one run of 100 seeds, no median moved by more than 1.
   and can change until "Begin spring". The rest wait for later winters. Last year's heap is gone.
 - The leaves' heat is in proportion to the loads, so "Heat from the leaves" can pass 100%, where its
   bar is full. They dry and rot at the same pace in any heap, and the pit keeps its size.
+- On any day, Add leaves moves one load from the scrub to the pit. It's as damp and as rotted as the
+  rest. "Heat from the leaves" and the dashed line change at once, and the eggs feel it only as the
+  hours pass. The hints never suggest it.
+- That's refused if the year is over, he's asleep, he's too tired, the pit has 6 loads, or the scrub has
+  none. He gives the first of those reasons that applies. In winter L does nothing.
+- The season's panel gives the loads in the pit and in the scrub. The five years' table gives the heap
+  that each year ended with. A Dry spring's lesson says that no rain will come.
 - Spring begins with the sand where he left it. Every cell's temperature, the time, his effort and the
   empty clutch are as in year 1.
+- A year's summary opens at its top, however small the screen is.
 - Any finished year can be the best year, and only a finished life the best life. "New life" asks
   first, unless the life is finished.
 - The whole life is saved in the browser from the moment that it begins, so reloading never redraws the
@@ -86,8 +105,14 @@ In one run of 100 seeds, no median moved by more than 1.
   A save from before there were lives goes on as year 1. If a save fails the checks below, the page
   says so, a new life begins, and both bests are kept.
 
-These must always hold: no load is created or lost, a life's total counts each finished year's chicks
-exactly once, and winter moves no sand.
+These must always hold:
+
+- No load is created or lost.
+- A life's total counts each finished year's chicks exactly once.
+- Winter moves no sand.
+- Adding leaves moves no sand, and changes no temperature until time passes.
+- A press that's refused changes nothing.
+- The dashed line is exactly what then happens.
 
 The numbers were chosen for play, and aren't field data. A real egg takes about two months.
 
