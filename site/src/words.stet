@@ -15,6 +15,8 @@ pub table explain(refusal: Refusal) -> Str {
   :worn_out    => "He’s too tired. His effort comes back at dawn."
   :no_sand     => "There’s no sand there that he can move that way."
   :just_tested => "He has only just tested it."
+  :pit_full    => "The pit is full."
+  :no_leaves   => "There are no leaves in the scrub."
 }
 
 pub table chore_done(chore: Chore) -> Str {

@@ -1,12 +1,13 @@
 // His life: five years of nesting, and the winters between them, when he rakes in the leaves.
 import json { Json }
 import random
+import ./calendar { is_daytime }
 import ./clutch { last_laying_day }
 import ./compost { Loads, most_loads, usual_loads }
 import ./digging { Bout, Dug }
 import ./heat { Heat }
 import ./weather { Climate, Kind }
-import ./year { Year }
+import ./year { Refusal, Year, load_cost }
 
 pub const years_in_life = 5
 
@@ -17,7 +18,7 @@ const first_choice = 3
 
 pub type Chicks = Int where 0 <= it <= last_laying_day
 
-// All that's remembered of a finished year.
+// All that's remembered of a finished year. `loads` is the heap that it ended with.
 pub data Outcome { kind: Kind, loads: Loads, chicks: Chicks }
 
 pub Outcome is Json
@@ -112,6 +113,7 @@ pub fn Life.outcomes(self) -> List<Outcome> {
   claim result.size == @number() - (if @year.is_over() { 0 } else { 1 })
   claim result[..@past.size] == @past
   claim if @year.is_over() { result[@past.size].chicks == @year.clutch.chick_count() }
+  claim if @year.is_over() { result[@past.size].loads == @year.mound.compost.loads }
 
   if not @year.is_over() { return @past }
   (kind, loads) = (@year.climate.kind, @year.mound.compost.loads)
@@ -130,7 +132,7 @@ fn Life.winters(self) -> Int {
   @past.size + (if @is_winter() { 1 } else { 0 })
 }
 
-// The loads that have gone into the pit over the winters. Year 1's were there already.
+// The loads that have gone into the pit, in winter or later. Year 1's were there already.
 fn Life.raked(self) -> Int { heaps_of(@past, @year.mound.compost.loads)[1..].sum() }
 
 // The loads that lie in the scrub. Those that are chosen don't leave it until spring.
@@ -214,7 +216,8 @@ pub fn Life.begin_spring(edit self) {
   }
 }
 
-// Play changes only the year that's being played, and nothing at all once that has ended.
+// A tick, a test or digging changes only the year that's being played, and leaves its heap the same
+// size. It changes nothing at all once that year has ended.
 spec fn Life.is_played_from(self, before: Life) -> Bool {
   identical(self, Life { ..before, year: @year })
     and identical(@year.climate, before.year.climate)
@@ -238,4 +241,40 @@ pub fn Life.dig(edit self, bout: Bout) -> List<Dug> {
   claim @is_played_from(old self)
 
   digging.dig(edit @year, bout)
+}
+
+// Why he can't add a load of leaves, if there's a reason.
+pub fn Life.obstacle_to_leaves(self) -> Refusal? {
+  spec is_able = not @year.is_over() and is_daytime(@year.now) and @year.effort >= 30
+  claim if not is_able { result is not none and result == @year.obstacle(30) }
+  claim (result == :pit_full) == (is_able and @year.mound.compost.loads == 6)
+  claim (result == :no_leaves) == (is_able and @year.mound.compost.loads < 6 and @scrub() == 0)
+  claim (result is none) == (is_able and @year.mound.compost.loads < 6 and @scrub() > 0)
+
+  if @year.obstacle(load_cost) is some(refusal) { return refusal }
+  if @year.mound.compost.loads == most_loads { return :pit_full }
+  if @scrub() == 0 { :no_leaves } else { none }
+}
+
+// Fetches one load from the scrub into the pit.
+pub fn Life.add_leaves(edit self) {
+  claim succeeds == (old @obstacle_to_leaves() is none)
+  claim if fails { identical(self, old self) }
+  claim never panics
+
+  spec before = old @year
+  claim if succeeds { @year.has_gained_load(before) }
+  claim identical(self, Life { ..old self, year: @year })
+
+  // No load is created or lost, no sand moves, and no cell is any warmer yet.
+  claim @scrub() + @year.mound.compost.loads == old @scrub() + before.mound.compost.loads
+  claim identical(@year.mound.sand, before.mound.sand)
+  claim identical(@year.mound.heat, before.mound.heat)
+
+  // He can't spend what winter's choice is counting on, or rewrite a finished year.
+  claim if old @is_winter() or before.is_over() { fails }
+  claim @outcomes() == old @outcomes()
+
+  if @obstacle_to_leaves() is some(refusal) { fail refusal }
+  @year.add_load()
 }

@@ -1,5 +1,6 @@
+import ./calendar { at }
 import ./heat { Heat }
-import ./outlook { tended_from }
+import ./outlook { outlook, tended_from }
 import ./sand { Move }
 import ./year { raising }
 
@@ -30,6 +31,33 @@ pub fn after_winter(take life: Life, loads: Int) -> Life {
   life.begin_winter()
   life.choose(loads)
   life.begin_spring()
+  life
+}
+
+// The start of year 2, which is Cold, after he has taken some of the first winter's 5 loads.
+pub fn cold_spring(loads: Int = 2) -> Life {
+  var seed = 0
+  while not (Life(seed).kinds()[1] == :cold and is_fair_at_first(Life(seed).coming[0])) {
+    seed += 1
+  }
+
+  after_winter(lived([0], seed: seed), loads)
+}
+
+fn is_fair_at_first(climate: Climate) -> Bool { climate.sky(2) != :rain }
+
+pub fn left_until(take life: Life, until: Int) -> Life {
+  while life.year.now < until and not life.year.is_over() { life.pass_tick() }
+  life
+}
+
+// He kicks one cell to and fro, until he has just this much effort.
+pub fn tired_to(take life: Life, effort: Int) -> Life {
+  while life.year.effort > effort {
+    (from, to) = if life.year.effort % 2 == 0 { (20, 5) } else { (5, 20) }
+    _ = life.year.kick(Move { from, to })
+  }
+
   life
 }
 
@@ -96,8 +124,52 @@ test "a life that's played by the hints, with the heaps that winter advises, is 
   expect life.is_finished() and life.total() >= 70
 }
 
+test "a load that's added is as if it had been taken in winter, but for the effort" {
+  var life = cold_spring(2)
+  for _ in 0..2 { life.add_leaves() }
+  expect life.year.mound == cold_spring(4).year.mound
+  expect (life.scrub(), life.year.effort) == (1, 60)
+  winter = in_winter(left_until(life, at(30, 0)))
+  expect (winter.outcomes()[1].loads, winter.scrub()) == (4, 4)
+}
+
+test "he gives the first reason why he can't add leaves, and nothing changes" {
+  set_time_limit(120s)
+  full = after_winter(lived([0, 0], loads: [2]), 6)
+  expect (full.scrub(), Life(1).scrub(), cold_spring(5).scrub()) == (0, 0, 0)
+  refused: List<(Life, Refusal)> = [
+    (left_until(full, at(30, 0)), :year_over),
+    (in_winter(lived([0])), :year_over),
+    (left_until(tired_to(full, 29), at(1, 20)), :asleep),
+    (tired_to(full, 29), :worn_out),
+    (tired_to(full, 30), :pit_full),
+    (cold_spring(5), :no_leaves),
+    (Life(1), :no_leaves),
+  ]
+  for (before, reason) in refused {
+    var life = copy before
+    expect life.obstacle_to_leaves() == reason
+    expect life.add_leaves() fails _
+    expect life == before
+  }
+}
+
+test "once leaves are added, the outlook is warmer only hours ahead, and is what then happens" {
+  set_time_limit(120s)
+  var life = left_until(cold_spring(each(1, 4)), at(each(1, 3, 9), each(6, 19)))
+  life.test_with_beak()
+  before = outlook(life.year) else panic("he has just tested")
+  life.add_leaves()
+  after = outlook(life.year) else panic("he has just tested")
+  expect after[..2] == before[..2] and after[144] > before[144]
+  for reading in after {
+    expect life.year.mound.chamber() == reading
+    life.pass_tick()
+  }
+}
+
 type Wish = Int where -1 <= it <= 8
-type Step = end_year(Chicks) | winter | choose(Wish) | spring | kick(Move) | reload
+type Step = end_year(Chicks) | winter | choose(Wish) | spring | kick(Move) | add_leaves | reload
 type Steps = List<Step> where it.size <= 4
 
 // The drawn steps come before, between and after those that take him through a whole life.
@@ -106,6 +178,7 @@ test "whatever is tried at any stage, the leaves and the chicks agree with a pla
 ) {
   set_time_limit(120s)
   var life = Life(1), number = 1, is_over = false, choice: Int? = none, lying = 0, total = 0
+  var heaps: List<Int> = [4]
   round = tries + [:end_year(2)] + tries + [:winter] + tries + [:spring]
   for step in List.filled(5, round).flat_map(steps => steps) {
     sand = copy life.year.mound.sand
@@ -131,11 +204,20 @@ test "whatever is tried at any stage, the leaves and the chicks agree with a pla
         life.begin_spring()
         if choice.take() is some(loads) {
           lying -= loads
+          heaps.push(loads)
           number += 1
           is_over = false
         }
       }
       :kick(aimed) => _ = life.dig(:kick(aimed))
+      :add_leaves => {
+        is_allowed = not is_over and life.year.effort >= 30 and heaps[number - 1] < 6 and lying > 0
+        life.add_leaves() catch _ { expect not is_allowed }
+        if is_allowed {
+          lying -= 1
+          heaps[number - 1] += 1
+        }
+      }
       :reload => life = json.decode<Life>(json.encode(life))
     }
 
@@ -144,7 +226,7 @@ test "whatever is tried at any stage, the leaves and the chicks agree with a pla
     if was_over { expect life.year.mound.sand == sand }
   }
 
-  expect life.is_finished()
+  expect life.is_finished() and life.outcomes().map(outcome => Int(outcome.loads)) == heaps
 }
 
 test "a life that no play could reach isn't read" {

@@ -5,7 +5,7 @@ import ./calendar {
   waking_hour,
 }
 import ./clutch { Clutch, Visit, is_new_laid, is_visiting_time, last_laying_day, visiting_hour }
-import ./compost { Compost, Loads, usual_loads }
+import ./compost { Compost, Loads, most_loads, usual_loads }
 import ./egg { growth_rate, is_next }
 import ./mound { Mound, is_shifted }
 import ./reading { Reading }
@@ -23,13 +23,14 @@ const latest_end = at(25, 1) + 3
 
 pub const daily_effort = 120
 pub const test_cost = 6
+pub const load_cost = 30
 
 // After a test, he can follow the mound's heat for this long.
 const sensing_ticks = 6 * ticks_per_hour
 
 pub type Effort = Int where 0 <= it <= daily_effort
 
-pub type Refusal = year_over | asleep | worn_out | no_sand | just_tested
+pub type Refusal = year_over | asleep | worn_out | no_sand | just_tested | pit_full | no_leaves
 
 pub type Year {
   pub readonly climate: Climate,
@@ -185,6 +186,23 @@ pub fn Year.test_with_beak(edit self) {
   if @last_test == @now { fail Refusal.just_tested }
   @effort -= test_cost
   @last_test = @now
+}
+
+// He has paid 30 for a load that's as damp and as rotted as the rest. Nothing else has changed.
+pub spec fn Year.has_gained_load(self, before: Year) -> Bool {
+  compost = Compost { ..before.mound.compost, loads: @mound.compost.loads }
+  compost.loads == before.mound.compost.loads + 1
+    and @effort == before.effort - 30
+    and identical(self, Year { ..before, mound: Mound { ..before.mound, compost }, effort: @effort })
+}
+
+// A year knows nothing of the scrub, so it's for his life to say whether there's a load to add.
+pub fn Year.add_load(edit self) {
+  proved require @obstacle(load_cost) is none and @mound.compost.loads < most_loads
+  claim @has_gained_load(old self)
+
+  @mound.compost.loads += 1
+  @effort -= load_cost
 }
 
 pub fn Year.pass_tick(edit self) {
