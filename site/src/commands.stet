@@ -2,12 +2,13 @@
 import widgets/shortcuts { Command }
 import ./game
 
-pub type Order = play | speed | scrape | rake | probe
+pub type Order = play | speed | scrape | rake | leaves | probe
 
 pub const all: List<Command<Order>> = [
   Command { id: Order.probe, label: "Test with his beak", keys: "t" },
   Command { id: Order.scrape, label: "Scrape sand off", keys: "s" },
   Command { id: Order.rake, label: "Rake sand in", keys: "r" },
+  Command { id: Order.leaves, label: "Add leaves", keys: "l" },
   Command { id: Order.play, label: "Play or pause", keys: "p" },
   Command { id: Order.speed, label: "Fast or slow", keys: "f" },
 ]
@@ -18,6 +19,7 @@ pub fn carry_out(order: Order) {
     :speed => game.toggle_speed()
     :scrape => game.do_chore(:scrape)
     :rake => game.do_chore(:rake)
+    :leaves => game.add_leaves()
     :probe => game.test_with_beak()
   }
 }

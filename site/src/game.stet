@@ -170,6 +170,11 @@ pub fn test_with_beak() {
   save()
 }
 
+pub fn add_leaves() {
+  @life.add_leaves() catch refusal { return announce(words.explain(refusal)) }
+  save()
+}
+
 pub fn do_chore(chore: Chore) { dig(:chore(chore), words.chore_done(chore)) }
 
 pub fn kick(aimed: Move) { dig(:kick(aimed), words.explain(:no_sand)) }

@@ -26,6 +26,10 @@ pub fn open_save(text: Str) -> BrowserTab {
   tab
 }
 
+pub fn saved_life(tab: BrowserTab) -> Life {
+  json.parse(tab.stored(:local, "mound") else "").at("life").decode<Life>()
+}
+
 // Leaves a year alone until just before its last tick.
 pub fn nearly_over(take year: Year) -> Year {
   loop {

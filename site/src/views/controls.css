@@ -1,4 +1,4 @@
-.controls { display: flex; flex-wrap: wrap; align-items: center; gap: 10px 16px; padding: 12px 16px; }
+.controls { container-type: inline-size; display: flex; flex-wrap: wrap; align-items: center; gap: 10px 16px; padding: 12px 16px; }
 .group { display: flex; gap: 6px; }
 button { min-height: 42px; font-weight: 600; }
 button.icon { min-width: 42px; }
@@ -12,8 +12,16 @@ button small { color: var(--muted-foreground); font-weight: 400; }
 .effort span { display: flex; justify-content: space-between; }
 .effort b { color: var(--foreground); font-variant-numeric: tabular-nums; }
 
+/* Where the jobs would wrap and push the chart down, each has its name over its icon and cost. */
+@container (width < 800px) {
+  .jobs button { display: grid; grid-template-columns: auto auto; place-content: center; gap: 1px 4px; padding: 0 8px; line-height: 1.2; }
+  .jobs button > span { grid-area: 1 / span 2; }
+  .jobs button > :global(svg) { justify-self: end; }
+  .jobs small { justify-self: start; }
+}
+
 @media (width < 640px) {
   .controls { padding: 10px; }
   .jobs { order: -1; width: 100%; }
-  .jobs button { flex: 1 1 auto; gap: 4px; padding-inline: 4px; }
+  .jobs button { flex: 1 1 auto; padding-inline: 4px; }
 }

@@ -2,7 +2,7 @@
 import icons { Icon }
 import ../game
 import ../rules/chores { cells_per_chore }
-import ../rules/year { daily_effort, test_cost }
+import ../rules/year { Refusal, daily_effort, load_cost, test_cost }
 
 pub view Controls() {
   <div class="controls">
@@ -27,7 +27,7 @@ pub view Controls() {
       <Job
         label="Scrape off"
         cost={cells_per_chore}
-        least={1}
+        obstacle={game.year.obstacle(1)}
         data-tip="Uncover the eggs, and spread the sand out"
         data-tip-keys="S"
         on.click={game.do_chore(:scrape)}
@@ -37,7 +37,7 @@ pub view Controls() {
       <Job
         label="Rake in"
         cost={cells_per_chore}
-        least={1}
+        obstacle={game.year.obstacle(1)}
         data-tip="Heap the spread sand over the eggs"
         data-tip-keys="R"
         on.click={game.do_chore(:rake)}
@@ -45,10 +45,20 @@ pub view Controls() {
         <Icon name={icons.chevrons_right_left}/>
       </Job>
       <Job
+        label="Add leaves"
+        cost={load_cost}
+        obstacle={game.life.obstacle_to_leaves()}
+        data-tip="Fetch one more load from the scrub into the pit"
+        data-tip-keys="L"
+        on.click={game.add_leaves()}
+      >
+        <Icon name={icons.leaf}/>
+      </Job>
+      <Job
         label="Test"
         class.beckoning={game.year.last_test is none and not game.year.is_over()}
         cost={test_cost}
-        least={test_cost}
+        obstacle={game.year.obstacle(test_cost)}
         data-tip="See the heat for six hours"
         data-tip-keys="T"
         on.click={game.test_with_beak()}
@@ -64,16 +74,11 @@ pub view Controls() {
 }
 
 // A job that he can't do is dimmed but not disabled, so that it keeps the focus through the night
-// and can say what's wrong. `least` is the effort that he needs to make a start.
-view Job(label: Str, cost: Int, least: Int, children: view(), ...button) {
-  <button
-    aria-label={label}
-    data-tip-side="top"
-    class.unable={game.year.obstacle(least) is not none}
-    ...
-  >
+// and can say what's wrong.
+view Job(label: Str, cost: Int, obstacle: Refusal?, children: view(), ...button) {
+  <button aria-label={label} data-tip-side="top" class.unable={obstacle is not none} ...>
     children()
-    {label}
+    <span>{label}</span>
     <small>"−{cost}"</small>
   </button>
 }

@@ -1,5 +1,6 @@
 import test_tabs { BrowserTab, css }
-import ../helpers { color_at, open_game, open_game_at, play_for, text_of }
+import ../helpers { color_at, open_game, open_game_at, open_life, play_for, text_of }
+import ../rules/life { cold_spring }
 import ../rules/outlook { tended }
 import ../rules/weather { Climate }
 import ../rules/year { Year }
@@ -54,6 +55,17 @@ test "digging changes the outlook only hours ahead, and the advice gives its pea
     == "Left like this, it peaks at {peak / 10}.{peak % 10}°. Rake in sand, to keep the sun off."
   play_for(tab)
   expect tab.count(css(".curve-superseded")) == 0
+}
+
+test "adding leaves bends the expected line at once, and that comes true" {
+  tab = open_life(cold_spring())
+  tab.click("Test")
+  before = curve(tab, "expected")
+  tab.click("Add leaves")
+  after = curve(tab, "expected")
+  expect after[..2] == before[..2] and after[144].1 > before[144].1 + 10
+  play_for(tab, hours: 6)
+  expect curve(tab, "past") == after[..=36] and after[36] != before[36]
 }
 
 test "days later, the past line still ends where the expected one begins" {

@@ -14,4 +14,5 @@ li span { display: flex; align-items: center; gap: 4px; }
   font-weight: 400;
 }
 
+.loads { display: flex; justify-content: space-between; color: var(--muted-foreground); font-size: 0.8rem; }
 progress { flex: 1; width: 0; }

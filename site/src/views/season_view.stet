@@ -32,6 +32,10 @@ pub view SeasonView() {
     <label class="leaves">
       "Heat from the leaves" <progress max="100" value={@vigor}></progress> "{@vigor.to_fixed(0)}%"
     </label>
+    <p class="loads">
+      <span>"{game.year.mound.compost.loads.with_noun("load", "loads")} in the pit"</span>
+      <span>"{game.life.scrub()} in the scrub"</span>
+    </p>
   </section>
 }
 

@@ -1,16 +1,11 @@
-import json
 import test_tabs { BrowserTab, css, wait }
 import ../game { old_save }
-import ../helpers { color_at, cover, open_game, open_life, open_save, text_of }
+import ../helpers { color_at, cover, open_game, open_life, open_save, saved_life, text_of }
 import ../rules/life { Life, in_winter, lived }
 
 with test_tabs
 
 const slider = "Loads for the pit"
-
-fn saved_life(tab: BrowserTab) -> Life {
-  json.parse(tab.stored(:local, "mound") else "").at("life").decode<Life>()
-}
 
 test "the first winter offers from 1 to 5 loads, and spring has the sand as he left it" {
   set_time_limit(120s)
@@ -31,7 +26,7 @@ test "the first winter offers from 1 to 5 loads, and spring has the sand as he l
   expect text_of(tab, ".chosen") == "5 loads for the pit, 0 left" and tab.value(slider) == "5"
 
   before = (tab.screen(), tab.stored(:local, "mound"))
-  for key in ["t", "s", "r", "p"] { tab.press(key) }
+  for key in ["t", "s", "r", "l", "p"] { tab.press(key) }
   wait(1s)
   expect (tab.screen(), tab.stored(:local, "mound")) == before
   expect tab.count(css(".controls")) == 0

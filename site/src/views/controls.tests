@@ -1,0 +1,148 @@
+import test_tabs { BrowserTab, css }
+import ../helpers { open_game, open_life, play_for, play_to_next_stop, saved_life, text_of }
+import ../rules/calendar { at }
+import ../rules/life { after_winter, cold_spring, left_until, lived, tired_to }
+
+with test_tabs
+
+// The heap, the scrub, the leaves' heat and his effort.
+fn figures(tab: BrowserTab) -> Text {
+  heat = text_of(tab, ".leaves").replace("Heat from the leaves ", "")
+  "{text_of(tab, ".loads span")} | {heat} | {text_of(tab, ".effort b")}"
+}
+
+// Presses Add leaves, which has to change nothing, and returns what he says.
+fn refusal(tab: BrowserTab) -> Text {
+  before = (figures(tab), tab.stored(:local, "mound"))
+  expect text_of(tab, ".unable").contains("Add leaves")
+  tab.click("Add leaves")
+  expect (figures(tab), tab.stored(:local, "mound")) == before
+  text_of(tab, ".notice")
+}
+
+test "two more loads double the leaves' heat at once, and the hen finds the difference at noon" {
+  tab = open_life(cold_spring())
+  expect text_of(tab, ".which") == "Year 2 of 5 · Cold"
+  expect figures(tab) == "2 loads in the pit | 3 in the scrub | 45% | 120"
+  tab.click("Test")
+  expect text_of(tab, ".reading") == "35.4°"
+  expect text_of(tab, ".hen") == "At noon the hen will find 32.4°."
+  before = saved_life(tab).year.mound
+  for _ in 0..2 { tab.click("Add leaves") }
+  expect figures(tab) == "4 loads in the pit | 1 in the scrub | 90% | 54"
+  expect text_of(tab, ".reading") == "35.4°"
+  after = saved_life(tab).year.mound
+  expect after.sand == before.sand and after.heat == before.heat
+  expect text_of(tab, ".hen") == "At noon the hen will find 32.9°."
+  play_for(tab, hours: 6)
+  expect saved_life(tab).year.visits.map(visit => Int(visit.reading)) == [329]
+}
+
+test "winter has the heap that the year ended with, and L does nothing once it's over" {
+  set_time_limit(120s)
+  played = open_life(cold_spring())
+  for _ in 0..2 { played.press("l") }
+  ended = left_until(saved_life(played), at(30, 0))
+  played.close()
+
+  tab = open_life(ended)
+  tab.press("l")
+  tab.click("Look at the mound")
+  tab.press("l")
+  expect text_of(tab, ".notice") == "The nesting year is over." and saved_life(tab) == ended
+  tab.click("On to winter")
+  expect tab.texts(css(".years tbody tr"))[1] == "2 Cold 4 {ended.year.clutch.chick_count()}"
+  expect text_of(tab, ".stock")
+    == "3 loads have fallen this winter. The scrub has 4, and he may take up to 4."
+  before = (tab.screen(), tab.stored(:local, "mound"))
+  tab.press("l")
+  expect (tab.screen(), tab.stored(:local, "mound")) == before
+}
+
+test "a load that's added on day 3 is as dry and as rotted as the rest" {
+  tab = open_life(left_until(cold_spring(), at(3, 6)))
+  expect figures(tab) == "2 loads in the pit | 3 in the scrub | 28% | 120"
+  tab.click("Add leaves")
+  expect figures(tab) == "3 loads in the pit | 2 in the scrub | 42% | 90"
+}
+
+test "a load can take the last 30 of his effort" {
+  tab = open_life(tired_to(cold_spring(), 30))
+  expect tab.count(css(".unable")) == 0
+  tab.click("Add leaves")
+  expect figures(tab) == "3 loads in the pit | 2 in the scrub | 68% | 0"
+}
+
+test "he won't fetch leaves with 29 effort" {
+  tab = open_life(tired_to(cold_spring(), 29))
+  expect refusal(tab) == "He’s too tired. His effort comes back at dawn."
+  expect figures(tab) == "2 loads in the pit | 3 in the scrub | 45% | 29"
+}
+
+test "he won't fetch leaves at 20:00" {
+  tab = open_life(left_until(cold_spring(), at(1, 20)))
+  expect refusal(tab) == "He’s asleep until dawn."
+  expect figures(tab) == "2 loads in the pit | 3 in the scrub | 39% | 120"
+}
+
+test "the pit takes no more than 6 loads" {
+  tab = open_life(after_winter(lived([0, 0], loads: [1]), 5))
+  expect text_of(tab, ".which") == "Year 3 of 5 · Dry"
+  tab.click("Add leaves")
+  expect figures(tab) == "6 loads in the pit | 1 in the scrub | 75% | 90"
+  expect refusal(tab) == "The pit is full."
+}
+
+test "he can't fetch leaves that aren't in the scrub, which is empty in year 1" {
+  tab = open_game()
+  expect figures(tab) == "4 loads in the pit | 0 in the scrub | 90% | 120"
+  expect refusal(tab) == "There are no leaves in the scrub."
+}
+
+test "he can fetch the scrub's last load, and then no more" {
+  tab = open_life(cold_spring(1))
+  expect figures(tab) == "1 load in the pit | 4 in the scrub | 23% | 120"
+  for _ in 0..4 { tab.click("Add leaves") }
+  expect figures(tab) == "5 loads in the pit | 0 in the scrub | 113% | 0"
+  for _ in 0..2 { play_to_next_stop(tab) }
+  expect refusal(tab) == "There are no leaves in the scrub."
+}
+
+test "an added load outlasts a reload, and tabs share the heap and the scrub" {
+  set_time_limit(120s)
+  first = open_life(cold_spring())
+  first.click("Add leaves")
+  first.reload()
+  expect figures(first) == "3 loads in the pit | 2 in the scrub | 68% | 90"
+  second = open_game()
+  second.click("Add leaves")
+  for tab in [first, second] {
+    expect figures(tab) == "4 loads in the pit | 1 in the scrub | 90% | 60"
+  }
+
+  // Both go for the last load.
+  for tab in [first, second] { tab.press("l") }
+  for tab in [first, second] {
+    expect figures(tab) == "5 loads in the pit | 0 in the scrub | 113% | 30"
+  }
+}
+
+test "all four jobs fit in a row on a phone, and Add leaves works by touch" {
+  set_time_limit(120s)
+  width = each(320, 390, 640)
+  tab = open_life(cold_spring())
+  tab.resize(width, 800)
+  expect not tab.overflows_horizontally(css("html, .controls, .jobs button, .loads"))
+  boxes = tab.bounding_boxes(css(".jobs button"))
+  expect boxes.size == 4
+  expect boxes.all(box => box.y == boxes[0].y and box.height >= 42.0 and box.width >= 42.0)
+  tab.tap("Add leaves")
+  expect text_of(tab, ".effort b") == "90"
+}
+
+test "on a laptop the controls keep to one row, so as not to push the chart out of view" {
+  set_time_limit(120s)
+  tab = open_game()
+  tab.resize(1366, each(650, 770, 780, 900))
+  expect tab.bounding_box(css(".controls")).height == 66.0
+}
