@@ -172,6 +172,7 @@ pub fn test_with_beak() {
 
 pub fn add_leaves() {
   @life.add_leaves() catch refusal { return announce(words.explain(refusal)) }
+  @stage.fetch_load()
   save()
 }
 

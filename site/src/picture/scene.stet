@@ -9,6 +9,7 @@ import ./cast { draw_clods, draw_cock, draw_distant_chicks, draw_steam, draw_you
 import ./guides { draw_aim, draw_ripples }
 import ./hen { draw_hen }
 import ./layout { height, width }
+import ./litter { draw_fetched_leaves }
 import ./pen { Pen, fit_canvas, new_layer }
 import ./scrub { draw_scrub }
 import ./section { draw_heat_map, draw_section, draw_strata }
@@ -37,6 +38,7 @@ pub fn Easel.draw(self, year: Year, tick_share: F64, stage: Stage, aim: Aim?) {
   draw_cock(@pen, stage, year)
   draw_section(@pen, stage.depths, @strata, @heat_map, stage.glow)
   draw_clods(@pen, stage)
+  draw_fetched_leaves(@pen, stage)
   draw_nightfall(@pen, hour)
   draw_young(@pen, stage, year)
   if stage.cock.activity == :probing { draw_ripples(@pen, stage) }

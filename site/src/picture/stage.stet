@@ -6,8 +6,11 @@ import ./layout { Point, between, column_x, surface_y, width }
 
 pub const flight_seconds = 0.5
 pub const probing_seconds = 0.7
+pub const settling_seconds = 1.4
 const kicking_seconds = 0.09
+const raking_seconds = 0.3
 const running_speed = 900.0
+const hauling_speed = 380.0
 const strolling_speed = 170.0
 const chick_speed = 110.0
 
@@ -17,7 +20,8 @@ const perch_x = column_x(middle - 4)
 
 pub data Clod { move: Move, degrees: F64, age: F64 = 0.0 }
 
-pub type Errand = kick(Clod) | probe
+// To fetch a load of leaves, he gathers it in the scrub, and then delivers it to the mound.
+pub type Errand = kick(Clod) | probe | gather | deliver
 
 pub type Activity = standing | running | kicking | probing
 
@@ -27,7 +31,11 @@ pub data Cock {
   facing: F64 = 1.0,
   activity: Activity = :standing,
   busy_for: F64 = 0.0,
+  has_load: Bool = false,
 }
+
+// A load of leaves on its way down into the pit, from where he stood to kick it.
+pub data Shower { x: F64, age: F64 = 0.0 }
 
 // A chick that has surfaced, and is making for the scrub.
 pub data Runner { x: F64, facing: F64 }
@@ -38,6 +46,7 @@ pub data Stage {
   cock: Cock = Cock {},
   errands: List<Errand> = [],
   clods: List<Clod> = [],
+  showers: List<Shower> = [],
   runners: List<Runner> = [],
   seconds: F64 = 0.0,
 }
@@ -62,10 +71,14 @@ pub fn Stage.add_kicks(edit self, clods: [Clod]) {
   for clod in clods.sorted_by(it => it.move.from * direction) { @errands.push(:kick(clod)) }
 }
 
+pub fn Stage.fetch_load(edit self) { @errands.extend([:gather, :deliver]) }
+
 pub fn Stage.advance(edit self, seconds: F64, year: Year) {
   @seconds += seconds
   for edit clod in @clods { clod.age += seconds }
   @clods.retain(clod => clod.age < flight_seconds)
+  for edit shower in @showers { shower.age += seconds }
+  @showers.retain(shower => shower.age < settling_seconds)
   for edit runner in @runners { runner.x += runner.facing * chick_speed * seconds }
   @runners.retain(runner => -30.0 < runner.x < width + 30.0)
 
@@ -101,9 +114,12 @@ fn Stage.run_errands(edit self, seconds: F64) {
     (x, reach) = match @errands[0] {
       :kick(clod) => (column_x(clod.move.from).clamp(margin, width - margin), 30.0)
       :probe => (column_x(middle) - 40.0, 1.0)
+      :gather => (margin, 1.0)
+      :deliver => (perch_x, 1.0)
     }
 
-    if not @cock.approach(x, reach, running_speed * seconds) { return }
+    speed = if @cock.has_load { hauling_speed } else { running_speed }
+    if not @cock.approach(x, reach, speed * seconds) { return }
     @perform(@errands.remove(0))
   }
 }
@@ -117,14 +133,28 @@ fn Stage.perform(edit self, errand: Errand) {
       @cock = Cock { ..@cock, facing, activity: :kicking, busy_for: kicking_seconds }
       @clods.push(clod)
     }
+    :gather => @cock.rake(has_load: true)
+    :deliver => {
+      @cock.rake(has_load: false)
+      @showers.push(Shower { x: @cock.x })
+    }
   }
+}
+
+// The leaves come from the scrub on the left, and he rakes them backward.
+fn Cock.rake(edit self, has_load: Bool) {
+  self = Cock { ..self, facing: -1.0, activity: :kicking, busy_for: raking_seconds, has_load }
 }
 
 // Takes a step toward `x` if it's out of reach, and returns whether he has arrived.
 fn Cock.approach(edit self, x: F64, reach: F64, step: F64) -> Bool {
   if (x - @x).abs() > reach {
-    @facing = (x - @x).sign()
-    @activity = :running
+    // With a load he goes on raking, and backs toward it.
+    if not @has_load {
+      @facing = (x - @x).sign()
+      @activity = :running
+    }
+
     @x += (x - @x).clamp(-step, step)
   }
 

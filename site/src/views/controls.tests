@@ -1,5 +1,7 @@
 import test_tabs { BrowserTab, css }
-import ../helpers { open_game, open_life, play_for, play_to_next_stop, saved_life, text_of }
+import ../helpers {
+  color_at, open_game, open_life, play_for, play_to_next_stop, saved_life, text_of,
+}
 import ../rules/calendar { at }
 import ../rules/life { after_winter, cold_spring, left_until, lived, tired_to }
 
@@ -125,6 +127,18 @@ test "an added load outlasts a reload, and tabs share the heap and the scrub" {
   for tab in [first, second] {
     expect figures(tab) == "5 loads in the pit | 0 in the scrub | 113% | 30"
   }
+}
+
+test "he's seen to bring a load in from the scrub, unless the press was refused" {
+  set_time_limit(120s)
+  (taken, is_fetched) = each((2, true), (5, false))
+  tab = open_life(cold_spring(taken))
+
+  // This is just above the sand by the scrub, where he gathers the load.
+  bare = color_at(tab, 132.0, 290.0)
+  tab.click("Add leaves")
+  colors = List.filled_by(12, _ => color_at(tab, 132.0, 290.0))
+  expect colors.any(color => color != bare) == is_fetched and colors.last() == bare
 }
 
 test "all four jobs fit in a row on a phone, and Add leaves works by touch" {
