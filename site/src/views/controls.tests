@@ -141,6 +141,15 @@ test "he's seen to bring a load in from the scrub, unless the press was refused"
   expect colors.any(color => color != bare) == is_fetched and colors.last() == bare
 }
 
+test "the help explains Add leaves and lists its key, which does nothing behind it" {
+  tab = open_life(cold_spring())
+  tab.click("How to play")
+  expect tab.is_visible("Add leaves if the heap is too small.")
+  expect text_of(tab, ".help").contains("Add leaves L")
+  tab.press("l")
+  expect saved_life(tab) == cold_spring()
+}
+
 test "all four jobs fit in a row on a phone, and Add leaves works by touch" {
   set_time_limit(120s)
   width = each(320, 390, 640)

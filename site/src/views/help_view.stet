@@ -48,6 +48,11 @@ pub view HelpView(on.close) {
         "to 6, and more give more heat. The rest wait, so save up for the Cold year. "
         <span class="wide-only">"← and → move the slider."</span>
       </li>
+      <li>
+        <b>"Add leaves if the heap is too small. "</b>
+        "On any day, 30 effort fetches one more load, up to a heap of 6, and the eggs feel it hours "
+        "later. It has to be one that he left in the scrub, so there are none to fetch in year 1."
+      </li>
     </ul>
     <shortcuts.Sheet class="wide-only" commands={commands.all}/>
     <footer><button class="primary" on.click={on.close()}>"Back to the mound"</button></footer>
