@@ -17,7 +17,7 @@ pub view SeasonView() {
     <h2>
       {season_of(@today).title} <small class="air">"Air {@air}°"</small>
     </h2>
-    <p class="muted">{lore(season_of(@today))}</p>
+    <p class="muted">{lore(season_of(@today), game.year.climate.kind)}</p>
     <ol class="forecast">
       for day in @today..@today + @days_shown {
         sky = game.year.climate.sky(day)

@@ -1,6 +1,7 @@
 import test_tabs { css }
 import ../helpers { nearly_over, open_game, open_game_at, open_life, play_to_next_stop, text_of }
-import ../rules/life { Life, after_winter, lived }
+import ../rules/calendar { at }
+import ../rules/life { Life, after_winter, left_until, lived }
 import ../rules/weather { Climate, Kind }
 import ../rules/year { Year }
 
@@ -45,6 +46,29 @@ test "spring's air and leaves go by the kind of year and the loads" {
   expect text_of(tab, ".which") == "Year 3 of 5 · {kind.title}"
   expect text_of(tab, ".air") == "Air {air}°"
   expect text_of(tab, ".leaves") == "Heat from the leaves {leaves}%"
+}
+
+test "only a Dry spring's lesson says that no rain will come" {
+  set_time_limit(120s)
+  (kind, day, lesson) = each(
+    (
+      Kind.dry,
+      1,
+      "The heat comes from below, and deep sand holds it in. No rain will come this year.",
+    ),
+    (
+      Kind.wet,
+      1,
+      "The heat comes from below. Deep sand holds it in, and thin sand lets rain stoke the leaves.",
+    ),
+    (
+      Kind.dry,
+      8,
+      "The heat comes from above. Pile on cool sand at dawn, and throw it off once it’s baked.",
+    ),
+  )
+  life = left_until(third_spring(5, climate => climate.kind == kind), at(day, 6))
+  expect open_life(life).is_visible(lesson)
 }
 
 test "air that's just below freezing is 0°" {
