@@ -54,9 +54,9 @@ table remedy(felt: Hunch) -> Text? {
 
 pub table lore(season: Season, kind: Kind) -> Str {
   :spring | :dry => "The heat comes from below, and deep sand holds it in. No rain will come this year."
-  :spring | _ => "The heat comes from below. Deep sand holds it in, and thin sand lets rain stoke the leaves."
-  :summer | _ => "The heat comes from above. Pile on cool sand at dawn, and throw it off once it’s baked."
-  :autumn | _ => "The leaves are spent. Spread sand in the morning sun, and rake it in while it’s warm."
+  :spring | _    => "The heat comes from below. Deep sand holds it in, and thin sand lets rain stoke the leaves."
+  :summer | _    => "The heat comes from above. Pile on cool sand at dawn, and throw it off once it’s baked."
+  :autumn | _    => "The leaves are spent. Spread sand in the morning sun, and rake it in while it’s warm."
 }
 
 pub table meaning(kind: Kind) -> Str {

@@ -193,7 +193,11 @@ pub spec fn Year.has_gained_load(self, before: Year) -> Bool {
   compost = Compost { ..before.mound.compost, loads: @mound.compost.loads }
   compost.loads == before.mound.compost.loads + 1
     and @effort == before.effort - 30
-    and identical(self, Year { ..before, mound: Mound { ..before.mound, compost }, effort: @effort })
+    and identical(self, Year {
+      ..before,
+      mound: Mound { ..before.mound, compost },
+      effort: @effort,
+    })
 }
 
 // A year knows nothing of the scrub, so it's for his life to say whether there's a load to add.
