@@ -214,6 +214,8 @@ In site/src, rules/ has the game, with no vars or views. Start at rules/year.ste
 rules/life.stet. game.stet has the state and the clock, picture/ draws the canvas, and views/ has the
 markup.
 
-The page uses Stet's look, icons, dialogs, tooltips and shortcuts, and extra/data_table for the five
-years. It leaves out toasts, because news of an egg belongs on the picture, by the chamber, and each
-item should replace the last. It leaves out extra/zoomable, because a drag on the picture digs.
+The page uses Stet's look, icons, dialogs, tooltips and shortcuts. It leaves out toasts, because news
+of an egg belongs on the picture, by the chamber, and each item should replace the last. It leaves out
+extra/zoomable, because a drag on the picture digs. It leaves out extra/data_table, because that needs
+an opt-out from the page's safety checks, `markup.attribute_text`. The five years are a plain table,
+and package.stet forbids opt-outs.

@@ -143,5 +143,5 @@ test "a silent fifth year promises no winter, and its summary fits a phone" {
   tab = finish_life(0)
   expect tab.is_visible("The mound stayed silent.") and text_of(tab, ".total") == "Total 51"
   tab.resize(340, 700)
-  expect not tab.overflows_horizontally(css("html, .summary, .years > div"))
+  expect not tab.overflows_horizontally(css("html, .summary, .years"))
 }

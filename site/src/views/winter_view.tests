@@ -95,7 +95,7 @@ test "winter fits a phone, and works by touch" {
   tab = open_life(in_winter(lived([16])))
   tab.resize(each(340, 390, 700), 800)
   tab.tap("More leaves")
-  expect not tab.overflows_horizontally(css("html, .chooser, .coming, .years > div"))
+  expect not tab.overflows_horizontally(css("html, .chooser, .coming, .years"))
   tab.tap("Begin spring")
   expect saved_life(tab).year.mound.compost.loads == 4
 }
