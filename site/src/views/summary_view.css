@@ -1,5 +1,5 @@
 .summary { width: min(40rem, 94vw); max-width: none; }
-h2 { color: var(--sand); font: 2rem var(--font-heading); }
+h2 { outline: none; color: var(--sand); font: 2rem var(--font-heading); }
 .names { display: flex; flex-wrap: wrap; gap: 6px; margin: 0 0 16px; padding: 0; }
 li { display: flex; align-items: center; gap: 4px; padding: 3px 10px; border-radius: 14px; background: #ffffff0f; color: var(--sand); }
 .tally { display: flex; flex-wrap: wrap; justify-content: space-between; gap: 8px; margin: 32px 0 0; }

@@ -1,4 +1,5 @@
 // How the year went, once it's over.
+import browser
 import icons { Icon }
 import widgets/dialog
 import ../game
@@ -12,6 +13,14 @@ import ./years_view { YearsView }
 const seasons =
   Season.all.map(season => Mark { tick: at(season.first_day + 3, 12), label: season.title })
 
+// If it's too tall for the screen, the focus on its last button has scrolled the heading away.
+fn open_at_top(summary: HTMLDialogElement) {
+  await next_draw()
+  if summary.scroll_top == 0.0 { return }
+  Window.focus("summary-heading")
+  summary.scroll_top = 0.0
+}
+
 pub view SummaryView() {
   var is_dismissed = false
   live chicks = game.year.clutch.chick_count()
@@ -20,9 +29,16 @@ pub view SummaryView() {
 
   // The last chick gets to run off first.
   if not @is_dismissed and game.stage.runners.is_empty() {
-    <dialog.Dialog class="summary" aria-label="The year’s end" on.close={@is_dismissed = true}>
+    <dialog.Dialog
+      class="summary"
+      aria-label="The year’s end"
+      on.mount={await open_at_top(element)}
+      on.close={@is_dismissed = true}
+    >
       <hgroup>
-        <h2>"{@chicks.with_noun("chick", "chicks")} dug free"</h2>
+        <h2 id="summary-heading" tabindex="-1">
+          "{@chicks.with_noun("chick", "chicks")} dug free"
+        </h2>
         <p>{words.judge_year(@chicks, game.life.is_finished())}</p>
       </hgroup>
       <ul class="names">

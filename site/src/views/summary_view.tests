@@ -145,3 +145,39 @@ test "a silent fifth year promises no winter, and its summary fits a phone" {
   tab.resize(340, 700)
   expect not tab.overflows_horizontally(css("html, .summary, .years"))
 }
+
+fn is_in_view(tab: BrowserTab, target: Str) -> Bool {
+  (frame, box) = (tab.bounding_box(css(".summary")), tab.bounding_box(target))
+  frame.y <= box.y and box.y + box.height <= frame.y + frame.height
+}
+
+test "on a phone the fifth summary opens at its top, and a new life is in reach" {
+  set_time_limit(120s)
+  (width, height, is_by_touch) = each((390, 800, true), (390, 800, false), (800, 390, false))
+  tab = open_life(nearly_raising(after_winter(lived([16, 12, 9, 14]), 2), 11))
+  tab.resize(width, height)
+  play_to_next_stop(tab)
+  wait(6s)
+  expect text_of(tab, ".summary h2") == "11 chicks dug free" and is_in_view(tab, css(".summary h2"))
+  tab.reload()
+  wait(1s)
+  expect is_in_view(tab, css(".summary h2"))
+  if is_by_touch {
+    tab.scroll_by(css(".summary"), 0.0, 1000.0)
+  } else {
+    for _ in 0..2 { tab.press("tab") }
+  }
+
+  expect is_in_view(tab, "Begin a new life")
+  if is_by_touch { tab.tap("Begin a new life") } else { tab.press("enter") }
+  expect text_of(tab, ".which") == "Year 1 of 5 · Usual"
+}
+
+test "a fifth summary that fits the screen opens with the focus on Begin a new life" {
+  set_time_limit(120s)
+  tab = open_life(nearly_raising(after_winter(lived([16, 12, 9, 14]), 2), 11))
+  tab.resize(1280, 900)
+  play_to_next_stop(tab)
+  wait(6s)
+  expect is_in_view(tab, css(".summary h2")) and tab.is_focused("Begin a new life")
+}
