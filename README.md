@@ -38,8 +38,8 @@ show for the first two days of each season, and after that you can ask for them.
 ### What the hints raise
 
 These are the chicks from following the hints at 06:00 and 16:00, on seeds 0 to 10, with year 1's
-sand: the median, and then the least and the most. They aren't limits. The Usual year always has 4
-loads, and raises 16 (13–17) on seeds 0 to 199.
+sand and no leaves added: the median, and then the least and the most. They aren't limits. The Usual
+year always has 4 loads, and raises 16 (13–17) on seeds 0 to 199.
 
 | Kind | 1 load | 2 | 3 | 4 | 5 | 6 | Winter advises |
 |-|-|-|-|-|-|-|-|
@@ -97,7 +97,8 @@ In one run of 100 seeds, no median moved by more than 1.
   that each year ended with. A Dry spring's lesson says that no rain will come.
 - Spring begins with the sand where he left it. Every cell's temperature, the time, his effort and the
   empty clutch are as in year 1.
-- A year's summary opens at its top, however small the screen is.
+- A year's summary opens at its top. If it's too tall for the screen, the focus starts on its heading,
+  and Tab goes on to its buttons.
 - Any finished year can be the best year, and only a finished life the best life. "New life" asks
   first, unless the life is finished.
 - The whole life is saved in the browser from the moment that it begins, so reloading never redraws the
@@ -147,14 +148,20 @@ and stop where the page calls those and shows what they return.
   that it costs.** That's five, unless the next cell is refused. Putting it into words is only tested.
 - A year begins at 06:00 on day 1, with full effort and no eggs. Each tick adds the chamber's reading
   to its record, and changes no earlier one.
-- **No load of leaves is created or lost.** Those in the scrub, plus those raked in over the winters,
-  equal the 5, 8, 11 or 14 that have fallen. Winter's choice starts at 3, and another is accepted exactly
-  when it's from 1 to 6 and no more than lie in the scrub. Just that many leave the scrub for the pit.
+- **No load of leaves is created or lost.** Those in the scrub, plus those raked in over the winters or
+  added since, equal the 5, 8, 11 or 14 that have fallen. Winter's choice starts at 3, and another is
+  accepted exactly when it's from 1 to 6 and no more than lie in the scrub. Just that many leave the
+  scrub for the pit.
+- **Adding leaves moves no sand, and changes no temperature.** It moves one load from the scrub to the
+  pit, costs 30, and changes nothing else, so the leaves are as damp and as rotted as they were. It's
+  accepted exactly when the year isn't over, it's daytime, he has 30 effort, the pit has fewer than 6
+  loads and the scrub has one. **A press that's refused changes nothing.** Which reason he gives is only
+  tested. A finished year is remembered with the heap that it ended with.
 - **A life's total counts each finished year's chicks exactly once.** It starts at 0, gains a year's
   chicks when that year is over, and isn't changed by winter or the start of spring.
-- **Winter moves no sand.** A tick, a test or digging changes nothing then. Winter can begin exactly when
-  one of years 1 to 4 is over. Spring has that sand, year 1's temperatures, no test, and the weather
-  that was drawn for it.
+- **Winter moves no sand.** A tick, a test, digging or adding leaves changes nothing then. Winter can
+  begin exactly when one of years 1 to 4 is over. Spring has that sand, year 1's temperatures, no test,
+  and the weather that was drawn for it.
 - Year 1 is Usual, with 4 loads, and each kind comes once. A Wet year has no cloudy day, and a Dry one
   no rainy day. The rest of what the kinds and the loads do is only tested.
 - Counting a life never lowers a best. It raises the best year just to its best finished year, and the
@@ -199,12 +206,15 @@ plays on.
 - That after random digging, Scrape off still bares the chamber and Rake in still covers it.
 - That a test lasts six hours, that the outlook is exactly what then happens in every kind of year and
   with any heap, and that each hint brings the peak or the low that it's about nearer its range.
+- That a load that's added in a Cold year warms the outlook, though not at once, and that the new
+  outlook is exactly what then happens.
 - The balance, by scripted play. That's the table above. In year 1, on seeds 0 to 199, the hints
   raise from 13 to 17 chicks, with a median of 16. Doing nothing raises from 0 to 10, with a median
   of 3. Those aren't limits: one run of 2,000 seeds gave from 11 to 17, and from 0 to 12.
 - The page: its figures, chart and summary, the tag's words, which noon the hen is due, a few of the
   canvas's pixels, the buttons, keys, drags and interrupted touches, saving, old saves, two tabs, winter
-  by keys and on a phone, the life's summary, and a whole year played by its hints.
+  by keys and on a phone, the life's summary and where it opens, his fetching a load, and a whole year
+  played by its hints.
 
 The rest of the picture was only looked at. The sounds run without error, but nobody has heard them.
 
