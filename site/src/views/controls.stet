@@ -48,7 +48,7 @@ pub view Controls() {
         label="Add leaves"
         cost={load_cost}
         obstacle={game.life.obstacle_to_leaves()}
-        data-tip="Fetch one more load from the scrub into the pit"
+        data-tip="Fetch one more load from the scrub"
         data-tip-keys="L"
         on.click={game.add_leaves()}
       >
