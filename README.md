@@ -119,59 +119,76 @@ The numbers were chosen for play, and aren't field data. A real egg takes about 
 
 ## What's proved
 
-These hold for every mound, every move and any weather. They're about the rules, in site/src/rules,
-and stop where the page calls those and shows what they return.
+These rules are proved for every mound, every move and any weather. A *step* is ten minutes of his
+time, and a *reading* is a cell's temperature to the nearest tenth of a degree, from −50° to 150°.
 
-- **No sand is created or lost.** There are always 140 cells, and passing time moves none. Kicking
-  a cell takes one off a column and puts one on another, as warm as it was. It leaves the other cells'
-  heat, the leaves and the eggs as they were.
+They all share one gap: the proofs are about the rules, in site/src/rules, and not about the page. It's
+only tested that a press or the clock carries out the right rule, just once, and that the page shows
+and saves the result. For digging, testing and time, that includes the code in rules/life.stet that
+passes them on to the year. A few small helpers, such as the one that says whether it's winter, are
+taken as written.
+
+### Sand and effort
+
+- **No sand is created or lost.** There are always 140 cells, and passing time moves none.
+- A cell that's moved leaves one column and lands on another, as warm as it was. The other cells' heat,
+  the leaves and the eggs don't change.
+- A cell costs 1 effort, and a test costs 6. He can do either exactly when the year isn't over, it's
+  from 06:00 to 20:00, and he has the effort. There also has to be a cell that would move, and he can't
+  test twice in one step. If he's refused, nothing changes.
+- Effort comes back in full at dawn, and at no other time.
+- A kick at another column moves sand if there's some to kick and room for it, unless it's up a slope
+  of one in one or more. The sand goes where it was aimed, unless a wall caves in or the cell rolls.
+- **No kick moves a cell against the way that it was aimed,** even then.
+- **The number on an aim's tag is the cells that the kick moves, and the effort that it costs.** That's
+  five, unless he can't go on.
+- Scrape off and Rake in cost just the cells that they move. Which cells, and how many, is only tested.
+
+### Eggs and chicks
+
 - **The hen lays only when the chamber reads from 32.0° to 36.0°,** and only at noon on days 1 to 18.
-  She does lay one egg then, if there's room. It lies in a hollow, with no growth and no harm, and no
-  two growing eggs share a place.
-- **Each egg grows, and is harmed, by the reading of its own cell.** It grows at the full rate exactly
-  when that's from 32.0° to 36.0°, and ever more slowly out to 26° and 42°, where it stops. It's
-  harmed by as much as it's above 38.0° or below 30.0°. Harm never heals. An egg dies as soon as its
-  harm is fatal, and otherwise hatches as soon as it's fully grown. Neither happens any sooner.
-- **Each chick digs its own way out.** It starts in its hollow, climbs one cell each half hour, and
-  walks free on the half hour when there's no sand above it. It's never lost, and the score is the
-  number that have walked free.
-- **Every egg has hatched or died before dusk on day 24.** The year is over exactly when dusk on day
-  18 has come and no living egg or chick is left in the mound, which is by 01:30 on day 25. Then
-  there's no outlook, and the whole of the chamber's record is known.
-- A cell costs 1 effort and a test costs 6. Each is accepted exactly when the year isn't over, it's
-  daytime, he has the effort, and there's sand that would move or he hasn't only just tested. One
-  that's refused changes nothing. Effort comes back at dawn, in full, and at no other time.
-- A kick at another column does move sand if there's some to kick and room for it, unless it's up a
-  slope of one in one or more. It goes as it was aimed, unless a wall caves in or the cell rolls.
-- **No kick moves a cell against the way that it was aimed,** even when it caves in or rolls.
-- **The number that's worked out for the tag is the number of cells that the kick moves, and the effort
-  that it costs.** That's five, unless the next cell is refused. Putting it into words is only tested.
-- A year begins at 06:00 on day 1, with full effort and no eggs. Each tick adds the chamber's reading
-  to its record, and changes no earlier one.
-- **No load of leaves is created or lost.** Those in the scrub, plus those raked in over the winters or
-  added since, equal the 5, 8, 11 or 14 that have fallen. Winter's choice starts at 3, and another is
-  accepted exactly when it's from 1 to 6 and no more than lie in the scrub. Just that many leave the
-  scrub for the pit.
+  She does lay one egg then, if there's room. It begins with no growth or harm, in a hollow that no
+  other growing egg has.
+- **Each egg grows, and is harmed, by the reading of its own cell.** It grows fastest from 32.0° to
+  36.0°, and ever more slowly out to 26° and 42°, where it stops.
+- An egg is harmed by as much as it's above 38.0° or below 30.0°, and never heals. It dies just when its
+  harm becomes fatal, and otherwise hatches just when it's fully grown.
+- **Each chick digs its own way out.** It climbs one cell each half hour, and walks free when there's no
+  sand above it. It's never lost, and the score is the number that have walked free.
+
+### The year
+
+- A year begins at 06:00 on day 1, with full effort and no eggs. Each step adds the chamber's reading to
+  the chart's record, and changes no earlier one.
+- **Every egg has hatched or died before dusk on day 24.**
+- The year is over as soon as dusk on day 18 has come and no living egg or chick is left in the mound.
+  That's by 01:30 on day 25. Then there's no forecast, and none of the record is hidden.
+- Within a year, digging, a test or a step never crashes.
+- When two cells exchange heat, the warmer never gains, and one gains what the other loses. That's
+  apart from rounding, and for amounts up to 1,000°. **The rest of the heat is only tested,** including
+  that it flows at all, and that the dashed line is what then happens.
+
+### Leaves, winters and scores
+
+- **No load of leaves is created or lost.** Each of the 5, 8, 11 or 14 that have fallen is still in the
+  scrub, or has gone into the pit.
+- Winter's choice starts at 3. It can be any number from 1 to 6 that's no more than lie in the scrub,
+  and just that many go into the pit.
 - **Adding leaves moves no sand, and changes no temperature.** It moves one load from the scrub to the
-  pit, costs 30, and changes nothing else, so the leaves are as damp and as rotted as they were. It's
-  accepted exactly when the year isn't over, it's daytime, he has 30 effort, the pit has fewer than 6
-  loads and the scrub has one. **A press that's refused changes nothing.** Which reason he gives is only
-  tested. A finished year is remembered with the heap that it ended with.
-- **A life's total counts each finished year's chicks exactly once.** It starts at 0, gains a year's
-  chicks when that year is over, and isn't changed by winter or the start of spring.
-- **Winter moves no sand.** A tick, a test, digging or adding leaves changes nothing then. Winter can
-  begin exactly when one of years 1 to 4 is over. Spring has that sand, year 1's temperatures, no test,
-  and the weather that was drawn for it.
+  pit, costs 30, and changes nothing else, so the leaves are as damp and as rotted as they were.
+- He can add leaves exactly when the year isn't over, it's daytime, he has 30 effort, the pit has fewer
+  than 6 loads and the scrub has one. **If he's refused, nothing changes.** Which reason he gives is only
+  tested.
+- Winter can begin exactly when one of years 1 to 4 is over. **Winter moves no sand.** Time, tests,
+  digging and Add leaves change nothing then.
+- Spring begins with the sand as he left it, year 1's temperatures, no test, and the weather that was
+  drawn for it.
 - Year 1 is Usual, with 4 loads, and each kind comes once. A Wet year has no cloudy day, and a Dry one
   no rainy day. The rest of what the kinds and the loads do is only tested.
-- Counting a life never lowers a best. It raises the best year just to its best finished year, and the
-  best life only to a finished total. Keeping the bests in the save is only tested.
-- A kick, a test and a tick always finish, and never panic.
-- The helpers that those claims use are proved too. Each cell has a temperature of its own, a reading
-  is that to the nearest tenth of a degree from −50° to 150°, and daytime is from 06:00 to 20:00.
-- When two cells exchange heat, the warmer never gains, and one gains what the other loses. That's
-  apart from rounding, and for amounts up to 1,000°. The rest of the heat is only tested, including
-  that a tick makes it flow at all.
+- **A life's total counts each finished year's chicks exactly once.** A finished year is remembered with
+  the heap that it ended with.
+- A best score never falls. The best year rises just when a finished year beats it, and the best life
+  just when a finished life does.
 
 ## What's checked when a game is loaded
 
@@ -192,7 +209,7 @@ plays on.
 ## What's only tested
 
 - The heat on shapes that random dragging makes, on the highest heaps, and on a steeper comb: that a
-  tick agrees with a plain model, that conduction makes and loses none, and that every cell stays
+  step agrees with a plain model, that conduction makes and loses none, and that every cell stays
   from 0° to 80° for a year, whether the sand is left alone or dug. That's a Usual year. In
   every kind, with 1 load or 6 and the sand left alone, they stay from −3° to 84°.
 - The heat on mounds that the buttons make: that it's hours late, comes from the leaves in spring and
@@ -204,10 +221,12 @@ plays on.
 - Whether a press is a click or a drag, and that aiming leaves the game and its save alone. No test
   uses a pen.
 - That after random digging, Scrape off still bares the chamber and Rake in still covers it.
-- That a test lasts six hours, that the outlook is exactly what then happens in every kind of year and
-  with any heap, and that each hint brings the peak or the low that it's about nearer its range.
-- That a load that's added in a Cold year warms the outlook, though not at once, and that the new
-  outlook is exactly what then happens.
+- That a test lasts six hours, and that each hint brings the peak or the low that it's about nearer its
+  range.
+- That the dashed line is exactly what then happens, in every kind of year and with any heap. The chart
+  only spans 27° to 41°, and beyond those the line lies flat along its edge.
+- That a load that's added in a Cold year raises the dashed line, though only hours ahead, and that the
+  new line is exactly what then happens.
 - The balance, by scripted play. That's the table above. In year 1, on seeds 0 to 199, the hints
   raise from 13 to 17 chicks, with a median of 16. Doing nothing raises from 0 to 10, with a median
   of 3. Those aren't limits: one run of 2,000 seeds gave from 11 to 17, and from 0 to 12.
