@@ -48,3 +48,63 @@ All of this was on the built page in Chromium, apart from the counts over whole 
   running one back to its last save, which is under two of his hours.
 - Full storage, which gives a warning and plays on. Forged slopes, days and bests play on, as README.md
   says. A save that's cut short by hand begins a new life and says so, but loses both bests.
+
+## 2027-01-08, at 10bcfd0
+
+A second look at the same code, where the first review didn't go. Two more small bugs, and neither
+loses a game. The two above are still open.
+
+### Bugs
+
+1. **The picture stays broken after the browser resets its graphics.** A browser can do that to any open
+   page, as when its GPU process dies. I had to force it.
+   - Input: a fresh browser, 1920 by 1080. Press Test. Send Chromium the DevTools command
+     `Browser.crashGpuProcess`, and wait for the canvas's `contextrestored`. Then click the foot of the
+     sand that's drawn straight over the chamber, 492 pixels from the canvas's left and 330 from its
+     top.
+   - Right: the picture comes back as it was, and a click digs the sand that's drawn under it. The mound
+     in cross section is the game, and the rest of the page carries on as usual.
+   - Seen: the sand's tiles, the leaves and the trees are gone, and the earth is solid red. The picture
+     is 984 pixels wide on a canvas of 1194, so the click digs about four columns to the left of where
+     it seems to. As play goes on, the hen smears across the margin, and the heat's colors stay after
+     the test has worn off. Winter's picture breaks too. Nothing says what's wrong. A reload mends it.
+2. **The Test button is cut off on a screen 320 wide.**
+   - Input: a fresh browser, on a touch screen 320 wide and 568 high.
+   - Right: all four jobs fit, as they do at 390. The page is meant for phones, and a player needs Test
+     first.
+   - Seen: the board ends at 314 and Test at 322, so its edge and part of its cost are cut off. It can
+     still be tapped. At 280 wide it's wholly outside the board. It's whole from 336 up. It was cut off
+     at 320 before Add leaves too.
+
+### For the owner to decide
+
+- **Should Add leaves warn, or refuse, when it can do nothing?** In a Dry year the leaves are at 0% from
+  day 5, and no rain comes. On day 10 a press took 30 effort and a load from the scrub, for good, and
+  the dashed line didn't move. That's by the rules, but it's most of a Dry year, and the help says that
+  the eggs will feel it. A Cold year's leaves were at 0% by day 10 too.
+- **Should a pinch on the picture dig?** On a phone 390 wide, the picture's tags are about 5 pixels
+  high, so it's natural to zoom in. Spreading two fingers on the sand doesn't zoom. It kicks five cells
+  each time, and that's saved. The same pinch on the chart zooms.
+- **Should a stray key be able to throw away the fifth summary?** It opens by itself, with the focus on
+  "Begin a new life". After a click on Play, Space and Enter work the clock, and either one, a tenth of
+  a second after the summary opened, began a new life unasked. Both bests are kept, but the five years'
+  table and total can't be seen again.
+- **Should a hint be able to cost an egg?** In one year 1, at 06:00 on day 8, the hen was to find 32.2°.
+  The hint said "Rake in sand", and then she was to find 31.9°, which she refuses. On seeds 0 to 49, a
+  morning's hints lost that noon's egg in 14 Usual years. That may be a fair price for a lower peak, but
+  the hint doesn't mention it.
+
+### What I tried
+
+All of this was on the built page in Chromium, apart from the counts over whole years.
+
+- A whole life by the hints, with the sound on. There was no error, and its memory grew by under 1 MB
+  from the end of year 1. In 250 scripted years, 50 of each kind, following a hint never killed an egg
+  before the next stop that waiting would have spared.
+- 87 real saves, from whole years played on the builds at d60fd18 (before lives) and e5f8c7d (before Add
+  leaves). Each one loaded, at the right day and hour.
+- A pen, held keys, Caps Lock, the keys after Hint or "Begin spring" loses the focus, and a summary that
+  opens over the "New life" dialog. All were right. The letter keys do nothing in a Russian layout.
+- Blocked storage, which gives a warning and plays on, and a script that's slow to load.
+- Twelve widths from 280 to 1000, the light scheme, and forced colors. With forced colors, the bars for
+  effort and the leaves vanish and the chart's record is faint, but the numbers remain.
