@@ -11,13 +11,12 @@ It's written in Stet, whose pages are experimental. It has only been tried in Ch
     stet prove
     stet release        # writes the site to site/dist
 
-## An open question
+## What the owner has decided
 
-Should he be able to add leaves when the scrub has none? He's meant to add them "on any day, as often
-as he can afford, up to a heap of 6", but each load comes from the scrub, and no load may be created.
-So that press is refused, with "There are no leaves in the scrub." Nothing falls before the first
-winter, so **Add leaves never works in year 1.** To allow it there, a life could begin with some loads
-in the scrub, though that would change what each winter offers.
+- An empty scrub refuses Add leaves, in year 1 too. A life begins with none there.
+- He may add leaves that are too dry to give heat. The help says that they give none until rain wets them.
+- A hint goes by the peak or the low, and can cost that noon's egg.
+- The buttons fit screens from 336 wide.
 
 ## How to play
 

@@ -145,6 +145,7 @@ test "the help explains Add leaves and lists its key, which does nothing behind 
   tab = open_life(cold_spring())
   tab.click("How to play")
   expect tab.is_visible("Add leaves if the heap is too small.")
+  expect text_of(tab, ".help").contains("dry leaves give no heat until rain wets them.")
   expect text_of(tab, ".help").contains("Add leaves L")
   tab.press("l")
   expect saved_life(tab) == cold_spring()
@@ -161,6 +162,15 @@ test "all four jobs fit in a row on a phone, and Add leaves works by touch" {
   expect boxes.all(box => box.y == boxes[0].y and box.height >= 42.0 and box.width >= 42.0)
   tab.tap("Add leaves")
   expect text_of(tab, ".effort b") == "90"
+}
+
+test "every button is wholly on the board, on a screen 336 wide" {
+  tab = open_game()
+  tab.resize(336, 568)
+  board = tab.bounding_box(css(".board"))
+  for box in tab.bounding_boxes(css(".controls button")) {
+    expect board.x <= box.x and box.x + box.width <= board.x + board.width
+  }
 }
 
 test "on a laptop the controls keep to one row, so as not to push the chart out of view" {

@@ -51,7 +51,8 @@ pub view HelpView(on.close) {
       <li>
         <b>"Add leaves if the heap is too small. "</b>
         "On any day, 30 effort fetches one more load, up to a heap of 6, and the eggs feel it hours "
-        "later. It has to be one that he left in the scrub, so there are none to fetch in year 1."
+        "later. It has to be one that he left in the scrub, so there are none to fetch in year 1. "
+        "It’s as damp as the rest, and dry leaves give no heat until rain wets them."
       </li>
     </ul>
     <shortcuts.Sheet class="wide-only" commands={commands.all}/>
