@@ -10,6 +10,15 @@ pub fn open_game() -> BrowserTab {
   tab
 }
 
+pub fn open_on_phone(width: Int, height: Int) -> BrowserTab {
+  tab = open_blank_tab()
+  tab.add_touch_screen()
+  tab.resize(width, height)
+  tab.visit("/")
+  tab.set_frame_rate(4)
+  tab
+}
+
 pub fn open_game_at(year: Year, best: Int = 0) -> BrowserTab {
   open_life(Life.from_first_year(year) else panic("that can't be a year 1"), best)
 }

@@ -1,7 +1,7 @@
 import json
 import random
 import test_tabs { BrowserTab, css, open_tab, wait }
-import ../helpers { color_at, cover, open_game, open_game_at, text_of }
+import ../helpers { color_at, cover, open_game, open_game_at, open_on_phone, text_of }
 import ../rules/calendar { at }
 import ../rules/reading { show_degrees }
 import ../rules/sand { Sand }
@@ -58,15 +58,28 @@ test "a gesture that's taken back, interrupted or made with the other button cos
   expect text_of(tab, ".effort b") == "115"
 }
 
-test "a second finger neither ends the first one's drag nor starts its own" {
-  tab = open_game()
-  tab.finger_down(css("canvas"), 440.0, 230.0)
-  tab.finger_move(css("canvas"), 780.0, 230.0)
-  tab.finger_down(css("canvas"), 100.0, 290.0, finger: 2)
-  tab.finger_up(finger: 2)
-  expect text_of(tab, ".effort b") == "120"
-  tab.finger_up()
-  expect (cover(tab), text_of(tab, ".effort b")) == (3, "115")
+test "two fingers that spread on the sand dig nothing, whichever lifts first" {
+  tab = open_on_phone(390, 800)
+  for (finger, x) in [(1, 170.0), (2, 210.0)] { tab.finger_down(css("canvas"), x, 105.0, finger) }
+  for (finger, x) in [(1, 100.0), (2, 280.0)] { tab.finger_move(css("canvas"), x, 105.0, finger) }
+  for finger in each([1, 2], [2, 1]) { tab.finger_up(finger) }
+  expect dug(tab) == [] and text_of(tab, ".effort b") == "120"
+}
+
+test "a second finger drops the first one's drag, and the next drag kicks as usual" {
+  tab = open_on_phone(390, 800)
+  for (has_second, effort) in [(true, "120"), (false, "115")] {
+    tab.finger_down(css("canvas"), 189.0, 90.0)
+    tab.finger_move(css("canvas"), 330.0, 90.0)
+    expect tag(tab) == "Kick 5 cells"
+    if has_second {
+      tab.finger_down(css("canvas"), 40.0, 120.0, finger: 2)
+      tab.finger_up(finger: 2)
+    }
+
+    tab.finger_up()
+    expect text_of(tab, ".effort b") == effort and dug(tab).is_empty() == has_second
+  }
 }
 
 test "Rake in still builds the heap after a drag has left a wall at its foot" {
