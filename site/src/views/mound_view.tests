@@ -82,6 +82,58 @@ test "a second finger drops the first one's drag, and the next drag kicks as usu
   }
 }
 
+table Spot | selector: Str | x: F64 | y: F64 {
+  heap     | "canvas"      | 189.0  | 105.0
+  apron    | "canvas"      | 50.0   | 125.0
+  chamber  | "canvas"      | 189.0  | 150.0
+  sky      | "canvas"      | 189.0  | 45.0
+  title    | "h1"          | 60.0   | 10.0
+  chart    | ".chart"      | 100.0  | 60.0
+}
+
+// Puts two fingers down. Then up to three land, slide and lift at random, and at last all lift.
+fn pinch(tab: BrowserTab, first: Spot, second: Spot, seed: Int) {
+  var generator = random.new(seed), held = Map<Int, Spot>()
+  for (finger, spot) in [(1, first), (2, second)] {
+    tab.finger_down(css(spot.selector), spot.x, spot.y, finger)
+    held[finger] = spot
+  }
+
+  for _ in 0..5 {
+    expect tag(tab) is none
+    finger = 1 + generator.below(3)
+    match held.get(finger) {
+      none => {
+        spot = Spot.all[generator.below(Spot.all.size)]
+        tab.finger_down(css(spot.selector), spot.x, spot.y, finger)
+        held[finger] = spot
+      }
+      some(_) if held.size > 1 and generator.below(3) > 0 => {
+        tab.finger_up(finger)
+        _ = held.swap_remove(finger)
+      }
+      some(spot) => tab.finger_move(css(spot.selector), spot.x + 25.0, spot.y, finger)
+    }
+  }
+
+  for finger, _ in held { tab.finger_up(finger) }
+}
+
+test "from a second finger until all have lifted, nothing is aimed, dug or tested" {
+  set_time_limit(120s)
+  tab = open_on_phone(390, 800)
+  before = tab.stored(:local, "mound")
+  first = each(Spot.all)
+  for second in Spot.all {
+    pinch(tab, first, second, seed: 10 * Int(first) + Int(second))
+    expect tab.stored(:local, "mound") == before
+  }
+
+  tab.finger_down(css("canvas"), Spot.heap.x, Spot.heap.y)
+  tab.finger_up()
+  expect text_of(tab, ".effort b") == "115"
+}
+
 test "Rake in still builds the heap after a drag has left a wall at its foot" {
   tab = open_game()
   drag(tab, [(396.0, 230.0), (300.0, 230.0)])
