@@ -59,6 +59,8 @@ In one run of 100 seeds, no median moved by more than 1.
   column sideways from where it was pressed. Off the side of the picture counts as the column at that edge.
   A finger or a pen has to go nearly two columns. A press that never gets that far is a click, and
   one that does and then comes back does nothing.
+- A pinch on the picture zooms the page. Once a second finger is down, anywhere on the page, the aim is
+  dropped, and no finger digs or tests until all have lifted.
 - A kick stops, at no further cost, before any cell that would come to rest on the wrong side of the
   column that it leaves. One that's aimed at its own column has no wrong side.
 - An aim's tag gives the number of cells that the kick would move now. If that's none, for any reason,

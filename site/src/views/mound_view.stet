@@ -73,6 +73,22 @@ fn forget(event: PointerEvent) {
   @gesture = none
 }
 
+fn drop_aim() {
+  @gesture = none
+  @held_by = none
+  @keyed_kick = none
+}
+
+// A second finger, anywhere on the page, makes a pinch. Each finger's touchstart comes just after
+// its pointerdown, so one that lands before all have lifted loses its own aim too.
+fn watch_for_pinches() {
+  window.on_touchstart(
+    event => if event.touches.size > 1 { drop_aim() },
+    capture: true,
+    passive: true,
+  )
+}
+
 fn press_key(event: KeyEvent) {
   if @held_by is not none or event.ctrl or event.alt or event.meta { return }
   match event.key {
@@ -87,11 +103,7 @@ fn press_key(event: KeyEvent) {
 
 pub view MoundView() {
   // Winter takes the canvas away with no event to end what was being aimed.
-  task forget_last_year {
-    @gesture = none
-    @held_by = none
-    @keyed_kick = none
-  }
+  task forget_last_year { drop_aim() }
 
   <canvas
     role="img"
@@ -99,7 +111,10 @@ pub view MoundView() {
     aria-description={@aim?.tag(game.year)}
     tabindex="0"
     class.aiming={@aim is not none}
-    on.mount={await paint(element)}
+    on.mount={
+      watch_for_pinches()
+      await paint(element)
+    }
     on.pointerdown={press(event)}
     on.pointermove={follow(event)}
     on.pointerup={release(event)}
