@@ -24,7 +24,11 @@ pub fn open_game_at(year: Year, best: Int = 0) -> BrowserTab {
 }
 
 pub fn open_life(life: Life, best: Int = 0, best_life: Int = 0) -> BrowserTab {
-  open_save(json.fill(`{"life": ?, "best": ?, "best_life": ?}`, life, best, best_life))
+  open_save(save_of(life, best, best_life))
+}
+
+pub fn save_of(life: Life, best: Int = 0, best_life: Int = 0) -> Text {
+  json.fill(`{"life": ?, "best": ?, "best_life": ?}`, life, best, best_life)
 }
 
 pub fn open_save(text: Str) -> BrowserTab {

@@ -1,5 +1,6 @@
 import test_tabs { BrowserTab, css, wait }
-import ../helpers { open_game, open_on_phone, saved_life, text_of }
+import ../helpers { open_game, open_life, open_on_phone, save_of, saved_life, text_of }
+import ../rules/life { Life, lived }
 import ../rules/sand { Sand }
 
 with test_tabs
@@ -48,4 +49,110 @@ test "a double press in the New life dialog neither digs nor tests, and a press 
   wait(1s)
   press_at(tab, device, x, y)
   expect text_of(tab, ".effort b") == effort
+}
+
+// Every button that's in a dialog. `opener` opens that dialog, unless the year's end does.
+table Exit | button: Str         | opener: Str?  | years_ended: Int {
+  cancel   | "Cancel"            | "New life"    | 0
+  abandon  | "Abandon it"        | "New life"    | 0
+  back     | "Back to the mound" | "How to play" | 0
+  look     | "Look at the mound" | none          | 1
+  winter   | "On to winter"      | none          | 1
+  again    | "Begin a new life"  | none          | 5
+}
+
+fn life_before(exit: Exit) -> Life {
+  if exit.years_ended == 0 { Life(1) } else { lived(List.filled(exit.years_ended, 0)) }
+}
+
+// Leaves the focus on the button, which also scrolls it into view.
+fn open_dialog(tab: BrowserTab, exit: Exit) {
+  if exit.opener is some(opener) { tab.click(opener) }
+  wait(1s)
+  tab.focus(exit.button)
+}
+
+fn all_there_is(tab: BrowserTab) -> (Text, Text?) { (tab.screen(), tab.stored(:local, "mound")) }
+
+test "whatever is behind a dialog's button, the second press of a double press does nothing" {
+  set_time_limit(120s)
+  exit = each(Exit.all)
+  tab = open_life(life_before(exit))
+  save = tab.stored(:local, "mound")
+  for (device, width, height) in [
+    (Device.finger, 390, 800),
+    (Device.finger, 844, 390),
+    (Device.finger, 1024, 768),
+    (Device.mouse, 1024, 768),
+    (Device.mouse, 1920, 1080),
+  ] {
+    tab.resize(width, height)
+    tab.store(:local, "mound", save)
+    tab.reload()
+    tab.set_frame_rate(4)
+    open_dialog(tab, exit)
+    (x, y) = middle_of(tab, exit.button)
+    press_at(tab, device, x, y)
+    expect tab.count(css("dialog")) == 0
+    after_one = all_there_is(tab)
+    wait(400ms)
+    press_at(tab, device, x - 12.0, y + 9.0)
+    expect all_there_is(tab) == after_one
+  }
+}
+
+test "nor does a second Enter or Space, though the focus has gone back to another button" {
+  set_time_limit(120s)
+  (exit, key) = (each(Exit.all), each("enter", "space"))
+  tab = open_game()
+  tab.focus("Rake in")
+  tab.store(:local, "mound", save_of(life_before(exit)))
+  open_dialog(tab, exit)
+  tab.press(key)
+  expect tab.count(css("dialog")) == 0
+  after_one = all_there_is(tab)
+  wait(400ms)
+  tab.press(key)
+  expect all_there_is(tab) == after_one
+}
+
+test "a double press just outside the help closes it, and doesn't dig the sand that's there" {
+  tab = open_game()
+  picture = tab.bounding_box(css("canvas"))
+  (x, y) = (picture.x + 60.0, picture.y + picture.height * 0.65)
+  device = each(Device.all)
+  tab.click("How to play")
+  wait(1s)
+  for effort in ["120", "120", "120", "116"] {
+    press_at(tab, device, x, y)
+    expect tab.count(css("dialog")) == 0 and text_of(tab, ".effort b") == effort
+    wait(200ms)
+  }
+}
+
+test "a double press on On to winter doesn't move the slider that appears by it" {
+  set_time_limit(120s)
+  tab = open_life(life_before(:winter))
+  tab.resize(390, 390)
+  open_dialog(tab, :winter)
+  tab.scroll_by(css(".summary"), 0.0, 1000.0)
+  device = each(Device.all)
+  (x, y) = middle_of(tab, "On to winter")
+  press_at(tab, device, x, y)
+  for chosen in ["3", "5"] {
+    press_at(tab, device, x, middle_of(tab, "Loads for the pit").1)
+    expect tab.value("Loads for the pit") == chosen
+    wait(1s)
+  }
+}
+
+test "a quick press that's somewhere else, or comes by another key, still counts" {
+  tab = open_game()
+  open_dialog(tab, :cancel)
+  tab.click("Cancel")
+  press_at(tab, :mouse, middle_of(tab, "Test").0, middle_of(tab, "Test").1)
+  expect text_of(tab, ".effort b") == "114"
+  open_dialog(tab, :cancel)
+  for key in ["enter", "tab", "left", "enter"] { tab.press(key) }
+  expect text_of(tab, ".effort b") == "109"
 }
