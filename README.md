@@ -100,6 +100,8 @@ In one run of 100 seeds, no median moved by more than 1.
   empty clutch are as in year 1.
 - A year's summary opens at its top. If it's too tall for the screen, the focus starts on its heading,
   and Tab goes on to its buttons.
+- The second press of a double press in a dialog does nothing to what was behind it. That's one that
+  comes within half a second and 48 pixels of the first, or a second Enter or Space within that time.
 - Any finished year can be the best year, and only a finished life the best life. "New life" asks
   first, unless the life is finished.
 - The whole life is saved in the browser from the moment that it begins, so reloading never redraws the
@@ -114,6 +116,7 @@ These must always hold:
 - Winter moves no sand.
 - Adding leaves moves no sand, and changes no temperature until time passes.
 - A press that's refused changes nothing.
+- A pinch, or a press on a dialog, never digs or tests.
 - The dashed line is exactly what then happens.
 
 The numbers were chosen for play, and aren't field data. A real egg takes about two months.

@@ -7,6 +7,7 @@ import ./rules/life { years_in_life }
 import ./views/chamber_view { ChamberView }
 import ./views/clutch_view { ClutchView }
 import ./views/controls { Controls }
+import ./views/dialogs { drop_second_presses }
 import ./views/masthead { Masthead }
 import ./views/mound_view { MoundView }
 import ./views/outlook_view { OutlookView }
@@ -24,7 +25,7 @@ fn press_key(event: KeyEvent) {
 }
 
 view Page() {
-  <main class="dark" on.keydown={press_key(event)}>
+  <main class="dark" on.mount={drop_second_presses()} on.keydown={press_key(event)}>
     <Masthead/>
     if game.life.choice is some(choice) { <WinterView choice={choice}/> } else { <YearView/> }
     <tooltips.Tooltips/>
