@@ -1,5 +1,5 @@
 import json
-import test_tabs { BrowserTab, css, wait }
+import test_tabs { BrowserTab, becomes_true, css, wait }
 import ../helpers { nearly_over, open_game_at, open_life, play_for, play_to_next_stop, text_of }
 import ../rules/life { Life, after_winter, lived, nearly_raising }
 import ../rules/outlook { tended }
@@ -173,11 +173,16 @@ test "on a phone the fifth summary opens at its top, and a new life is in reach"
   expect text_of(tab, ".which") == "Year 1 of 5 · Usual"
 }
 
-test "a fifth summary that fits the screen opens with the focus on Begin a new life" {
+test "a Space or an Enter that was meant for the clock leaves the fifth summary open" {
   set_time_limit(120s)
   tab = open_life(nearly_raising(after_winter(lived([16, 12, 9, 14]), 2), 11))
-  tab.resize(1280, 900)
-  play_to_next_stop(tab)
-  wait(6s)
-  expect is_in_view(tab, css(".summary h2")) and tab.is_focused("Begin a new life")
+  tab.resize(1366, 768)
+  tab.click("Play")
+  expect becomes_true(10s, () => tab.is_visible(css(".summary")))
+  for key in ["space", "enter"] { tab.press(key) }
+  expect tab.count(css(".summary .years tbody tr")) == 5 and text_of(tab, ".total") == "Total 62"
+  for _ in 0..2 { tab.press("tab") }
+  expect tab.is_focused("Begin a new life")
+  tab.press("enter")
+  expect text_of(tab, ".which") == "Year 1 of 5 · Usual"
 }
