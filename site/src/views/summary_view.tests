@@ -186,3 +186,16 @@ test "a Space or an Enter that was meant for the clock leaves the fifth summary 
   tab.press("enter")
   expect text_of(tab, ".which") == "Year 1 of 5 · Usual"
 }
+
+test "the fifth summary always opens at its heading, and the others do only if they're too tall" {
+  set_time_limit(120s)
+  years = each(1..=5)
+  tab = open_life(lived(List.filled(years, 11)))
+  for (width, height, fits) in [(1920, 1080, true), (1280, 900, true), (844, 390, false)] {
+    tab.resize(width, height)
+    tab.reload()
+    wait(250ms)
+    expect is_in_view(tab, css(".summary h2"))
+    expect tab.is_focused(if years < 5 and fits { "On to winter" } else { css(".summary h2") })
+  }
+}
