@@ -98,8 +98,8 @@ In one run of 100 seeds, no median moved by more than 1.
   that each year ended with. A Dry spring's lesson says that no rain will come.
 - Spring begins with the sand where he left it. Every cell's temperature, the time, his effort and the
   empty clutch are as in year 1.
-- A year's summary opens at its top. If it's too tall for the screen, the focus starts on its heading,
-  and Tab goes on to its buttons.
+- A year's summary opens at its top. If it's the fifth, or too tall for the screen, the focus starts on
+  its heading, and Tab goes on to its buttons.
 - The second press of a double press in a dialog does nothing to what was behind it. That's one that
   comes within half a second and 48 pixels of the first, or a second Enter or Space within that time.
 - Any finished year can be the best year, and only a finished life the best life. "New life" asks

@@ -36,7 +36,8 @@ pub view SummaryView() {
       on.close={@is_dismissed = true}
     >
       <hgroup>
-        <h2 id="summary-heading" tabindex="-1">
+        // A key that was meant for the clock mustn't begin a new life before the total is seen.
+        <h2 id="summary-heading" tabindex="-1" autofocus={game.life.is_finished()}>
           "{@chicks.with_noun("chick", "chicks")} dug free"
         </h2>
         <p>{words.judge_year(@chicks, game.life.is_finished())}</p>
@@ -68,7 +69,7 @@ pub view SummaryView() {
       }
       <footer>
         <button on.click={@is_dismissed = true}>"Look at the mound"</button>
-        <Onward autofocus/>
+        <Onward autofocus={not game.life.is_finished()}/>
       </footer>
     </dialog.Dialog>
   }
