@@ -1,7 +1,9 @@
 import ./calendar { at }
+import ./chores { Chore }
 import ./heat { Heat }
 import ./outlook { outlook, tended_from }
 import ./sand { Move }
+import ./weather { Sky }
 import ./year { raising }
 
 // A life whose years have ended with these chicks, after winters in which he took these loads.
@@ -45,6 +47,32 @@ pub fn cold_spring(loads: Int = 2) -> Life {
 }
 
 fn is_fair_at_first(climate: Climate) -> Bool { climate.sky(2) != :rain }
+
+// The start of year 1, whose first days are these.
+pub fn first_spring(days: [Sky]) -> Life {
+  var seed = 0
+  while not begins_with(Life(seed).year.climate, days) { seed += 1 }
+  Life(seed)
+}
+
+// The start of year 2, which is of this kind and begins with these days.
+pub fn second_spring(kind: Kind, days: [Sky], loads: Int) -> Life {
+  var seed = 0
+  while not (Life(seed).kinds()[1] == kind and begins_with(Life(seed).coming[0], days)) {
+    seed += 1
+  }
+
+  after_winter(lived([0], seed: seed), loads)
+}
+
+fn begins_with(climate: Climate, days: [Sky]) -> Bool {
+  List.filled_by(days.size, earlier => climate.sky(earlier + 1))[..] == days
+}
+
+pub fn after_chores(take life: Life, chore: Chore, count: Int) -> Life {
+  for _ in 0..count { _ = life.dig(:chore(chore)) }
+  life
+}
 
 pub fn left_until(take life: Life, until: Int) -> Life {
   while life.year.now < until and not life.year.is_over() { life.pass_tick() }

@@ -1,20 +1,16 @@
 import test_tabs { BrowserTab, css }
 import ../helpers { color_at, open_game, open_game_at, open_life, play_for, text_of }
-import ../rules/life { cold_spring }
+import ../rules/life { after_chores, cold_spring, first_spring, left_until, second_spring }
 import ../rules/outlook { tended }
 import ../rules/weather { Climate }
 import ../rules/year { Year }
+import ./chart { drawn_curve, drawn_span }
 
 with test_tabs
 
-// A curve's points, each as a tick and tenths of a degree.
-fn curve(tab: BrowserTab, kind: Str) -> List<(Int, Int)> {
-  points = tab.attribute(css(".curve-{kind}"), "points") else ""
-  points.words().list().filter_map(point => {
-    (x, y) = point.cut(',')
-    (try x.to_int(), 410 - try (try y).to_int())
-  })
-}
+fn curve(tab: BrowserTab, kind: Str) -> List<(Int, Int)> { drawn_curve(tab, ".outlook", kind) }
+
+fn degrees(tab: BrowserTab, kind: Str) -> List<Int> { curve(tab, kind).map(point => point.1) }
 
 test "the heat is hidden until he tests, and again six hours later" {
   tab = open_game()
@@ -73,6 +69,25 @@ test "days later, the past line still ends where the expected one begins" {
   tab.click("Test")
   expect curve(tab, "past").last() == curve(tab, "expected").first()
   expect curve(tab, "expected")[0].0 == 3 * 144 + 16 * 6
+}
+
+test "the chart follows a chamber that's above 41°, and shows that scraping makes it worse" {
+  spring = second_spring(:warm, [:clear, :clear, :cold_snap, :cloudy], 5)
+  tab = open_life(left_until(after_chores(spring, :rake, 2), at(3, 6)))
+  tab.click("Test")
+  before = degrees(tab, "expected")
+  expect (before[0], before[36]) == (439, 425) and before.min() == 419
+  for _ in 0..2 { tab.click("Scrape off") }
+  expect degrees(tab, "expected").max() == 449 and degrees(tab, "superseded") == before
+  expect drawn_span(tab, ".outlook").1 > 449
+}
+
+test "the chart spans 27° to 41°, until the dashed line sinks below that" {
+  (scrapes, low, span) = each((3, 289, (270, 410)), (8, 187, (182, 410)))
+  afternoon = left_until(first_spring([:clear, :clear]), at(1, 16))
+  tab = open_life(after_chores(afternoon, :scrape, scrapes))
+  tab.click("Test")
+  expect degrees(tab, "expected").min() == low and drawn_span(tab, ".outlook") == span
 }
 
 // A finished year in which he did nothing, but for a test at each of these ticks.
