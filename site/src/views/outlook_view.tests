@@ -121,6 +121,6 @@ test "whenever he last tested, a finished year's chart is its record and no more
   expect tab.name_of(css(".outlook svg")) == "The chamber’s temperature, up to the year’s end"
   record = List
     .filled_by(73, step => end - 72 + step)
-    .map(tick => (tick, Int(year.readings[tick - first_tick]).clamp(270, 410)))
+    .map(tick => (tick, Int(year.readings[tick - first_tick])))
   expect curve(tab, "past").filter(point => point.0 >= end - 72) == record
 }
