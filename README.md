@@ -72,6 +72,8 @@ In one run of 100 seeds, no median moved by more than 1.
   30° it's harmed for good, and a day at one degree beyond those kills it. A harmed egg's health bar is
   green from 67%, amber from 34% to 66%, and red below that.
 - A chick counts once it has climbed to the surface. The sand closes behind it.
+- A chart spans 27° to 41°. If anything that it draws lies beyond, it stretches to half a degree past
+  that. When its labels would overlap they take two columns, and if that isn't enough it grows taller.
 - The year ends when the hen has finished and no egg or chick is left in the mound. The chart then
   shows the chamber's record up to the last moment, tested or not, and no forecast. The season's panel
   gives only that day's weather, and Test doesn't glow.
@@ -118,6 +120,7 @@ These must always hold:
 - A press that's refused changes nothing.
 - A pinch, or a press on a dialog, never digs or tests.
 - The dashed line is exactly what then happens.
+- Every chart draws true temperatures.
 
 The numbers were chosen for play, and aren't field data. A real egg takes about two months.
 
@@ -194,6 +197,11 @@ taken as written.
 - A best score never falls. The best year rises just when a finished year beats it, and the best life
   just when a finished life does.
 
+### The charts
+
+- A chart's span takes in every reading of the curves that it's given. It's 27° to 41° unless one lies
+  beyond, and then it ends half a degree past the furthest. Drawing them is only tested.
+
 ## What's checked when a game is loaded
 
 A saved game has to have 140 cells of sand, a visit for each of the hen's noons so far, whose verdict
@@ -227,8 +235,9 @@ plays on.
 - That after random digging, Scrape off still bares the chamber and Rake in still covers it.
 - That a test lasts six hours, and that each hint brings the peak or the low that it's about nearer its
   range.
-- That the dashed line is exactly what then happens, in every kind of year and with any heap. The chart
-  only spans 27° to 41°, and beyond those the line lies flat along its edge.
+- That the dashed line is exactly what then happens, in every kind of year and with any heap.
+- That both charts draw each reading, band and label at its temperature, with the labels apart, in the
+  hottest and the coldest years.
 - That a load that's added in a Cold year raises the dashed line, though only hours ahead, and that the
   new line is exactly what then happens.
 - The balance, by scripted play. That's the table above. In year 1, on seeds 0 to 199, the hints

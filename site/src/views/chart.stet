@@ -1,52 +1,79 @@
 // A chart of the chamber's temperature. In its drawing, x is in ticks and y in tenths of a degree.
-import ../rules/calendar { Tick }
 import ../rules/clutch { coolest_accepted, warmest_accepted }
 import ../rules/egg { coolest_safe, warmest_safe }
-import ../rules/reading { Reading }
+import ./plot { Curve, Scale }
 
-const top = 410
-const bottom = 270
+// Over a wider span than this, labels that are 2° apart would overlap, so they take two columns.
+const widest_uncrowded = 190
+
+// Those in one column are 4° apart. If need be the chart grows, so that 4° is as high as a label.
+const least_ems_per_tenth = 0.031
 
 // Something to name along the bottom of the chart.
 pub data Mark { key tick: Int, label: Text }
 
-fn y_of(reading: Reading) -> Int { top - reading.clamp(bottom, top) }
-
-fn points(start: Tick, readings: [Reading]) -> Text {
-  List.filled_by(readings.size, offset => "{start + offset},{y_of(readings[offset])}").join(" ")
+fn points(curve: Curve, scale: Scale) -> Text {
+  List
+    .filled_by(
+      curve.readings.size,
+      offset => "{curve.start + offset},{scale.y_of(curve.readings[offset])}",
+    )
+    .join(" ")
 }
 
-expect points(36, [340, 500, 100]) == "36,70 37,0 38,140"
+test "a reading beyond the usual span is drawn where it belongs" {
+  curve = Curve { kind: :past, start: 36, readings: [340, 500, 100] }
+  expect points(curve, Scale([curve])) == "36,165 37,5 38,405"
+}
 
-pub view Chart(label: Str, from: Int, to: Int, marks: List<Mark>, children: view()) {
-  <div class="chart">
+// The children are drawn behind the curves.
+pub view Chart(
+  label: Str,
+  from: Int,
+  to: Int,
+  marks: List<Mark>,
+  curves: List<Curve>,
+  children: view(),
+) {
+  live scale = Scale(curves)
+  live height = @scale.height()
+
+  <div class="chart" class.crowded={@height > widest_uncrowded}>
     for reading in [warmest_safe, warmest_accepted, coolest_accepted, coolest_safe] {
-      <span class="level" style.top="{F64(y_of(reading)) * 100.0 / F64(top - bottom)}%">
+      <span
+        class="level"
+        class.outer={reading == warmest_safe or reading == coolest_safe}
+        style.top="{F64(@scale.y_of(reading)) * 100.0 / F64(@height)}%"
+      >
         "{reading / 10}°"
       </span>
     }
     <svg
-      viewBox="{from} 0 {to - from} {top - bottom}"
+      viewBox="{from} 0 {to - from} {@height}"
       preserveAspectRatio="none"
+      style.min-height="{F64(@height) * least_ems_per_tenth}em"
       role="img"
       aria-label={label}
     >
-      <rect class="too-hot" x={from} width={to - from} y="0" height={y_of(warmest_safe)}/>
+      <rect class="too-hot" x={from} width={to - from} y="0" height={@scale.y_of(warmest_safe)}/>
       <rect
         class="ideal"
         x={from}
         width={to - from}
-        y={y_of(warmest_accepted)}
+        y={@scale.y_of(warmest_accepted)}
         height={warmest_accepted - coolest_accepted}
       />
       <rect
         class="too-cold"
         x={from}
         width={to - from}
-        y={y_of(coolest_safe)}
-        height={coolest_safe - bottom}
+        y={@scale.y_of(coolest_safe)}
+        height={coolest_safe - @scale.bottom}
       />
       children()
+      for curve in curves {
+        <polyline class="curve-{curve.kind.name}" points={points(curve, @scale)}/>
+      }
     </svg>
     for mark in marks if from < mark.tick < to {
       <span class="mark" style.left="{F64(mark.tick - from) * 100.0 / F64(to - from)}%">
@@ -54,10 +81,4 @@ pub view Chart(label: Str, from: Int, to: Int, marks: List<Mark>, children: view
       </span>
     }
   </div>
-}
-
-pub type Kind = past | expected | superseded
-
-pub view Curve(kind: Kind, start: Tick, readings: List<Reading>) {
-  <polyline class="curve-{kind.name}" points={points(start, readings)}/>
 }

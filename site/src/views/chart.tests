@@ -6,6 +6,7 @@ import ../rules/life { Life, after_chores, left_until, second_spring }
 import ../rules/outlook { outlook }
 import ../rules/weather { Kind }
 import ../rules/year { first_tick }
+import ../rules/reading { Reading }
 
 with test_tabs
 

@@ -3,7 +3,8 @@ import ../game
 import ../rules/calendar { at, roosting_hour, ticks_per_day, waking_hour }
 import ../rules/clutch { is_visiting_time }
 import ../rules/year { first_tick }
-import ./chart { Chart, Curve, Mark }
+import ./chart { Chart, Mark }
+import ./plot { Curve }
 
 fn marks_around(today: Int) -> List<Mark> {
   var marks = List<Mark>()
@@ -17,8 +18,27 @@ fn marks_around(today: Int) -> List<Mark> {
   marks
 }
 
+// The record begins at the chart's left edge, so that nothing out of sight can stretch the chart.
+fn curves_from(edge: Int) -> List<Curve> {
+  (known, now) = (game.year.known_readings(), game.year.now)
+  skipped = (edge - first_tick).clamp(0, known.size)
+  var curves: List<Curve> = [
+    Curve { kind: :past, start: first_tick + skipped, readings: known[skipped..] },
+  ]
+  if game.superseded is some(readings) {
+    curves.push(Curve { kind: :superseded, start: now, readings })
+  }
+
+  if game.expected is some(readings) {
+    curves.push(Curve { kind: :expected, start: now, readings })
+  }
+
+  curves
+}
+
 pub view OutlookView() {
   live now = game.year.now
+  live from = @now - ticks_per_day / 2
   live today = game.year.day()
   live is_over = game.year.is_over()
 
@@ -36,24 +56,16 @@ pub view OutlookView() {
     </p>
     <Chart
       label="The chamber’s temperature, {if @is_over { "up to the year’s end" } else { "past and expected" }}"
-      from={@now - ticks_per_day / 2}
+      from={@from}
       to={@now + ticks_per_day}
       marks={marks_around(@today)}
+      curves={curves_from(@from)}
     >
       night = at(2, waking_hour) - at(1, roosting_hour)
       for day in @today..=@today + 2 {
         <rect class="night" x={at(day, waking_hour) - night} width={night} y="0" height="100%"/>
       }
       <line class="now" x1={@now} x2={@now} y1="0" y2="100%"/>
-      known = game.year.known_readings()
-      skipped = max(known.size - ticks_per_day, 0)
-      <Curve kind={:past} start={first_tick + skipped} readings={known[skipped..]}/>
-      if game.superseded is some(readings) {
-        <Curve kind={:superseded} start={@now} readings={readings}/>
-      }
-      if game.expected is some(readings) {
-        <Curve kind={:expected} start={@now} readings={readings}/>
-      }
     </Chart>
   </section>
 }

@@ -83,7 +83,8 @@ test "the chart follows a chamber that's above 41°, and shows that scraping mak
 }
 
 test "the chart spans 27° to 41°, until the dashed line sinks below that" {
-  (scrapes, low, span) = each((3, 289, (270, 410)), (8, 187, (182, 410)))
+  // Eight scrapes bare the chamber, so tomorrow's sun also takes it to 47.5°.
+  (scrapes, low, span) = each((3, 289, (270, 410)), (8, 187, (182, 480)))
   afternoon = left_until(first_spring([:clear, :clear]), at(1, 16))
   tab = open_life(after_chores(afternoon, :scrape, scrapes))
   tab.click("Test")

@@ -7,7 +7,8 @@ import ../rules/calendar { Season, at }
 import ../rules/clutch { last_laying_day }
 import ../rules/year { first_tick }
 import ../words
-import ./chart { Chart, Curve, Mark }
+import ./chart { Chart, Mark }
+import ./plot { Curve }
 import ./years_view { YearsView }
 
 const seasons =
@@ -54,9 +55,8 @@ pub view SummaryView() {
         from={first_tick}
         to={game.year.now}
         marks={seasons}
-      >
-        <Curve kind={:past} start={first_tick} readings={game.year.readings}/>
-      </Chart>
+        curves={[Curve { kind: :past, start: first_tick, readings: game.year.readings }]}
+      />
       <Tally/>
       if game.life.is_finished() {
         <section class="life">
