@@ -1,8 +1,11 @@
 import test_tabs { css, wait }
-import ../helpers { hinted_button, open_game, open_game_at, play_for, play_to_next_stop, text_of }
+import ../helpers {
+  hinted_button, open_game, open_game_at, open_life, play_for, play_to_next_stop, text_of,
+}
 import ../rules/calendar { at }
+import ../rules/life { after_chores, first_spring, left_until }
 import ../rules/outlook { tended }
-import ../rules/weather { Climate }
+import ../rules/weather { Climate, Sky }
 import ../rules/year { Year }
 
 with test_tabs
@@ -15,6 +18,29 @@ test "the hen finds what the page said she would" {
   play_for(tab, hours: 6)
   expect tab.attribute(css(".clutch li:first-child"), "data-tip")
     == "No egg on day 1. The chamber was {promised}."
+}
+
+test "a chamber that stays too warm is given its low and the time of that, and it comes true" {
+  (sky, low, time, tick) = each(
+    (Sky.clear, "36.5°", "14:20", at(2, 14) + 2),
+    (Sky.cloudy, "36.7°", "13:30", at(2, 13) + 3),
+  )
+  life = left_until(after_chores(first_spring([:clear, sky]), :rake, 2), at(1, 16))
+  tab = open_life(life)
+  tab.click("Test")
+  expect text_of(tab, ".advice")
+    == "Left like this, it’s still {low} at {time} tomorrow. "
+      + "Scrape off the hot sand, and let the night cool it."
+  later = open_life(left_until(life, tick))
+  later.click("Test")
+  expect (text_of(later, ".when"), text_of(later, ".reading")) == ("Spring · Day 2 · {time}", low)
+}
+
+test "so is one that will get too cold" {
+  tab = open_life(after_chores(left_until(first_spring([:clear, :clear]), at(1, 16)), :scrape, 3))
+  tab.click("Test")
+  expect text_of(tab, ".advice")
+    == "Left like this, it sinks to 28.9° at 07:30 tomorrow. Rake in the warmed sand before night."
 }
 
 test "later in a season, a hint has to be asked for" {
