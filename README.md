@@ -72,6 +72,8 @@ In one run of 100 seeds, no median moved by more than 1.
   30° it's harmed for good, and a day at one degree beyond those kills it. A harmed egg's health bar is
   green from 67%, amber from 34% to 66%, and red below that.
 - A chick counts once it has climbed to the surface. The sand closes behind it.
+- Until 15:00 the hint goes by the peak of the next 24 hours, and from then by the low of their last 12.
+  The outlook gives that low with its time, which is the first in those hours if it comes more than once.
 - A chart spans 27° to 41°. If anything that it draws lies beyond, it stretches to half a degree past
   that. When its labels would overlap they take two columns, and if that isn't enough it grows taller.
 - The year ends when the hen has finished and no egg or chick is left in the mound. The chart then
@@ -120,7 +122,7 @@ These must always hold:
 - A press that's refused changes nothing.
 - A pinch, or a press on a dialog, never digs or tests.
 - The dashed line is exactly what then happens.
-- Every chart draws true temperatures.
+- Every chart draws true temperatures, and a forecast's time and number are what then happens.
 
 The numbers were chosen for play, and aren't field data. A real egg takes about two months.
 
@@ -197,10 +199,12 @@ taken as written.
 - A best score never falls. The best year rises just when a finished year beats it, and the best life
   just when a finished life does.
 
-### The charts
+### The charts and the outlook
 
 - A chart's span takes in every reading of the curves that it's given. It's 27° to 41° unless one lies
   beyond, and then it ends half a degree past the furthest. Drawing them is only tested.
+- The step that's found for the low is the first at which the second half of a forecast is at its
+  lowest. That the words give that step's time and reading, and that they come true, is only tested.
 
 ## What's checked when a game is loaded
 

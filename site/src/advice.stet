@@ -1,6 +1,6 @@
 // Puts his hunch into words.
-import ./rules/calendar { Season, season_of }
-import ./rules/outlook { Hunch, hunch }
+import ./rules/calendar { Season, Tick, clock, season_of }
+import ./rules/outlook { Hunch, hunch, ticks_to_low }
 import ./rules/reading { Reading, show_degrees }
 import ./rules/weather { Kind }
 import ./rules/year { Year, test_cost }
@@ -18,7 +18,7 @@ pub fn advise(year: Year, expected: List<Reading>?) -> Advice {
     else return Advice { outlook: "Only his beak can tell how warm it is down there. Press Test." }
 
   felt = hunch(year.now, readings)
-  outlook = "Left like this, {prospect(felt, readings)}."
+  outlook = "Left like this, {prospect(felt, year.now, readings)}."
   chore = felt.chore() else return Advice { outlook, hint: "Let the hours pass." }
   hint: Text? = if felt.would_help(year) {
     remedy(felt)
@@ -31,12 +31,14 @@ pub fn advise(year: Year, expected: List<Reading>?) -> Advice {
   Advice { outlook, hint }
 }
 
-fn prospect(felt: Hunch, readings: [Reading]) -> Text {
+fn prospect(felt: Hunch, now: Tick, readings: [Reading]) -> Text {
+  // He goes by the low from 15:00 until he sleeps, and it's 12 to 24 hours ahead.
+  low_time = "{clock(now + ticks_to_low(readings))} tomorrow"
   match felt {
     :shade(peak) => "it peaks at {show_degrees(peak)}"
     :sun(peak) => "it peaks at only {show_degrees(peak)}"
-    :vent(low) => "it’s still {show_degrees(low)} at its coolest tomorrow"
-    :blanket(low) => "it sinks to {show_degrees(low)} tomorrow"
+    :vent(low) => "it’s still {show_degrees(low)} at {low_time}"
+    :blanket(low) => "it sinks to {show_degrees(low)} at {low_time}"
     :content => {
       rising = readings.sorted()
       "it ranges from {show_degrees(rising[0])} to {show_degrees(rising[rising.size - 1])}"
@@ -76,5 +78,5 @@ pub table heap_advice(kind: Kind) -> Str {
 }
 
 expect [1, 2, 3, 7, 8, 9, 10, 16, 17].filter(is_teaching) == [1, 2, 8, 9, 16]
-expect prospect(:vent(356), [333, 356]) == "it’s still 35.6° at its coolest tomorrow"
-expect prospect(:blanket(310), [333, 310]) == "it sinks to 31.0° tomorrow"
+expect prospect(:vent(356), 143, [333, 356]) == "it’s still 35.6° at 00:00 tomorrow"
+expect prospect(:blanket(310), 143, [333, 320, 310, 310]) == "it sinks to 31.0° at 00:10 tomorrow"

@@ -54,8 +54,20 @@ fn is_morning(now: Tick) -> Bool { hour_of(now) < F64(afternoon_hour) }
 // Because heat is slow, the morning's work decides the evening's peak, and the afternoon's work
 // decides the next morning's low.
 fn at_stake(now: Tick, readings: [Reading]) -> Reading {
-  extreme = if is_morning(now) { readings.max() } else { readings[readings.size / 2..].min() }
-  extreme else panic("an outlook is never empty")
+  if not is_morning(now) { return readings[ticks_to_low(readings)] }
+  readings.max() else panic("an outlook is never empty")
+}
+
+// How far ahead the lowest reading of an outlook's second half first comes.
+pub fn ticks_to_low(readings: [Reading]) -> Int {
+  require not readings.is_empty()
+  claim readings.size / 2 <= result < readings.size
+  claim every ahead in readings.size / 2..readings.size { readings[result] <= readings[ahead] }
+  claim every ahead in readings.size / 2..result { readings[result] < readings[ahead] }
+
+  half = readings.size / 2
+  low = readings[half..].min() else panic("an outlook is never empty")
+  half + (readings[half..].find(low) else panic("the low is one of them"))
 }
 
 pub fn hunch(now: Tick, readings: [Reading]) -> Hunch {
