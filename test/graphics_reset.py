@@ -13,6 +13,20 @@ THUMBNAIL = """{
   [...pen.getImageData(0, 0, 100, 50).data];
 }"""
 
+# Gives the page a way to list the picture's canvas, and each layer that a frame copies onto it.
+FIND_CANVASES = """{
+  const layers = new Set(), pen = CanvasRenderingContext2D.prototype, draw = pen.drawImage;
+  pen.drawImage = function (layer, ...where) {
+    layers.add(layer);
+    draw.call(this, layer, ...where);
+  };
+  window.canvases = async () => {
+    layers.clear();
+    for (const _ of [1, 2]) await new Promise(requestAnimationFrame);
+    return [document.querySelector("canvas"), ...layers];
+  };
+}"""
+
 
 def expect_picture(tab, right):
     """Only the birds, the steam and the falling leaves may differ, which are under 3% of it."""
@@ -39,6 +53,15 @@ def expect_recovery(tab):
     # The heat takes a moment to show, and winter's leaves to be raked in.
     time.sleep(3)
     right, saved = tab.value(THUMBNAIL), tab.saved()
+
+    # A browser can reset just one canvas, and a hidden tab has no frame in which to see it lost.
+    tab.value(FIND_CANVASES)
+    count = tab.value("canvases().then(all => all.length)")
+    assert count >= 3
+    for number in reversed(range(count)):
+        tab.value(f"canvases().then(all => all[{number}].getContext('2d').reset()).then(canvases)")
+        expect_picture(tab, right)
+
     crash(tab)
     expect_picture(tab, right)
     assert tab.saved() == saved
@@ -48,21 +71,22 @@ def go_on_to_winter(tab):
     """Runs the year out in a small window, with each frame taken for a long one."""
     tab.resize(320, 240)
     tab.value("""
-      window.nextFrame = requestAnimationFrame;
+      const nextFrame = requestAnimationFrame;
       window.requestAnimationFrame = draw => nextFrame(now => draw(100 * now));
       document.querySelector("[aria-label=Fast]").click();
-      window.player = setInterval(() => {
+      setInterval(() => {
         const play = document.querySelector(".play");
-        if (play.textContent.trim() == "Play") play.click();
+        if (play?.textContent.trim() == "Play") play.click();
       }, 10);
     """)
     tab.wait_until("document.querySelector('.summary')", seconds=120)
-    tab.value("""
-      clearInterval(player);
-      window.requestAnimationFrame = nextFrame;
-      document.querySelector(".summary .primary").click();
-    """)
+    tab.value("document.querySelector('.summary .primary').click()")
+    tab.wait_until("document.querySelector('[aria-label=Winter]')")
+
+    # The reload gives the page back its own frames.
+    tab.send("Page.reload")
     tab.resize(1920, 1080)
+    tab.wait_until("typeof nextFrame == 'undefined'")
     tab.wait_until("document.querySelector('[aria-label=Winter] canvas')?.width > 1000")
 
 
