@@ -106,6 +106,7 @@ In one run of 100 seeds, no median moved by more than 1.
   its heading, and Tab goes on to its buttons.
 - The second press of a double press in a dialog does nothing to what was behind it. That's one that
   comes within half a second and 48 pixels of the first, or a second Enter or Space within that time.
+- The picture comes back by itself if the browser resets its graphics.
 - Any finished year can be the best year, and only a finished life the best life. "New life" asks
   first, unless the life is finished.
 - The whole life is saved in the browser from the moment that it begins, so reloading never redraws the

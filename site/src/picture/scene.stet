@@ -10,37 +10,38 @@ import ./guides { draw_aim, draw_ripples }
 import ./hen { draw_hen }
 import ./layout { height, width }
 import ./litter { draw_fetched_leaves }
-import ./pen { Pen, fit_canvas, new_layer }
+import ./pen { Pen, Sheets, fit_canvas, new_layer }
 import ./scrub { draw_scrub }
 import ./section { draw_heat_map, draw_section, draw_strata }
 import ./sky { draw_nightfall, draw_rain, draw_sky }
 import ./stage { Stage }
 
-pub type Easel { pen: Pen, scrub: Pen, strata: Pen, heat_map: Pen, pub readonly pixels_across: Int }
+pub type Easel { pub readonly sheets: Sheets, heat_map: Pen }
 
 // Sizes the canvas, and prepares the layers that never change.
-pub fn Easel.set_up(canvas: HTMLCanvasElement, pixels_across: Int) -> Easel? {
-  (pen, scrub, strata) = try fit_canvas(canvas, pixels_across)
-  draw_scrub(scrub)
-  draw_strata(strata)
-  Easel { pen, scrub, strata, heat_map: try new_layer(column_count, row_count), pixels_across }
+pub fn Easel.set_up(canvas: HTMLCanvasElement) -> Easel? {
+  sheets = try fit_canvas(canvas)
+  draw_scrub(sheets.scrub)
+  draw_strata(sheets.strata)
+  Easel { sheets, heat_map: try new_layer(column_count, row_count) }
 }
 
 pub fn Easel.draw(self, year: Year, tick_share: F64, stage: Stage, aim: Aim?) {
+  pen = @sheets.pen
   hour = hour_of(year.now) + tick_share / F64(ticks_per_hour)
-  draw_sky(@pen, hour, year.climate.sky(year.day()))
-  @pen.draw_image(@scrub.canvas, 0, 0, width, height)
-  draw_distant_chicks(@pen, stage, year)
-  if year.weather().is_raining { draw_rain(@pen, stage.seconds) }
+  draw_sky(pen, hour, year.climate.sky(year.day()))
+  pen.draw_image(@sheets.scrub.canvas, 0, 0, width, height)
+  draw_distant_chicks(pen, stage, year)
+  if year.weather().is_raining { draw_rain(pen, stage.seconds) }
   if stage.glow > 0.0 { draw_heat_map(@heat_map, year.mound) }
-  draw_steam(@pen, stage, year)
-  draw_hen(@pen, stage, year, hour)
-  draw_cock(@pen, stage, year)
-  draw_section(@pen, stage.depths, @strata, @heat_map, stage.glow)
-  draw_clods(@pen, stage)
-  draw_fetched_leaves(@pen, stage)
-  draw_nightfall(@pen, hour)
-  draw_young(@pen, stage, year)
-  if stage.cock.activity == :probing { draw_ripples(@pen, stage) }
-  if aim is some(aimed) { draw_aim(@pen, aimed, stage, year) }
+  draw_steam(pen, stage, year)
+  draw_hen(pen, stage, year, hour)
+  draw_cock(pen, stage, year)
+  draw_section(pen, stage.depths, @sheets.strata, @heat_map, stage.glow)
+  draw_clods(pen, stage)
+  draw_fetched_leaves(pen, stage)
+  draw_nightfall(pen, hour)
+  draw_young(pen, stage, year)
+  if stage.cock.activity == :probing { draw_ripples(pen, stage) }
+  if aim is some(aimed) { draw_aim(pen, aimed, stage, year) }
 }

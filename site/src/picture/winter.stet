@@ -4,22 +4,22 @@ import ../rules/life { Life }
 import ./birds { draw_adult }
 import ./layout { Point, between, ground_y, height, surface_y, width }
 import ./litter { draw_leaf, draw_litter }
-import ./pen { Pen, fit_canvas, oval, scatter, stroke }
+import ./pen { Pen, Sheets, fit_canvas, oval, scatter, stroke }
 import ./scrub { draw_scrub }
 import ./section { draw_cut, draw_strata, trace_surface }
 import ./sky { draw_winter_sky }
 
 const loads_per_second = 1.1
 
-pub type WinterEasel { pen: Pen, scrub: Pen, strata: Pen, pub readonly pixels_across: Int }
+pub type WinterEasel { pub readonly sheets: Sheets }
 
-pub fn WinterEasel.set_up(canvas: HTMLCanvasElement, pixels_across: Int) -> WinterEasel? {
-  (pen, scrub, strata) = try fit_canvas(canvas, pixels_across)
-  draw_scrub(scrub)
-  draw_strata(strata, has_leaves: false)
-  chill(scrub, "#dbe7f299")
-  chill(strata, "#9db4d633")
-  WinterEasel { pen, scrub, strata, pixels_across }
+pub fn WinterEasel.set_up(canvas: HTMLCanvasElement) -> WinterEasel? {
+  sheets = try fit_canvas(canvas)
+  draw_scrub(sheets.scrub)
+  draw_strata(sheets.strata, has_leaves: false)
+  chill(sheets.scrub, "#dbe7f299")
+  chill(sheets.strata, "#9db4d633")
+  WinterEasel { sheets }
 }
 
 // Tints just what has been drawn on a layer.
@@ -37,14 +37,15 @@ pub fn rake_toward(raked: F64, chosen: Int, seconds: F64) -> F64 {
 
 pub fn WinterEasel.draw(self, life: Life, raked: F64, seconds: F64) {
   chosen = life.choice else return
+  pen = @sheets.pen
   depths = life.year.mound.sand.depths.map(depth => F64(depth))
-  draw_winter_sky(@pen, seconds)
-  @pen.draw_image(@scrub.canvas, 0, 0, width, height)
-  draw_leaf_fall(@pen, seconds)
-  draw_raker(@pen, depths, F64(chosen) - raked, seconds)
-  draw_cut(@pen, depths, @strata)
-  draw_frost(@pen, depths, seconds)
-  draw_litter(@pen, depths, life.scrub(), raked)
+  draw_winter_sky(pen, seconds)
+  pen.draw_image(@sheets.scrub.canvas, 0, 0, width, height)
+  draw_leaf_fall(pen, seconds)
+  draw_raker(pen, depths, F64(chosen) - raked, seconds)
+  draw_cut(pen, depths, @sheets.strata)
+  draw_frost(pen, depths, seconds)
+  draw_litter(pen, depths, life.scrub(), raked)
 }
 
 fn draw_leaf_fall(pen: Pen, seconds: F64) {

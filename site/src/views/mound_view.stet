@@ -3,7 +3,6 @@ import browser
 import ../game
 import ../picture/aim { Aim, Gesture, after_arrow }
 import ../picture/layout { Point }
-import ../picture/pen { pixels_for }
 import ../picture/scene { Easel }
 import ../rules/sand { Move }
 
@@ -25,8 +24,7 @@ fn paint(canvas: HTMLCanvasElement) {
   var easel: Easel? = none
   loop {
     _ = await Window.next_frame()
-    pixels = pixels_for(canvas)
-    if easel?.pixels_across != pixels { easel = Easel.set_up(canvas, pixels) }
+    if easel?.sheets.are_usable() != true { easel = Easel.set_up(canvas) }
     if easel is some(ready) { ready.draw(game.year, game.tick_share, game.stage, @aim) }
   }
 }

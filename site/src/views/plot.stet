@@ -29,7 +29,11 @@ pub fn Scale.new(curves: [Curve]) -> Scale {
 
   readings = curves.flat_map(curve => curve.readings)
   Scale {
-    bottom: if readings.min() is some(low) and low < usual_bottom { low - margin } else { usual_bottom },
+    bottom: if readings.min() is some(low) and low < usual_bottom {
+      low - margin
+    } else {
+      usual_bottom
+    },
     top: if readings.max() is some(high) and high > usual_top { high + margin } else { usual_top },
   }
 }

@@ -3,7 +3,6 @@ import browser
 import icons { Icon }
 import ../advice { heap_advice, meaning }
 import ../game
-import ../picture/pen { pixels_for }
 import ../picture/winter { WinterEasel, rake_toward }
 import ../rules/compost { Loads }
 import ../rules/life { later_fall, years_in_life }
@@ -16,8 +15,7 @@ fn paint(canvas: HTMLCanvasElement) {
     chosen = game.life.choice else continue
     raked = rake_toward(raked, chosen, seconds - (last_frame else seconds))
     last_frame = seconds
-    pixels = pixels_for(canvas)
-    if easel?.pixels_across != pixels { easel = WinterEasel.set_up(canvas, pixels) }
+    if easel?.sheets.are_usable() != true { easel = WinterEasel.set_up(canvas) }
     if easel is some(ready) { ready.draw(game.life, raked, seconds) }
   }
 }
