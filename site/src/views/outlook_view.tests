@@ -64,6 +64,20 @@ test "adding leaves bends the expected line at once, and that comes true" {
   expect curve(tab, "past") == after[..=36] and after[36] != before[36]
 }
 
+test "after leaves alone the faint line is where the dashed one was, until time passes" {
+  tab = open_life(cold_spring(2))
+  tab.click("Test")
+  before = curve(tab, "expected")
+  for button in ["Add leaves", "Rake in"] {
+    tab.click(button)
+    expect curve(tab, "superseded") == before and curve(tab, "expected") != before
+    expect text_of(tab, ".key") == "before his work | if left like this"
+  }
+
+  play_for(tab)
+  expect tab.count(css(".curve-superseded")) == 0 and text_of(tab, ".key") == "if left like this"
+}
+
 test "days later, the past line still ends where the expected one begins" {
   tab = open_game_at(tended(1, until: at(4, 16)))
   tab.click("Test")
