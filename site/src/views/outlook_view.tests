@@ -1,7 +1,7 @@
 import test_tabs { BrowserTab, css }
-import ../helpers { color_at, open_game, open_game_at, open_life, play_for, text_of }
+import ../helpers { color_at, open_game, open_game_at, open_life, play_for, save_of, text_of }
 import ../rules/life { after_chores, cold_spring, first_spring, left_until, second_spring }
-import ../rules/outlook { tended }
+import ../rules/outlook { outlook, tended }
 import ../rules/weather { Climate }
 import ../rules/year { Year }
 import ./chart { drawn_curve, drawn_span }
@@ -76,6 +76,29 @@ test "after leaves alone the faint line is where the dashed one was, until time 
 
   play_for(tab)
   expect tab.count(css(".curve-superseded")) == 0 and text_of(tab, ".key") == "if left like this"
+}
+
+test "in whatever order he works and tests, the faint line is the forecast from before all his work" {
+  set_time_limit(120s)
+  start = cold_spring(4)
+  var tested = copy start.year
+  tested.test_with_beak()
+  unworked = (outlook(tested) else []).map(reading => Int(reading))
+  tab = open_life(start)
+
+  // The scrub has just one load, so a second is refused.
+  (first, keys) = (each("t", "r", "l"), ["t", "r", "l"])
+  for presses in keys.flat_map(second => keys.map(third => [first, second, third, "t", "s"])) {
+    tab.store(:local, "mound", save_of(start))
+    var is_shown = false
+    for key in presses {
+      (had_forecast, effort) = (tab.count(css(".curve-expected")) == 1, text_of(tab, ".effort b"))
+      tab.press(key)
+      if had_forecast and text_of(tab, ".effort b") != effort { is_shown = true }
+      expect tab.count(css(".curve-superseded")) == if is_shown { 1 } else { 0 }
+      if is_shown { expect degrees(tab, "superseded") == unworked }
+    }
+  }
 }
 
 test "days later, the past line still ends where the expected one begins" {
