@@ -74,6 +74,9 @@ In one run of 100 seeds, no median moved by more than 1.
 - A chick counts once it has climbed to the surface. The sand closes behind it.
 - Until 15:00 the hint goes by the peak of the next 24 hours, and from then by the low of their last 12.
   The outlook gives that low with its time, which is the first in those hours if it comes more than once.
+- Once he digs or adds leaves while there's a dashed line, a faint one marked "before his work" gives the
+  forecast from before any of that ten minutes' digging or leaves. It goes when time passes. It isn't
+  saved, so after a reload, or play in another tab, it counts only the work since.
 - A chart spans 27° to 41°. If anything that it draws lies beyond, it stretches to half a degree past
   that. When its labels would overlap they take two columns, and if that isn't enough it grows taller.
 - The year ends when the hen has finished and no egg or chick is left in the mound. The chart then

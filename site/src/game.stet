@@ -8,7 +8,7 @@ import ./rules/chores { Chore }
 import ./rules/digging { Bout }
 import ./rules/ground { Cell }
 import ./rules/life { Life }
-import ./rules/outlook { outlook }
+import ./rules/outlook { outlook, run_ahead }
 import ./rules/reading { Reading }
 import ./rules/sand { Move }
 import ./rules/year { Year }
@@ -64,7 +64,10 @@ pub var tick_share = 0.0
 
 pub live expected = outlook(@year)
 
-// What he expected before this tick's digging, to show what difference that has made.
+// The mound as it was before this tick's digging and leaves.
+var unworked = @year.mound
+
+// The outlook of that mound, to show what difference his work has made.
 pub var superseded: List<Reading>? = none
 
 fn read_saved(text: Str) -> Saved? {
@@ -113,7 +116,7 @@ fn take_up(take other: Life) {
   @life = other
   @is_running = false
   @tick_share = 0.0
-  @superseded = none
+  forget_work()
   @hinted_day = none
   @notice = ""
 }
@@ -173,6 +176,7 @@ pub fn test_with_beak() {
 pub fn add_leaves() {
   @life.add_leaves() catch refusal { return announce(words.explain(refusal)) }
   @stage.fetch_load()
+  note_work()
   save()
 }
 
@@ -183,12 +187,20 @@ pub fn kick(aimed: Move) { dig(:kick(aimed), words.explain(:no_sand)) }
 // `excuse` is what to say if there isn't even one cell to move.
 fn dig(bout: Bout, excuse: Str) {
   if @year.obstacle(1) is some(refusal) { return announce(words.explain(refusal)) }
-  before = copy @expected
   clods = @life.dig(bout).map(cell => Clod { move: cell.move, degrees: cell.degrees })
   if clods.is_empty() { return announce(excuse) }
   @stage.add_kicks(clods)
-  if @superseded is none { @superseded = before }
+  note_work()
   save()
+}
+
+fn note_work() {
+  if @superseded is none and @expected is not none { @superseded = run_ahead(@year, @unworked) }
+}
+
+fn forget_work() {
+  @unworked = @year.mound
+  @superseded = none
 }
 
 task keep_time {
@@ -223,7 +235,7 @@ fn pass_time(seconds: F64) {
 fn pass_tick() {
   stages = @year.clutch.eggs.map(egg => egg.stage)
   @life.pass_tick()
-  @superseded = none
+  forget_work()
   if @year.clutch.eggs.size > stages.size { sound.play(:boom) }
   for number, before in stages {
     egg = @year.clutch.eggs[number]

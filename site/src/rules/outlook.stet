@@ -22,7 +22,8 @@ pub fn outlook(year: Year) -> List<Reading>? {
   if year.senses_heat() and not year.is_over() { run_ahead(year, year.mound) } else { none }
 }
 
-fn run_ahead(year: Year, take mound: Mound) -> List<Reading> {
+// The same for any mound, whether or not he can sense its heat.
+pub fn run_ahead(year: Year, take mound: Mound) -> List<Reading> {
   var readings: List<Reading> = [mound.chamber()]
   for tick in year.now..year.now + ticks_per_day {
     mound.pass_tick(year.climate.weather(tick))

@@ -50,7 +50,7 @@ pub view OutlookView() {
       } else if game.expected is none {
         <span>"Test the mound to see what’s coming."</span>
       } else {
-        if game.superseded is not none { <span class="key before">"before digging"</span> }
+        if game.superseded is not none { <span class="key before">"before his work"</span> }
         <span class="key">"if left like this"</span>
       }
     </p>
