@@ -141,6 +141,17 @@ test "winter lists the five years, and says what each coming one means and wants
   ]
 }
 
+test "only the last winter says that it is, and that what's left can still be added" {
+  set_time_limit(120s)
+  (years, advice) = each(
+    (3, "Any that he doesn’t take will wait in the scrub, and 3 more loads fall each winter."),
+    (4, "This is his last winter. Any that he doesn’t take can still be added during the year."),
+  )
+  tab = open_life(in_winter(lived(List.filled(years, 0))))
+  expect text_of(tab, ".life .muted")
+    == "More leaves give more heat, and last year’s are gone. {advice}"
+}
+
 test "an old save whose year had ended goes on to winter, with its chicks as the total" {
   tab = open_save(old_save(lived([4]).year, 15))
   expect tab.texts(css(".tally dd")).last() == "15"
