@@ -43,7 +43,7 @@ pub view WinterView(choice: Loads) {
         if game.life.coming.size > 1 {
           "Any that he doesn’t take will wait in the scrub, and {later_fall} more loads fall each winter."
         } else {
-          "This is his last winter, so there’s nothing to save up for."
+          "This is his last winter. Any that he doesn’t take can still be added during the year."
         }
       </p>
     </section>
