@@ -137,9 +137,11 @@ time, and a *reading* is a cell's temperature to the nearest tenth of a degree, 
 
 They all share one gap: the proofs are about the rules, in site/src/rules, and not about the page. It's
 only tested that a press or the clock carries out the right rule, just once, and that the page shows
-and saves the result. For digging, testing and time, that includes the code in rules/life.stet that
-passes them on to the year. A few small helpers, such as the one that says whether it's winter, are
-taken as written.
+and saves the result. A few small helpers, such as the one that says whether it's winter, are taken as
+written.
+
+The page digs, tests and passes time through his life. **Each of those is proved to do just what the
+year's own rule does,** with the same cells or the same refusal, and to change nothing else in the life.
 
 ### Sand and effort
 

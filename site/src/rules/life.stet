@@ -225,20 +225,50 @@ spec fn Life.is_played_from(self, before: Life) -> Bool {
     and (identical(self, before) or not (before.is_winter() or before.year.is_over()))
 }
 
+// These three say what the year's own rules make of it. The page reaches those rules through his
+// life, which has to do just the same, so that all that's proved of a year holds for the page's
+// calls.
+spec fn after_tick(year: Year) -> Year {
+  var after = copy year
+  after.pass_tick()
+  after
+}
+
+spec fn after_test(year: Year) -> Year fails Refusal {
+  var after = copy year
+  after.test_with_beak()
+  after
+}
+
+spec fn after_digging(year: Year, bout: Bout) -> (Year, List<Dug>) {
+  var after = copy year
+  cells = digging.dig(edit after, bout)
+  (after, cells)
+}
+
 pub fn Life.pass_tick(edit self) {
+  claim identical(@year, after_tick(old @year))
   claim @is_played_from(old self)
+  claim never panics
+  claim terminates
 
   @year.pass_tick()
 }
 
 pub fn Life.test_with_beak(edit self) {
+  claim if after_test(old @year) returns tested { succeeds and identical(@year, tested) }
+  claim if after_test(old @year) fails refusal { fails refusal and identical(self, old self) }
   claim @is_played_from(old self)
+  claim never panics
 
   @year.test_with_beak()
 }
 
 pub fn Life.dig(edit self, bout: Bout) -> List<Dug> {
+  claim identical((@year, result), after_digging(old @year, bout))
   claim @is_played_from(old self)
+  claim never panics
+  claim terminates
 
   digging.dig(edit @year, bout)
 }
