@@ -8,6 +8,7 @@ It's written in Stet, whose pages are experimental. It has only been tried in Ch
 
     stet run --watch    # serves the page, and prints its address
     stet test           # needs Node 22.15 or later, and Chromium
+    stet test --scripts # also drives the built site, which needs Python 3
     stet prove
     stet release        # writes the site to site/dist
 
@@ -135,7 +136,7 @@ The numbers were chosen for play, and aren't field data. A real egg takes about 
 These rules are proved for every mound, every move and any weather. A *step* is ten minutes of his
 time, and a *reading* is a cell's temperature to the nearest tenth of a degree, from −50° to 150°.
 
-They all share one gap: the proofs are about the rules, in site/src/rules, and not about the page. It's
+They all share one gap: the proofs are about the rules and a chart's span, and not about the page. It's
 only tested that a press or the clock carries out the right rule, just once, and that the page shows
 and saves the result. A few small helpers, such as the one that says whether it's winter, are taken as
 written.
@@ -257,6 +258,10 @@ plays on.
   canvas's pixels, the buttons, keys, drags and interrupted touches, saving, old saves, two tabs, winter
   by keys and on a phone, the life's summary and where it opens, his fetching a load, and a whole year
   played by its hints.
+- That two or three fingers never aim, dig or test, that a double press on any dialog's button does no
+  more than one, and that the faint line is from before all his work, in whatever order he does it.
+- On the built site, by the scripts in test/: that a pinch zooms, and that the picture comes back after
+  Chromium's graphics process crashes, or any one canvas is reset. No real phone has been tried.
 
 The rest of the picture was only looked at. The sounds run without error, but nobody has heard them.
 
@@ -268,6 +273,6 @@ markup.
 
 The page uses Stet's look, icons, dialogs, tooltips and shortcuts. It leaves out toasts, because news
 of an egg belongs on the picture, by the chamber, and each item should replace the last. It leaves out
-extra/zoomable, because a drag on the picture digs. It leaves out extra/data_table, because that needs
-an opt-out from the page's safety checks, `markup.attribute_text`. The five years are a plain table,
-and package.stet forbids opt-outs.
+extra/zoomable, because a drag on the picture digs, and a pinch zooms the whole page, as it does
+elsewhere. It leaves out extra/data_table, because that needs an opt-out from the page's safety checks,
+`markup.attribute_text`. The five years are a plain table, and package.stet forbids opt-outs.
