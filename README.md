@@ -131,6 +131,11 @@ These must always hold:
 
 The numbers were chosen for play, and aren't field data. A real egg takes about two months.
 
+## Limits
+
+- While the page is zoomed in, one finger that's dragged sideways on the sand kicks, and doesn't pan.
+- A click that's meant for Pause can land on a summary that opens under it.
+
 ## What's proved
 
 These rules are proved for every mound, every move and any weather. A *step* is ten minutes of his
