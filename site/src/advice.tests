@@ -1,18 +1,15 @@
 import random
+import ./helpers/years { year_left_until }
 import ./rules/calendar { at }
 import ./rules/digging { dig }
 import ./rules/outlook { outlook }
 import ./rules/weather { Climate }
 
 // The chamber's readings for the next 24 hours, by living through them. It's none if the year ends.
-fn lived_readings(take year: Year) -> List<Reading>? {
-  (start, end) = (year.readings.size - 1, year.now + 144)
-  while year.now < end {
-    if year.is_over() { return none }
-    year.pass_tick()
-  }
-
-  List.filled_by(145, step => year.readings[start + step])
+fn lived_readings(year: Year) -> List<Reading>? {
+  later = year_left_until(year, year.now + 144)
+  if later.now < year.now + 144 { return none }
+  List.filled_by(145, step => later.readings[year.readings.size - 1 + step])
 }
 
 // All that could truly be said at `now`, of a chamber that goes on to have these readings.

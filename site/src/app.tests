@@ -1,5 +1,7 @@
 import test_tabs { css, wait }
-import ./helpers { color_at, cover, hinted_button, open_game, play_for, play_to_next_stop, text_of }
+import ./helpers/tabs {
+  color_at, cover, hinted_button, open_game, play_for, play_to_next_stop, text_of,
+}
 
 with test_tabs
 

@@ -1,3 +1,4 @@
+import ../helpers/years { year_left_until }
 import ../rules/digging { dig }
 import ../rules/weather { Climate }
 
@@ -70,7 +71,7 @@ test "after any digging and at any hour, the tag says what the kick then does" (
         kick_as_tagged(edit year, aimed)
         kick_as_tagged(edit year, Move { from: aimed.to, to: aimed.from })
       }
-      :hours(hours) => for _ in 0..6 * hours { year.pass_tick() }
+      :hours(hours) => year = year_left_until(year, year.now + 6 * hours)
     }
   }
 }

@@ -1,10 +1,9 @@
+import ../helpers/years { raising, tended_from, year_end, year_left_until }
 import ./calendar { at }
 import ./chores { Chore }
-import ./heat { Heat }
-import ./outlook { outlook, tended_from }
+import ./outlook { outlook }
 import ./sand { Move }
 import ./weather { Sky }
-import ./year { raising }
 
 // A life whose years have ended with these chicks, after winters in which he took these loads.
 pub fn lived(chicks: [Int], loads: [Int] = [3, 3, 3, 3], seed: Int = 1) -> Life {
@@ -75,7 +74,7 @@ pub fn after_chores(take life: Life, chore: Chore, count: Int) -> Life {
 }
 
 pub fn left_until(take life: Life, until: Int) -> Life {
-  while life.year.now < until and not life.year.is_over() { life.pass_tick() }
+  life.year = year_left_until(life.year, until)
   life
 }
 
@@ -119,12 +118,10 @@ test "years of 16, 12, 9, 14 and 11 chicks make 62" {
 }
 
 test "spring has the sand that he left, and all else as in year 1" {
-  var life = Life(each(1..=4))
-  for _ in 0..2 { _ = life.dig(:chore(:rake)) }
+  var life = after_chores(Life(each(1..=4)), :rake, 2)
   life.test_with_beak()
-  while not life.year.is_over() { life.pass_tick() }
   loads = each(1..=5)
-  year = after_winter(life, loads).year
+  year = after_winter(left_until(life, year_end), loads).year
   expect year.mound.sand.depths[17..24] == [8; 7] and year.mound.sand.depths[..7] == [1; 7]
   expect year.mound.heat == Heat() and year.readings == [354]
   expect (year.now, year.effort, year.clutch.eggs.size) == (36, 120, 0) and year.last_test is none
@@ -157,7 +154,7 @@ test "a load that's added is as if it had been taken in winter, but for the effo
   for _ in 0..2 { life.add_leaves() }
   expect life.year.mound == cold_spring(4).year.mound
   expect (life.scrub(), life.year.effort) == (1, 60)
-  winter = in_winter(left_until(life, at(30, 0)))
+  winter = in_winter(left_until(life, year_end))
   expect (winter.outcomes()[1].loads, winter.scrub()) == (4, 4)
 }
 
@@ -166,7 +163,7 @@ test "he gives the first reason why he can't add leaves, and nothing changes" {
   full = after_winter(lived([0, 0], loads: [2]), 6)
   expect (full.scrub(), Life(1).scrub(), cold_spring(5).scrub()) == (0, 0, 0)
   refused: List<(Life, Refusal)> = [
-    (left_until(full, at(30, 0)), :year_over),
+    (left_until(full, year_end), :year_over),
     (in_winter(lived([0])), :year_over),
     (left_until(tired_to(full, 29), at(1, 20)), :asleep),
     (tired_to(full, 29), :worn_out),

@@ -1,13 +1,9 @@
+import ../helpers/years { worked }
 import ./calendar { at, ticks_per_hour }
 import ./chores { Chore }
 import ./weather { Climate }
 
 const clear_days = Climate { skies: [] }
-
-fn worked(take mound: Mound, chore: Chore, cells: Int) -> Mound {
-  for _ in 0..cells { mound.shift(chore.next_move(mound.sand) else break) }
-  mound
-}
 
 fn waited(take mound: Mound, from: Int, hours: Int) -> Mound {
   for tick in from..from + hours * ticks_per_hour { mound.pass_tick(clear_days.weather(tick)) }

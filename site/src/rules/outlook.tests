@@ -1,52 +1,7 @@
 import random
-import ./calendar { at, strikes }
+import ../helpers/years { advised_chore, tend, tended, tended_from, year_end, year_left_until }
+import ./calendar { at }
 import ./weather { Climate, Kind }
-
-// Plays as a careful person would: tests at dawn and in the afternoon, and does what the hints
-// say until they say to wait.
-pub fn tended(seed: Int, until: Int = at(30, 0)) -> Year { tended_from(Year(Climate(seed)), until) }
-
-pub fn tended_from(take year: Year, until: Int = at(30, 0)) -> Year {
-  while year.now < until and not year.is_over() {
-    if strikes(year.now, 6) or strikes(year.now, 16) { tend(edit year) }
-    year.pass_tick()
-  }
-
-  year
-}
-
-fn neglected(seed: Int) -> Year {
-  var year = Year(Climate(seed))
-  while not year.is_over() { year.pass_tick() }
-  year
-}
-
-fn advised_chore(year: Year) -> Chore? {
-  felt = hunch(year.now, try outlook(year))
-  if felt.would_help(year) { felt.chore() } else { none }
-}
-
-fn tend(edit year: Year) {
-  year.test_with_beak() catch _ { return }
-  while advised_chore(year) is some(chore) {
-    before = trouble(year)
-    for _ in 0..min(10, year.effort) { _ = year.kick(chore.next_move(year.mound.sand) else break) }
-
-    // In every year that's tended, each hint leaves him better off, so they can't go in a circle.
-    expect trouble(year) < before
-  }
-}
-
-// By how much the peak or the low that the page gives is outside its good range.
-fn trouble(year: Year) -> Int {
-  match hunch(year.now, outlook(year) else panic("he has just tested")) {
-    :shade(peak) => peak - 365
-    :sun(peak) => 345 - peak
-    :vent(low) => low - 340
-    :blanket(low) => 320 - low
-    :content => 0
-  }
-}
 
 test "the outlook is exactly what then happens, in every kind of year and with any heap" {
   set_time_limit(120s)
@@ -75,14 +30,16 @@ test "in three kind years, his hunches raise nearly every chick, and neglect los
   set_time_limit(120s)
   seed = each(1, 2, 3)
   expect tended(seed).clutch.chick_count() >= 16
-  expect neglected(seed).clutch.chick_count() <= 7
+  expect year_left_until(Year(Climate(seed)), year_end).clutch.chick_count() <= 7
 }
 
 // README.md quotes these figures.
 test "over 200 years, his hunches raise from 13 to 17 chicks, and neglect from 0 to 10" {
   set_time_limit(20m)
   with_care = List.filled_by(200, seed => tended(seed).clutch.chick_count()).sorted()
-  without = List.filled_by(200, seed => neglected(seed).clutch.chick_count()).sorted()
+  without = List
+    .filled_by(200, seed => year_left_until(Year(Climate(seed)), year_end).clutch.chick_count())
+    .sorted()
   expect (with_care[0], with_care[100], with_care[199]) == (13, 16, 17)
   expect (without[0], without[100], without[199]) == (0, 3, 10)
 }
@@ -106,8 +63,7 @@ test "what his hunches raise depends on the kind of year and the heap" {
 
 test "raking for shade is advised at dawn, but not once the sand has baked" {
   (hour, advised) = each((6, some(Chore.rake)), (13, none))
-  var year = Year(Climate(1))
-  while year.now < at(1, hour) { year.pass_tick() }
+  var year = year_left_until(Year(Climate(1)), at(1, hour))
   year.test_with_beak()
   expect hunch(year.now, outlook(year) else []) is :shade(_)
   expect advised_chore(year) == advised

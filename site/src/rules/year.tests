@@ -1,13 +1,11 @@
+import ../helpers/years { hold, year_end, year_left_until }
 import ./heat { Heat }
 
-fn year_at(day: Int, hour: Int) -> Year {
-  var year = Year(Climate(1))
-  while year.now < at(day, hour) { year.pass_tick() }
-  year
-}
+// Only this file may write to a year. helpers/years.tests has all that's built on that.
+pub fn set_heat(edit year: Year, heat: Heat) { year.mound.heat = heat }
 
 test "a day's effort is 120 cells, and comes back at dawn" {
-  var year = year_at(1, 7)
+  var year = year_left_until(Year(Climate(1)), at(1, 7))
   for _ in 0..60 {
     _ = year.kick(Move { from: 20, to: 5 })
     _ = year.kick(Move { from: 5, to: 20 })
@@ -15,20 +13,20 @@ test "a day's effort is 120 cells, and comes back at dawn" {
 
   expect year.kick(Move { from: 20, to: 5 }) fails Refusal.worn_out
   expect year.test_with_beak() fails Refusal.worn_out
-  while year.now < at(2, 6) - 1 { year.pass_tick() }
+  year = year_left_until(year, at(2, 6) - 1)
   expect year.effort == 0
   year.pass_tick()
   expect year.effort == 120
 }
 
 test "he doesn't work at night" {
-  var year = year_at(1, 20)
+  var year = year_left_until(Year(Climate(1)), at(1, 20))
   expect year.kick(Move { from: 20, to: 5 }) fails Refusal.asleep
   expect year.test_with_beak() fails Refusal.asleep
 }
 
 test "a test lasts six hours, and isn't paid for twice" {
-  var year = year_at(1, 13)
+  var year = year_left_until(Year(Climate(1)), at(1, 13))
   expect not year.senses_heat()
   year.test_with_beak()
   expect year.test_with_beak() fails Refusal.just_tested
@@ -38,29 +36,12 @@ test "a test lasts six hours, and isn't paid for twice" {
 }
 
 test "the hen comes at noon on the first 18 days, and then the year ends and stands still" {
-  var year = year_at(1, 6)
-  while not year.is_over() { year.pass_tick() }
+  var year = year_left_until(Year(Climate(1)), year_end)
   expect year.visits.map(visit => visit.at) == List.filled_by(18, day => day * 144 + 72)
   ended = copy year
   year.pass_tick()
   expect year == ended
   expect year.kick(Move { from: 20, to: 5 }) fails Refusal.year_over
-}
-
-// Holds the whole mound at one temperature, whatever the weather.
-fn hold(edit year: Year, degrees: F64, until: Tick) {
-  heat = Heat.of(_ => degrees)
-  while year.now < until and not year.is_over() {
-    year.mound.heat = heat
-    year.pass_tick()
-  }
-}
-
-// Ends a year that has just begun, with exactly this many chicks. The hen refuses the first days.
-pub fn raising(take year: Year, chicks: Int, until: Tick = at(30, 0)) -> Year {
-  hold(edit year, 31.0, min(at(19 - chicks, 0), until))
-  hold(edit year, 34.0, until)
-  year
 }
 
 test "the last egg's fate is known before dusk on day 24, however slowly it grows" {
@@ -73,7 +54,7 @@ test "the last egg's fate is known before dusk on day 24, however slowly it grow
   var year = Year(Climate(1))
   hold(edit year, 31.0, at(18, 11))
   hold(edit year, 34.0, at(18, 12))
-  hold(edit year, degrees, at(30, 0))
+  hold(edit year, degrees, year_end)
   expect (year.now, year.clutch.eggs.size, year.clutch.chick_count()) == (end, 1, chicks)
 }
 
@@ -86,7 +67,7 @@ test "the year waits past dusk on day 24 for the slowest egg's chick" {
   expect year.clutch.eggs.map(egg => (egg.stage, egg.percent_health())) == [(:growing, 1)]
   hold(edit year, 30.0, at(24, 20))
   expect year.clutch.eggs[0].stage == :digging(10) and not year.is_over()
-  hold(edit year, 30.0, at(30, 0))
+  hold(edit year, 30.0, year_end)
   expect (year.now, year.clutch.chick_count()) == (at(24, 22), 1)
 }
 
@@ -107,7 +88,7 @@ test "a year that no play could reach isn't read" {
     (`"reading":359,"verdict":"laid"`, `"reading":359,"verdict":"no_room"`),
     (`"now":222`, `"now":9223372036854775807`),
   )
-  year = year_at(2, 13)
+  year = year_left_until(Year(Climate(1)), at(2, 13))
   text = json.encode(year)
   expect json.try_decode<Year>(text) == year
   expect json.try_decode<Year>(text.replace(real, forged)) is none

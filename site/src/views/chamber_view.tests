@@ -1,10 +1,9 @@
 import test_tabs { css, wait }
-import ../helpers {
+import ../helpers/tabs {
   hinted_button, open_game, open_game_at, open_life, play_for, play_to_next_stop, text_of,
 }
-import ../rules/calendar { at }
+import ../helpers/years { tended, year_left_until }
 import ../rules/life { after_chores, first_spring, left_until }
-import ../rules/outlook { tended }
 import ../rules/weather { Climate, Sky }
 import ../rules/year { Year }
 
@@ -80,8 +79,7 @@ test "from noon until midnight, the hen's noon is tomorrow's" {
     (at(2, 0) - 1, "At noon tomorrow"),
     (at(2, 0), "At noon"),
   )
-  var year = Year(Climate(1))
-  while year.now < now { year.pass_tick() }
+  year = year_left_until(Year(Climate(1)), now)
   expect text_of(open_game_at(year), ".hen") == "{noon} the hen wants 32° to 36°."
 }
 

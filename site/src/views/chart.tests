@@ -1,12 +1,13 @@
 import test_tabs { BrowserTab, css }
-import ../helpers { open_life, saved_life }
+import ../helpers/tabs { open_life, saved_life }
+import ../helpers/years { year_end }
 import ../rules/calendar { at }
 import ../rules/chores { Chore }
 import ../rules/life { Life, after_chores, left_until, second_spring }
 import ../rules/outlook { outlook }
+import ../rules/reading { Reading }
 import ../rules/weather { Kind }
 import ../rules/year { first_tick }
-import ../rules/reading { Reading }
 
 with test_tabs
 
@@ -95,7 +96,7 @@ test "in any year, the outlook's chart takes in all that it draws, at its true t
 
 test "and so does the summary's" {
   set_time_limit(120s)
-  life = left_until(each_spring(), at(30, 0))
+  life = left_until(each_spring(), year_end)
   tab = open_life(life)
   tab.resize(340, 800)
   expect_true(tab, ".summary", [("past", first_tick, life.year.readings)])

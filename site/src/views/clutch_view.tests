@@ -1,6 +1,7 @@
 import json
 import test_tabs { css }
-import ../helpers { open_game_at }
+import ../helpers/tabs { open_game_at }
+import ../helpers/years { year_left_until }
 import ../rules/calendar { at }
 import ../rules/weather { Climate }
 import ../rules/year { Year }
@@ -32,8 +33,7 @@ test "a health bar is green from 67%, amber from 34% to 66%, and red below that"
     (965, "33", "red"),
     (1439, "1", "red"),
   )
-  var year = Year(Climate(1))
-  while year.now < at(1, 13) { year.pass_tick() }
+  year = year_left_until(Year(Climate(1)), at(1, 13))
   harmed = json.decode<Year>(json.encode(year).replace(`"harm":0`, `"harm":` + "{harm}"))
   expect open_game_at(harmed).attribute(css(".clutch progress.{color}"), "value") == percent
 }

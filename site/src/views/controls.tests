@@ -1,7 +1,8 @@
 import test_tabs { BrowserTab, css }
-import ../helpers {
+import ../helpers/tabs {
   color_at, open_game, open_life, play_for, play_to_next_stop, saved_life, text_of,
 }
+import ../helpers/years { year_end }
 import ../rules/calendar { at }
 import ../rules/life { after_winter, cold_spring, left_until, lived, tired_to }
 
@@ -44,7 +45,7 @@ test "winter has the heap that the year ended with, and L does nothing once it's
   set_time_limit(120s)
   played = open_life(cold_spring())
   for _ in 0..2 { played.press("l") }
-  ended = left_until(saved_life(played), at(30, 0))
+  ended = left_until(saved_life(played), year_end)
   played.close()
 
   tab = open_life(ended)

@@ -1,5 +1,5 @@
 import test_tabs { BrowserTab, css, wait }
-import ../helpers { open_game, open_life, open_on_phone, save_of, saved_life, text_of }
+import ../helpers/tabs { open_game, open_life, open_on_phone, save_of, saved_life, text_of }
 import ../rules/life { Life, lived }
 import ../rules/sand { Sand }
 

@@ -1,7 +1,8 @@
 import json
 import random
 import test_tabs { BrowserTab, css, open_tab, wait }
-import ../helpers { color_at, cover, open_game, open_game_at, open_on_phone, text_of }
+import ../helpers/tabs { color_at, cover, open_game, open_game_at, open_on_phone, text_of }
+import ../helpers/years { year_end, year_left_until }
 import ../rules/calendar { at }
 import ../rules/reading { show_degrees }
 import ../rules/sand { Sand }
@@ -334,8 +335,7 @@ test "the tag counts only the cells that he has the effort for" {
 }
 
 test "at night the tag is drawn, and says that he can't kick" {
-  var year = Year(Climate(1))
-  while year.now < at(1, 21) { year.pass_tick() }
+  year = year_left_until(Year(Climate(1)), at(1, 21))
   tab = open_game_at(year)
   plain = color_at(tab, 852.0, 333.0)
   point(tab, 852.0, 330.0)
@@ -353,8 +353,7 @@ test "the tag gives the sand's temperature while he senses it, even if he can't 
 }
 
 test "a finished year offers neither a test nor a kick" {
-  var year = Year(Climate(1))
-  while not year.is_over() { year.pass_tick() }
+  year = year_left_until(Year(Climate(1)), year_end)
   tab = open_game_at(year)
   tab.click("Look at the mound")
   point(tab, 492.0, 380.0)

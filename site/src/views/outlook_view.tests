@@ -1,7 +1,8 @@
 import test_tabs { BrowserTab, css }
-import ../helpers { color_at, open_game, open_game_at, open_life, play_for, save_of, text_of }
+import ../helpers/tabs { color_at, open_game, open_game_at, open_life, play_for, save_of, text_of }
+import ../helpers/years { tended, year_end, year_left_until }
 import ../rules/life { after_chores, cold_spring, first_spring, left_until, second_spring }
-import ../rules/outlook { outlook, tended }
+import ../rules/outlook { outlook }
 import ../rules/weather { Climate }
 import ../rules/year { Year }
 import ./chart { drawn_curve, drawn_span }
@@ -128,19 +129,8 @@ test "the chart spans 27° to 41°, until the dashed line sinks below that" {
   expect degrees(tab, "expected").min() == low and drawn_span(tab, ".outlook") == span
 }
 
-// A finished year in which he did nothing, but for a test at each of these ticks.
-fn run_out(seed: Int, tests: [Int] = []) -> Year {
-  var year = Year(Climate(seed))
-  while not year.is_over() {
-    if tests.has(year.now) { year.test_with_beak() }
-    year.pass_tick()
-  }
-
-  year
-}
-
 test "a year that ran out with no work says so, and shows its last twelve hours" {
-  year = run_out(1)
+  year = year_left_until(Year(Climate(1)), year_end)
   tab = open_game_at(year)
   tab.click("Look at the mound")
   expect text_of(tab, ".outlook p > span") == "The year is over."
@@ -151,7 +141,9 @@ test "a year that ran out with no work says so, and shows its last twelve hours"
 test "whenever he last tested, a finished year's chart is its record and no more" {
   set_time_limit(120s)
   end = at(20, 15) + 1
-  year = run_out(1, tests: [each(first_tick, end - 37, end - 36, end - 1)])
+  var year = year_left_until(Year(Climate(1)), each(first_tick, end - 37, end - 36, end - 1))
+  year.test_with_beak()
+  year = year_left_until(year, year_end)
   tab = open_game_at(year)
   tab.click("Look at the mound")
   expect text_of(tab, ".outlook p > span") == "The year is over."

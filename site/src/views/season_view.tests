@@ -1,5 +1,6 @@
 import test_tabs { css }
-import ../helpers { nearly_over, open_game, open_game_at, open_life, play_to_next_stop, text_of }
+import ../helpers/tabs { open_game, open_game_at, open_life, play_to_next_stop, text_of }
+import ../helpers/years { nearly_over }
 import ../rules/calendar { at }
 import ../rules/life { Life, after_winter, left_until, lived }
 import ../rules/weather { Climate, Kind }

@@ -1,7 +1,8 @@
 import test_tabs { BrowserTab, css, wait }
 import ../game { old_save }
-import ../helpers { color_at, cover, open_game, open_life, open_save, saved_life, text_of }
-import ../rules/life { Life, in_winter, lived }
+import ../helpers/tabs { color_at, cover, open_game, open_life, open_save, saved_life, text_of }
+import ../helpers/years { year_end }
+import ../rules/life { Life, after_chores, in_winter, left_until, lived }
 
 with test_tabs
 
@@ -9,9 +10,7 @@ const slider = "Loads for the pit"
 
 test "the first winter offers from 1 to 5 loads, and spring has the sand as he left it" {
   set_time_limit(120s)
-  var life = Life(1)
-  for _ in 0..2 { _ = life.dig(:chore(:rake)) }
-  while not life.year.is_over() { life.pass_tick() }
+  life = left_until(after_chores(Life(1), :rake, 2), year_end)
   tab = open_life(life)
   if each(true, false) { tab.click("Look at the mound") }
   tab.click("On to winter")
@@ -69,9 +68,7 @@ test "winter's choice outlasts a reload, and tabs share it" {
   first.click("Fewer leaves")
   second.click("Begin spring")
   expect text_of(first, ".which").starts_with("Year 2 of 5") and first.screen() == second.screen()
-  var life = saved_life(first)
-  while not life.year.is_over() { life.pass_tick() }
-  expect in_winter(life).scrub() == 4
+  expect in_winter(left_until(saved_life(first), year_end)).scrub() == 4
 }
 
 test "a kick that was being aimed when another tab brought winter is forgotten by spring" {

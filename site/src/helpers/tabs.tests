@@ -1,7 +1,7 @@
 import json
 import test_tabs { BrowserTab, css, open_blank_tab, open_tab, wait }
-import ./rules/life { Life }
-import ./rules/year { Year }
+import ../rules/life { Life }
+import ../rules/year { Year }
 
 // Four frames a second is one frame for each tick of the day, and keeps the tests quick.
 pub fn open_game() -> BrowserTab {
@@ -41,15 +41,6 @@ pub fn open_save(text: Str) -> BrowserTab {
 
 pub fn saved_life(tab: BrowserTab) -> Life {
   json.parse(tab.stored(:local, "mound") else "").at("life").decode<Life>()
-}
-
-// Leaves a year alone until just before its last tick.
-pub fn nearly_over(take year: Year) -> Year {
-  loop {
-    before = copy year
-    year.pass_tick()
-    if year.is_over() { return before }
-  }
 }
 
 pub fn text_of(tab: BrowserTab, selector: Str) -> Text { tab.texts(css(selector)).join(" | ") }
