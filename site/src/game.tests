@@ -1,11 +1,11 @@
 import random
 import test_tabs { BrowserTab, wait }
+import ./helpers/lives { after_winter, lived }
 import ./helpers/tabs {
   cover, open_game, open_game_at, open_life, open_save, play_for, play_to_next_stop, text_of,
 }
 import ./helpers/years { tended }
 import ./rules/calendar { at }
-import ./rules/life { after_winter, lived }
 
 with test_tabs
 

@@ -1,92 +1,13 @@
-import ../helpers/years { raising, tended_from, year_end, year_left_until }
+import ../helpers/lives {
+  after_chores, after_winter, cold_spring, in_winter, left_until, lived, tired_to,
+}
+import ../helpers/years { raising, tended_from, year_end }
 import ./calendar { at }
-import ./chores { Chore }
 import ./outlook { outlook }
 import ./sand { Move }
-import ./weather { Sky }
 
-// A life whose years have ended with these chicks, after winters in which he took these loads.
-pub fn lived(chicks: [Int], loads: [Int] = [3, 3, 3, 3], seed: Int = 1) -> Life {
-  var life = Life(seed)
-  for winters, count in chicks {
-    if winters > 0 { life = after_winter(life, loads[winters - 1]) }
-    life.year = raising(life.year, count)
-  }
-
-  life
-}
-
-// Takes a year that has just begun to its last tick but one.
-pub fn nearly_raising(take life: Life, chicks: Int) -> Life {
-  end = raising(life.year, chicks).now
-  life.year = raising(life.year, chicks, until: end - 1)
-  life
-}
-
-pub fn in_winter(take life: Life) -> Life {
-  life.begin_winter()
-  life
-}
-
-pub fn after_winter(take life: Life, loads: Int) -> Life {
-  life.begin_winter()
-  life.choose(loads)
-  life.begin_spring()
-  life
-}
-
-// The start of year 2, which is Cold, after he has taken some of the first winter's 5 loads.
-pub fn cold_spring(loads: Int = 2) -> Life {
-  var seed = 0
-  while not (Life(seed).kinds()[1] == :cold and is_fair_at_first(Life(seed).coming[0])) {
-    seed += 1
-  }
-
-  after_winter(lived([0], seed: seed), loads)
-}
-
-fn is_fair_at_first(climate: Climate) -> Bool { climate.sky(2) != :rain }
-
-// The start of year 1, whose first days are these.
-pub fn first_spring(days: [Sky]) -> Life {
-  var seed = 0
-  while not begins_with(Life(seed).year.climate, days) { seed += 1 }
-  Life(seed)
-}
-
-// The start of year 2, which is of this kind and begins with these days.
-pub fn second_spring(kind: Kind, days: [Sky], loads: Int) -> Life {
-  var seed = 0
-  while not (Life(seed).kinds()[1] == kind and begins_with(Life(seed).coming[0], days)) {
-    seed += 1
-  }
-
-  after_winter(lived([0], seed: seed), loads)
-}
-
-fn begins_with(climate: Climate, days: [Sky]) -> Bool {
-  List.filled_by(days.size, earlier => climate.sky(earlier + 1))[..] == days
-}
-
-pub fn after_chores(take life: Life, chore: Chore, count: Int) -> Life {
-  for _ in 0..count { _ = life.dig(:chore(chore)) }
-  life
-}
-
-pub fn left_until(take life: Life, until: Int) -> Life {
-  life.year = year_left_until(life.year, until)
-  life
-}
-
-// He kicks one cell to and fro, until he has just this much effort.
-pub fn tired_to(take life: Life, effort: Int) -> Life {
-  while life.year.effort > effort {
-    (from, to) = if life.year.effort % 2 == 0 { (20, 5) } else { (5, 20) }
-    _ = life.year.kick(Move { from, to })
-  }
-
-  life
-}
+// Only this file may write to a life. helpers/lives.tests has all that's built on that.
+pub fn with_year(life: Life, take year: Year) -> Life { Life { ..life, year } }
 
 test "the later kinds come in every order, and each year has a shuffle of its own" {
   lives = List.filled_by(200, seed => Life(seed))

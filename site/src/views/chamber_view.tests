@@ -1,9 +1,9 @@
 import test_tabs { css, wait }
+import ../helpers/lives { after_chores, left_until, spring }
 import ../helpers/tabs {
   hinted_button, open_game, open_game_at, open_life, play_for, play_to_next_stop, text_of,
 }
 import ../helpers/years { tended, year_left_until }
-import ../rules/life { after_chores, first_spring, left_until }
 import ../rules/weather { Climate, Sky }
 import ../rules/year { Year }
 
@@ -24,7 +24,7 @@ test "a chamber that stays too warm is given its low and the time of that, and i
     (Sky.clear, "36.5°", "14:20", at(2, 14) + 2),
     (Sky.cloudy, "36.7°", "13:30", at(2, 13) + 3),
   )
-  life = left_until(after_chores(first_spring([:clear, sky]), :rake, 2), at(1, 16))
+  life = left_until(after_chores(spring(1, days: [:clear, sky]), :rake, 2), at(1, 16))
   tab = open_life(life)
   tab.click("Test")
   expect text_of(tab, ".advice")
@@ -36,7 +36,9 @@ test "a chamber that stays too warm is given its low and the time of that, and i
 }
 
 test "so is one that will get too cold" {
-  tab = open_life(after_chores(left_until(first_spring([:clear, :clear]), at(1, 16)), :scrape, 3))
+  tab = open_life(
+    after_chores(left_until(spring(1, days: [:clear, :clear]), at(1, 16)), :scrape, 3)
+  )
   tab.click("Test")
   expect text_of(tab, ".advice")
     == "Left like this, it sinks to 28.9° at 07:30 tomorrow. Rake in the warmed sand before night."

@@ -1,9 +1,10 @@
 import test_tabs { BrowserTab, css }
+import ../helpers/lives { after_chores, left_until, spring }
 import ../helpers/tabs { open_life, saved_life }
 import ../helpers/years { year_end }
 import ../rules/calendar { at }
 import ../rules/chores { Chore }
-import ../rules/life { Life, after_chores, left_until, second_spring }
+import ../rules/life { Life }
 import ../rules/outlook { outlook }
 import ../rules/reading { Reading }
 import ../rules/weather { Kind }
@@ -76,7 +77,7 @@ fn expect_true(tab: BrowserTab, panel: Str, curves: [(Str, Int, List<Reading>)])
 // or laid bare on the first day.
 fn each_spring() -> Life {
   (kind, loads) = each((Kind.warm, 5), (Kind.cold, 1), (Kind.wet, 5), (Kind.dry, 3))
-  after_chores(second_spring(kind, [], loads), each(Chore.all), 9)
+  after_chores(spring(2, kind: kind, loads: loads), each(Chore.all), 9)
 }
 
 test "in any year, the outlook's chart takes in all that it draws, at its true temperature" {

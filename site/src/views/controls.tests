@@ -1,10 +1,10 @@
 import test_tabs { BrowserTab, css }
+import ../helpers/lives { after_winter, cold_spring, left_until, lived, tired_to }
 import ../helpers/tabs {
   color_at, open_game, open_life, play_for, play_to_next_stop, saved_life, text_of,
 }
 import ../helpers/years { year_end }
 import ../rules/calendar { at }
-import ../rules/life { after_winter, cold_spring, left_until, lived, tired_to }
 
 with test_tabs
 

@@ -1,6 +1,7 @@
 import test_tabs { BrowserTab, css, wait }
+import ../helpers/lives { lived }
 import ../helpers/tabs { open_game, open_life, open_on_phone, save_of, saved_life, text_of }
-import ../rules/life { Life, lived }
+import ../rules/life { Life }
 import ../rules/sand { Sand }
 
 with test_tabs

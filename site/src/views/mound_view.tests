@@ -1,9 +1,13 @@
 import json
 import random
 import test_tabs { BrowserTab, css, open_tab, wait }
-import ../helpers/tabs { color_at, cover, open_game, open_game_at, open_on_phone, text_of }
+import ../helpers/lives { tired_to }
+import ../helpers/tabs {
+  color_at, cover, open_game, open_game_at, open_life, open_on_phone, text_of,
+}
 import ../helpers/years { year_end, year_left_until }
 import ../rules/calendar { at }
+import ../rules/life { Life }
 import ../rules/reading { show_degrees }
 import ../rules/sand { Sand }
 import ../rules/weather { Climate }
@@ -323,12 +327,7 @@ test "the tag follows the sand, when the same kick is aimed again" {
 }
 
 test "the tag counts only the cells that he has the effort for" {
-  var year = Year(Climate(1))
-  for turn in 0..117 {
-    _ = year.kick(if turn % 2 == 0 { Move { from: 18, to: 22 } } else { Move { from: 22, to: 18 } })
-  }
-
-  tab = open_game_at(year)
+  tab = open_life(tired_to(Life(1), 3))
   expect kick_with(tab, :mouse, 35, 5) == "Kick 3 cells"
   expect text_of(tab, ".effort b") == "0"
   expect kick_with(tab, :mouse, 20, 5) == "Can’t kick"

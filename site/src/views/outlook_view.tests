@@ -1,7 +1,7 @@
 import test_tabs { BrowserTab, css }
+import ../helpers/lives { after_chores, cold_spring, left_until, spring }
 import ../helpers/tabs { color_at, open_game, open_game_at, open_life, play_for, save_of, text_of }
 import ../helpers/years { tended, year_end, year_left_until }
-import ../rules/life { after_chores, cold_spring, first_spring, left_until, second_spring }
 import ../rules/outlook { outlook }
 import ../rules/weather { Climate }
 import ../rules/year { Year }
@@ -110,8 +110,8 @@ test "days later, the past line still ends where the expected one begins" {
 }
 
 test "the chart follows a chamber that's above 41°, and shows that scraping makes it worse" {
-  spring = second_spring(:warm, [:clear, :clear, :cold_snap, :cloudy], 5)
-  tab = open_life(left_until(after_chores(spring, :rake, 2), at(3, 6)))
+  warm = spring(2, kind: :warm, loads: 5, days: [:clear, :clear, :cold_snap, :cloudy])
+  tab = open_life(left_until(after_chores(warm, :rake, 2), at(3, 6)))
   tab.click("Test")
   before = degrees(tab, "expected")
   expect (before[0], before[36]) == (439, 425) and before.min() == 419
@@ -123,7 +123,7 @@ test "the chart follows a chamber that's above 41°, and shows that scraping mak
 test "the chart spans 27° to 41°, until the dashed line sinks below that" {
   // Eight scrapes bare the chamber, so tomorrow's sun also takes it to 47.5°.
   (scrapes, low, span) = each((3, 289, (270, 410)), (8, 187, (182, 480)))
-  afternoon = left_until(first_spring([:clear, :clear]), at(1, 16))
+  afternoon = left_until(spring(1, days: [:clear, :clear]), at(1, 16))
   tab = open_life(after_chores(afternoon, :scrape, scrapes))
   tab.click("Test")
   expect degrees(tab, "expected").min() == low and drawn_span(tab, ".outlook") == span

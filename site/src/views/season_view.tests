@@ -1,8 +1,8 @@
 import test_tabs { css }
+import ../helpers/lives { left_until, spring }
 import ../helpers/tabs { open_game, open_game_at, open_life, play_to_next_stop, text_of }
 import ../helpers/years { nearly_over }
 import ../rules/calendar { at }
-import ../rules/life { Life, after_winter, left_until, lived }
 import ../rules/weather { Climate, Kind }
 import ../rules/year { Year }
 
@@ -32,18 +32,11 @@ test "a finished year shows no coming weather, and no glow on Test" {
   expect tab.count(css(".beckoning")) == 0
 }
 
-// The start of a third year, before which he has saved up enough leaves for any heap.
-fn third_spring(loads: Int, is_wanted: fn(Climate) -> Bool) -> Life {
-  var seed = 0
-  while not is_wanted(Life(seed).coming[1]) { seed += 1 }
-  after_winter(lived([0, 0], loads: [1], seed: seed), loads)
-}
-
 test "spring's air and leaves go by the kind of year and the loads" {
   set_time_limit(120s)
   (kind, loads, air, leaves) =
     each((Kind.warm, 2, 14, 45), (Kind.cold, 6, 7, 135), (Kind.dry, 4, 10, 50))
-  tab = open_life(third_spring(loads, climate => climate.kind == kind))
+  tab = open_life(spring(3, kind: kind, loads: loads))
   expect text_of(tab, ".which") == "Year 3 of 5 · {kind.title}"
   expect text_of(tab, ".air") == "Air {air}°"
   expect text_of(tab, ".leaves") == "Heat from the leaves {leaves}%"
@@ -68,12 +61,12 @@ test "only a Dry spring's lesson says that no rain will come" {
       "The heat comes from above. Pile on cool sand at dawn, and throw it off once it’s baked.",
     ),
   )
-  life = left_until(third_spring(5, climate => climate.kind == kind), at(day, 6))
+  life = left_until(spring(3, kind: kind, loads: 5), at(day, 6))
   expect open_life(life).is_visible(lesson)
 }
 
 test "air that's just below freezing is 0°" {
-  var life = third_spring(4, climate => climate.kind == :cold and climate.sky(2) == :cold_snap)
+  var life = spring(3, kind: :cold, loads: 4, days: [:clear, :cold_snap])
   while not (-0.5 < life.year.weather().air < 0.0 or life.year.is_over()) { life.pass_tick() }
   expect text_of(open_life(life), ".air") == "Air 0°"
 }

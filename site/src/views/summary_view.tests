@@ -1,8 +1,9 @@
 import json
 import test_tabs { BrowserTab, becomes_true, css, wait }
+import ../helpers/lives { after_winter, lived, nearly_raising }
 import ../helpers/tabs { open_game_at, open_life, play_for, play_to_next_stop, text_of }
 import ../helpers/years { nearly_over, tended }
-import ../rules/life { Life, after_winter, lived, nearly_raising }
+import ../rules/life { Life }
 import ../rules/weather { Climate }
 import ../rules/year { Year }
 

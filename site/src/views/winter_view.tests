@@ -1,8 +1,9 @@
 import test_tabs { BrowserTab, css, wait }
 import ../game { old_save }
+import ../helpers/lives { after_chores, in_winter, left_until, lived }
 import ../helpers/tabs { color_at, cover, open_game, open_life, open_save, saved_life, text_of }
 import ../helpers/years { year_end }
-import ../rules/life { Life, after_chores, in_winter, left_until, lived }
+import ../rules/life { Life }
 
 with test_tabs
 
