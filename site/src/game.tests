@@ -1,6 +1,9 @@
 import random
-import test_tabs { BrowserTab, wait }
+import test_tabs { wait }
 import ./helpers/lives { after_winter, lived }
+import ./helpers/saves {
+  old_save, reload_forged, save_of, saved_bests, saved_life, saved_text, store_save,
+}
 import ./helpers/tabs {
   cover, open_game, open_game_at, open_life, open_save, play_for, play_to_next_stop, text_of,
 }
@@ -33,10 +36,7 @@ test "a chick that's digging when the page is reloaded still gets out" {
 test "a saved game that has gained a cell of sand isn't loaded" {
   tab = open_game()
   tab.click("Test")
-  text = tab.stored(:local, "mound") else ""
-  expect text.contains(`"depths":[2,`)
-  tab.store(:local, "mound", text.replace(`"depths":[2,`, `"depths":[3,`))
-  tab.reload()
+  reload_forged(tab, `"depths":[2,`, `"depths":[3,`)
   expect text_of(tab, ".effort b") == "120"
 }
 
@@ -47,10 +47,7 @@ test "a saved game with an impossible egg isn't loaded" {
   )
   tab = open_game()
   tab.click("Test")
-  text = tab.stored(:local, "mound") else ""
-  eggs = `"eggs":[{"cell":{"column":19,"row":6},` + history + `}]`
-  tab.store(:local, "mound", text.replace(`"eggs":[]`, eggs))
-  tab.reload()
+  reload_forged(tab, `"eggs":[]`, `"eggs":[{"cell":{"column":19,"row":6},` + history + `}]`)
   expect (text_of(tab, ".score"), text_of(tab, ".effort b")) == ("0 chicks", "120")
 }
 
@@ -114,7 +111,7 @@ test "whichever tab last played is the only one whose clock may run" {
 
 test "the page says when a saved year has been refused" {
   tab = open_game()
-  tab.store(:local, "mound", `{"year":{}}`)
+  store_save(tab, `{"year":{}}`)
   tab.reload()
   expect text_of(tab, ".notice") == "The saved year couldn’t be read, so a new one has begun."
 }
@@ -123,9 +120,9 @@ test "a saved game with an impossible temperature isn't loaded" {
   degrees = each("1e308", `"NaN"`)
   tab = open_game()
   tab.click("Test")
-  (before, cells) = (tab.stored(:local, "mound") else "").cut_text(`"degrees":[`)
+  (before, cells) = saved_text(tab).cut_text(`"degrees":[`)
   other_cells = (cells else "").cut(',').1 else panic("the save has no temperatures")
-  tab.store(:local, "mound", before + `"degrees":[` + "{degrees},{other_cells}")
+  store_save(tab, before + `"degrees":[` + "{degrees},{other_cells}")
   tab.reload()
   expect text_of(tab, ".effort b") == "120"
 }
@@ -137,31 +134,23 @@ test "nothing that was done in one year shows in another" {
   tab.click(each("Hint", "Test", "Scrape off", "Rake in", "Play"))
   var other = tended(2, until: at(3, 6))
   other.test_with_beak()
-  tab.store(:local, "mound", json.encode(Saved { life: Life.from_first_year(other) }))
+  store_save(tab, save_of(Life.from_first_year(other) else panic("it's a year 1")))
   wait(1s)
   taken_up = tab.screen()
   tab.reload()
   expect taken_up == tab.screen()
 }
 
-fn stored(tab: BrowserTab) -> Saved { json.decode<Saved>(tab.stored(:local, "mound") else "") }
-
 test "a fresh browser begins a life with a Usual year, and a reload draws nothing again" {
   tab = open_game()
   expect (text_of(tab, ".which"), text_of(tab, ".air")) == ("Year 1 of 5 · Usual", "Air 10°")
   expect text_of(tab, ".leaves") == "Heat from the leaves 90%"
-  drawn = stored(tab).life else panic("it wasn't saved")
+  drawn = saved_life(tab)
   tab.reload()
   tab.click("Test")
   expect text_of(tab, ".reading") == "35.4°"
-  played = stored(tab).life else panic("it wasn't saved")
+  played = saved_life(tab)
   expect played.year.climate == drawn.year.climate and played.coming == drawn.coming
-}
-
-// What the game saved before there were lives.
-pub fn old_save(year: Year, best: Int) -> Text {
-  text = json.fill(`{"year":?,"best":?,"serial":7}`, year, best)
-  text.replace(`,"kind":"usual"`, "").replace(`,"loads":4`, "")
 }
 
 test "a save from before there were lives goes on as year 1, always with the same years to come" {
@@ -172,8 +161,8 @@ test "a save from before there were lives goes on as year 1, always with the sam
   expect text_of(tab, ".which") == "Year 1 of 5 · Usual"
   expect (text_of(tab, ".when"), text_of(tab, ".notice")) == ("Summer · Day 10 · 09:00", "")
   for button in ["Play", "Pause"] { tab.click(button) }
-  expect stored(tab).life?.year == first and stored(tab).life == read_saved(text)?.life
-  expect (stored(tab).best, stored(tab).best_life) == (15, 0)
+  expect saved_life(tab).year == first and read_saved(text)?.life == saved_life(tab)
+  expect saved_bests(tab) == (15, 0)
   for forged in [`"dampness":`, `"skies":`] {
     expect read_saved(text.replace(forged, `"loads":6,"kind":"warm",` + forged)) is none
   }
@@ -188,9 +177,8 @@ test "a save with impossible loads, kinds or chicks is refused, and both bests a
   )
   tab = open_life(after_winter(lived([16]), 5), best: 17, best_life: 62)
   expect text_of(tab, ".which").starts_with("Year 2 of 5")
-  tab.store(:local, "mound", (tab.stored(:local, "mound") else "").replace(real, forged))
-  tab.reload()
+  reload_forged(tab, real, forged)
   expect text_of(tab, ".notice") == "The saved year couldn’t be read, so a new one has begun."
   expect text_of(tab, ".which") == "Year 1 of 5 · Usual"
-  expect stored(tab).life?.number() == 1 and (stored(tab).best, stored(tab).best_life) == (17, 62)
+  expect saved_life(tab).number() == 1 and saved_bests(tab) == (17, 62)
 }

@@ -1,7 +1,7 @@
-import json
 import test_tabs { BrowserTab, css, open_blank_tab, open_tab, wait }
 import ../rules/life { Life }
 import ../rules/year { Year }
+import ./saves { save_of, store_save }
 
 // Four frames a second is one frame for each tick of the day, and keeps the tests quick.
 pub fn open_game() -> BrowserTab {
@@ -27,20 +27,12 @@ pub fn open_life(life: Life, best: Int = 0, best_life: Int = 0) -> BrowserTab {
   open_save(save_of(life, best, best_life))
 }
 
-pub fn save_of(life: Life, best: Int = 0, best_life: Int = 0) -> Text {
-  json.fill(`{"life": ?, "best": ?, "best_life": ?}`, life, best, best_life)
-}
-
 pub fn open_save(text: Str) -> BrowserTab {
   tab = open_blank_tab()
-  tab.store(:local, "mound", text)
+  store_save(tab, text)
   tab.visit("/")
   tab.set_frame_rate(4)
   tab
-}
-
-pub fn saved_life(tab: BrowserTab) -> Life {
-  json.parse(tab.stored(:local, "mound") else "").at("life").decode<Life>()
 }
 
 pub fn text_of(tab: BrowserTab, selector: Str) -> Text { tab.texts(css(selector)).join(" | ") }

@@ -1,6 +1,7 @@
 import test_tabs { BrowserTab, css }
 import ../helpers/lives { after_chores, left_until, spring }
-import ../helpers/tabs { open_life, saved_life }
+import ../helpers/saves { saved_life }
+import ../helpers/tabs { open_life }
 import ../helpers/years { year_end }
 import ../rules/calendar { at }
 import ../rules/chores { Chore }

@@ -1,8 +1,7 @@
 import test_tabs { BrowserTab, css }
 import ../helpers/lives { after_winter, cold_spring, left_until, lived, tired_to }
-import ../helpers/tabs {
-  color_at, open_game, open_life, play_for, play_to_next_stop, saved_life, text_of,
-}
+import ../helpers/saves { saved_life, saved_text, shown_and_saved }
+import ../helpers/tabs { color_at, open_game, open_life, play_for, play_to_next_stop, text_of }
 import ../helpers/years { year_end }
 import ../rules/calendar { at }
 
@@ -16,10 +15,10 @@ fn figures(tab: BrowserTab) -> Text {
 
 // Presses Add leaves, which has to change nothing, and returns what he says.
 fn refusal(tab: BrowserTab) -> Text {
-  before = (figures(tab), tab.stored(:local, "mound"))
+  before = (figures(tab), saved_text(tab))
   expect text_of(tab, ".unable").contains("Add leaves")
   tab.click("Add leaves")
-  expect (figures(tab), tab.stored(:local, "mound")) == before
+  expect (figures(tab), saved_text(tab)) == before
   text_of(tab, ".notice")
 }
 
@@ -57,9 +56,9 @@ test "winter has the heap that the year ended with, and L does nothing once it's
   expect tab.texts(css(".years tbody tr"))[1] == "2 Cold 4 {ended.year.clutch.chick_count()}"
   expect text_of(tab, ".stock")
     == "3 loads have fallen this winter. The scrub has 4, and he may take up to 4."
-  before = (tab.screen(), tab.stored(:local, "mound"))
+  before = shown_and_saved(tab)
   tab.press("l")
-  expect (tab.screen(), tab.stored(:local, "mound")) == before
+  expect shown_and_saved(tab) == before
 }
 
 test "a load that's added on day 3 is as dry and as rotted as the rest" {

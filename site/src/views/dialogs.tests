@@ -1,6 +1,7 @@
 import test_tabs { BrowserTab, css, wait }
 import ../helpers/lives { lived }
-import ../helpers/tabs { open_game, open_life, open_on_phone, save_of, saved_life, text_of }
+import ../helpers/saves { save_of, saved_life, saved_text, shown_and_saved, store_save }
+import ../helpers/tabs { open_game, open_life, open_on_phone, text_of }
 import ../rules/life { Life }
 import ../rules/sand { Sand }
 
@@ -73,13 +74,11 @@ fn open_dialog(tab: BrowserTab, exit: Exit) {
   tab.focus(exit.button)
 }
 
-fn all_there_is(tab: BrowserTab) -> (Text, Text?) { (tab.screen(), tab.stored(:local, "mound")) }
-
 test "whatever is behind a dialog's button, the second press of a double press does nothing" {
   set_time_limit(120s)
   exit = each(Exit.all)
   tab = open_life(life_before(exit))
-  save = tab.stored(:local, "mound")
+  save = saved_text(tab)
   for (device, width, height) in [
     (Device.finger, 390, 800),
     (Device.finger, 844, 390),
@@ -88,17 +87,17 @@ test "whatever is behind a dialog's button, the second press of a double press d
     (Device.mouse, 1920, 1080),
   ] {
     tab.resize(width, height)
-    tab.store(:local, "mound", save)
+    store_save(tab, save)
     tab.reload()
     tab.set_frame_rate(4)
     open_dialog(tab, exit)
     (x, y) = middle_of(tab, exit.button)
     press_at(tab, device, x, y)
     expect tab.count(css("dialog")) == 0
-    after_one = all_there_is(tab)
+    after_one = shown_and_saved(tab)
     wait(400ms)
     press_at(tab, device, x - 12.0, y + 9.0)
-    expect all_there_is(tab) == after_one
+    expect shown_and_saved(tab) == after_one
   }
 }
 
@@ -107,14 +106,14 @@ test "nor does a second Enter or Space, though the focus has gone back to anothe
   (exit, key) = (each(Exit.all), each("enter", "space"))
   tab = open_game()
   tab.focus("Rake in")
-  tab.store(:local, "mound", save_of(life_before(exit)))
+  store_save(tab, save_of(life_before(exit)))
   open_dialog(tab, exit)
   tab.press(key)
   expect tab.count(css("dialog")) == 0
-  after_one = all_there_is(tab)
+  after_one = shown_and_saved(tab)
   wait(400ms)
   tab.press(key)
-  expect all_there_is(tab) == after_one
+  expect shown_and_saved(tab) == after_one
 }
 
 test "a double press just outside the help closes it, and doesn't dig the sand that's there" {

@@ -1,7 +1,7 @@
-import json
 import random
 import test_tabs { BrowserTab, css, open_tab, wait }
 import ../helpers/lives { tired_to }
+import ../helpers/saves { saved_life, saved_text }
 import ../helpers/tabs {
   color_at, cover, open_game, open_game_at, open_life, open_on_phone, text_of,
 }
@@ -127,11 +127,11 @@ fn pinch(tab: BrowserTab, first: Spot, second: Spot, seed: Int) {
 test "from a second finger until all have lifted, nothing is aimed, dug or tested" {
   set_time_limit(120s)
   tab = open_on_phone(390, 800)
-  before = tab.stored(:local, "mound")
+  before = saved_text(tab)
   first = each(Spot.all)
   for second in Spot.all {
     pinch(tab, first, second, seed: 10 * Int(first) + Int(second))
-    expect tab.stored(:local, "mound") == before
+    expect saved_text(tab) == before
   }
 
   tab.finger_down(css("canvas"), Spot.heap.x, Spot.heap.y)
@@ -160,10 +160,6 @@ test "the keyboard can aim a kick" {
   expect (cover(tab), text_of(tab, ".effort b")) == (3, "115")
 }
 
-fn saved_mound(tab: BrowserTab) -> Text {
-  json.parse(tab.stored(:local, "mound") else "").at("life").at("year").at("mound").json()
-}
-
 fn press_arrows(tab: BrowserTab, modifier: Str, steps: Int) {
   for _ in 0..steps.abs() {
     tab.press(modifier + (if steps < 0 { "left" } else { "right" }))
@@ -181,7 +177,7 @@ test "the keys can dig whatever clicks and drags can" {
     keyed.press("enter")
     start = (24.0 * F64(from) + 12.0, 330.0)
     drag(pointed, [start])
-    expect saved_mound(keyed) == saved_mound(pointed)
+    expect saved_life(keyed).year.mound == saved_life(pointed).year.mound
 
     // The arrow's head stops at the edge.
     to = (from + 2 + generator.below(38)) % 41
@@ -189,7 +185,7 @@ test "the keys can dig whatever clicks and drags can" {
     press_arrows(keyed, "shift+", to)
     keyed.press("enter")
     drag(pointed, [start, (24.0 * F64(to) + 12.0, 330.0)])
-    expect saved_mound(keyed) == saved_mound(pointed)
+    expect saved_life(keyed).year.mound == saved_life(pointed).year.mound
   }
 }
 
@@ -212,7 +208,7 @@ fn foot_of(column: Int) -> (F64, F64) { (24.0 * F64(column) + 12.0, 330.0) }
 
 // Each column that isn't as it began, and its depth.
 fn dug(tab: BrowserTab) -> List<(Int, Int)> {
-  sand = json.decode<Sand>(json.parse(saved_mound(tab)).at("sand").json())
+  sand = saved_life(tab).year.mound.sand
   List
     .filled_by(41, column => (column, Int(sand.depth(column))))
     .filter(((column, depth)) => depth != Sand().depth(column))
@@ -262,7 +258,7 @@ type Device = mouse | finger | keys
 
 // Aims a kick and makes it, and returns what its tag said in between.
 fn kick_with(tab: BrowserTab, device: Device, from: Int, to: Int) -> Text? {
-  before = (tab.stored(:local, "mound"), cover(tab), text_of(tab, ".effort b"))
+  before = (saved_text(tab), cover(tab), text_of(tab, ".effort b"))
   (start, end) = (foot_of(from), foot_of(to))
   match device {
     :mouse => {
@@ -285,7 +281,7 @@ fn kick_with(tab: BrowserTab, device: Device, from: Int, to: Int) -> Text? {
 
   // Aiming changes nothing, even once it has been drawn.
   wait(250ms)
-  expect (tab.stored(:local, "mound"), cover(tab), text_of(tab, ".effort b")) == before
+  expect (saved_text(tab), cover(tab), text_of(tab, ".effort b")) == before
   promised = tag(tab)
   match device {
     :mouse => tab.pointer_up()

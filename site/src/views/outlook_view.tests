@@ -1,6 +1,7 @@
 import test_tabs { BrowserTab, css }
 import ../helpers/lives { after_chores, cold_spring, left_until, spring }
-import ../helpers/tabs { color_at, open_game, open_game_at, open_life, play_for, save_of, text_of }
+import ../helpers/saves { save_of, store_save }
+import ../helpers/tabs { color_at, open_game, open_game_at, open_life, play_for, text_of }
 import ../helpers/years { tended, year_end, year_left_until }
 import ../rules/outlook { outlook }
 import ../rules/weather { Climate }
@@ -90,7 +91,7 @@ test "in whatever order he works and tests, the faint line is the forecast from 
   // The scrub has just one load, so a second is refused.
   (first, keys) = (each("t", "r", "l"), ["t", "r", "l"])
   for presses in keys.flat_map(second => keys.map(third => [first, second, third, "t", "s"])) {
-    tab.store(:local, "mound", save_of(start))
+    store_save(tab, save_of(start))
     var is_shown = false
     for key in presses {
       (had_forecast, effort) = (tab.count(css(".curve-expected")) == 1, text_of(tab, ".effort b"))

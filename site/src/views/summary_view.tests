@@ -1,6 +1,6 @@
-import json
 import test_tabs { BrowserTab, becomes_true, css, wait }
 import ../helpers/lives { after_winter, lived, nearly_raising }
+import ../helpers/saves { reload_forged, saved_bests }
 import ../helpers/tabs { open_game_at, open_life, play_for, play_to_next_stop, text_of }
 import ../helpers/years { nearly_over, tended }
 import ../rules/life { Life }
@@ -48,16 +48,11 @@ test "a worse year leaves the best as it was" {
   expect text_of(tab, ".when") == "Spring · Day 1 · 06:00"
 }
 
-fn saved_text(tab: BrowserTab) -> Text { tab.stored(:local, "mound") else "" }
-
-fn saved_best(tab: BrowserTab) -> Int { json.parse(saved_text(tab)).at("best").int() }
-
 test "the best score outlasts a saved year that's refused" {
   tab = open_game_at(Year(Climate(1)), best: 11)
-  tab.store(:local, "mound", saved_text(tab).replace(`"depths":[2,`, `"depths":[3,`))
-  tab.reload()
+  reload_forged(tab, `"depths":[2,`, `"depths":[3,`)
   tab.click("Test")
-  expect saved_best(tab) == 11
+  expect saved_bests(tab) == (11, 0)
 }
 
 // What may have become of the saved year by the time that the page is next opened.
@@ -80,14 +75,12 @@ test "the best is that of all his finished years, whatever befalls the saved one
   expect tab.texts(css(".tally dd")).last() == "{best}"
   tab.set_storage_full(false)
   for button in ["On to winter", "Begin spring"] { tab.click(button) }
-  expect saved_text(tab).contains(mishap.real)
-  tab.store(:local, "mound", saved_text(tab).replace(mishap.real, mishap.damaged))
-  tab.reload()
+  reload_forged(tab, mishap.real, mishap.damaged)
 
   // He's told just when the year has been lost.
   expect text_of(tab, ".notice").is_empty() == (mishap == :nothing)
   tab.click("Test")
-  expect saved_best(tab) == best
+  expect saved_bests(tab) == (best, 0)
 }
 
 fn scores(tab: BrowserTab) -> List<Text> {
@@ -120,10 +113,8 @@ test "the fifth summary has the five years, their total and the bests, which a r
   }
 
   expect (text_of(tab, ".which"), text_of(tab, ".score")) == ("Year 1 of 5 · Usual", "0 chicks")
-  expect (saved_best(tab), saved_best_life(tab)) == (16, best)
+  expect saved_bests(tab) == (16, best)
 }
-
-fn saved_best_life(tab: BrowserTab) -> Int { json.parse(saved_text(tab)).at("best_life").int() }
 
 test "a life that's abandoned in winter can have the best year, but isn't the best life" {
   set_time_limit(120s)
@@ -136,7 +127,7 @@ test "a life that's abandoned in winter can have the best year, but isn't the be
   expect text_of(tab, ".total") == "Total 17"
   for button in ["New life", "Abandon it"] { tab.click(button) }
   expect text_of(tab, ".which") == "Year 1 of 5 · Usual"
-  expect (saved_best(tab), saved_best_life(tab)) == (17, best_life)
+  expect saved_bests(tab) == (17, best_life)
 }
 
 test "a silent fifth year promises no winter, and its summary fits a phone" {

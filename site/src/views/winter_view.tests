@@ -1,7 +1,7 @@
 import test_tabs { BrowserTab, css, wait }
-import ../game { old_save }
 import ../helpers/lives { after_chores, in_winter, left_until, lived }
-import ../helpers/tabs { color_at, cover, open_game, open_life, open_save, saved_life, text_of }
+import ../helpers/saves { old_save, saved_life, shown_and_saved }
+import ../helpers/tabs { color_at, cover, open_game, open_life, open_save, text_of }
 import ../helpers/years { year_end }
 import ../rules/life { Life }
 
@@ -25,10 +25,10 @@ test "the first winter offers from 1 to 5 loads, and spring has the sand as he l
   tab.press("enter")
   expect text_of(tab, ".chosen") == "5 loads for the pit, 0 left" and tab.value(slider) == "5"
 
-  before = (tab.screen(), tab.stored(:local, "mound"))
+  before = shown_and_saved(tab)
   for key in ["t", "s", "r", "l", "p"] { tab.press(key) }
   wait(1s)
-  expect (tab.screen(), tab.stored(:local, "mound")) == before
+  expect shown_and_saved(tab) == before
   expect tab.count(css(".controls")) == 0
 
   tab.click("Begin spring")
