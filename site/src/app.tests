@@ -1,7 +1,6 @@
 import test_tabs { css, wait }
-import ./helpers/tabs {
-  color_at, cover, hinted_button, open_game, play_for, play_to_next_stop, text_of,
-}
+import ./helpers/canvas { color_at, cover }
+import ./helpers/tabs { hinted_button, open_game, play_for, play_to_next_stop, text_of }
 
 with test_tabs
 

@@ -1,11 +1,12 @@
 import random
 import test_tabs { wait }
+import ./helpers/canvas { cover }
 import ./helpers/lives { after_winter, lived }
 import ./helpers/saves {
   old_save, reload_forged, save_of, saved_bests, saved_life, saved_text, store_save,
 }
 import ./helpers/tabs {
-  cover, open_game, open_game_at, open_life, open_save, play_for, play_to_next_stop, text_of,
+  open_game, open_game_at, open_life, open_save, play_for, play_to_next_stop, text_of,
 }
 import ./helpers/years { tended }
 import ./rules/calendar { at }

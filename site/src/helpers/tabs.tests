@@ -1,3 +1,4 @@
+// Ways to open the game in a tab, to read the page, and to let its clock run.
 import test_tabs { BrowserTab, css, open_blank_tab, open_tab, wait }
 import ../rules/life { Life }
 import ../rules/year { Year }
@@ -37,23 +38,11 @@ pub fn open_save(text: Str) -> BrowserTab {
 
 pub fn text_of(tab: BrowserTab, selector: Str) -> Text { tab.texts(css(selector)).join(" | ") }
 
-pub fn cover(tab: BrowserTab) -> Int? {
-  tab.name_of(css("canvas")).words().list().filter_map(word => word.to_int()).first()
-}
-
 // This is for the daytime, at the usual speed.
 pub fn play_for(tab: BrowserTab, hours: Int = 1) {
   tab.click("Play")
   wait(1500ms * hours)
   tab.click("Pause")
-}
-
-// `x` and `y` are in the picture's own units, of which there are 984 across.
-pub fn color_at(tab: BrowserTab, x: F64, y: F64) -> (Int, Int, Int) {
-  wait(250ms)
-  scale = tab.bounding_box(css("canvas")).width / 984.0
-  color = tab.color_at(css("canvas"), x * scale, y * scale)
-  (color.r, color.g, color.b)
 }
 
 pub fn play_to_next_stop(tab: BrowserTab) {

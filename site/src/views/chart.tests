@@ -1,4 +1,5 @@
 import test_tabs { BrowserTab, css }
+import ../helpers/charts { drawn_curve, drawn_span }
 import ../helpers/lives { after_chores, left_until, spring }
 import ../helpers/saves { saved_life }
 import ../helpers/tabs { open_life }
@@ -12,29 +13,6 @@ import ../rules/weather { Kind }
 import ../rules/year { first_tick }
 
 with test_tabs
-
-// These read the chart that's inside `panel` as a person would, by the green band's top at 36°.
-fn reading_at(tab: BrowserTab, panel: Str, y: Int) -> Int {
-  360 + (tab.attribute(css("{panel} .ideal"), "y")?.to_int() else panic("there's no band")) - y
-}
-
-// A curve's points, each as a tick and tenths of a degree.
-pub fn drawn_curve(tab: BrowserTab, panel: Str, kind: Str) -> List<(Int, Int)> {
-  warmest = reading_at(tab, panel, 0)
-  points = tab.attribute(css("{panel} .curve-{kind}"), "points") else ""
-  points.words().list().filter_map(point => {
-    (x, y) = point.cut(',')
-    (try x.to_int(), warmest - try (try y).to_int())
-  })
-}
-
-// The temperatures at its bottom and its top.
-pub fn drawn_span(tab: BrowserTab, panel: Str) -> (Int, Int) {
-  frame = tab.attribute(css("{panel} .chart svg"), "viewBox") else ""
-  [_, y, _, height] =
-    frame.words().list().filter_map(word => word.to_int()) else panic("there's no chart")
-  (reading_at(tab, panel, y + height), reading_at(tab, panel, y))
-}
 
 // The chart has these curves, each from its first tick, and they're true and wholly on it. So are
 // its bands and their labels, which keep clear of each other.

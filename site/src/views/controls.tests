@@ -1,7 +1,8 @@
 import test_tabs { BrowserTab, css }
+import ../helpers/canvas { color_at }
 import ../helpers/lives { after_winter, cold_spring, left_until, lived, tired_to }
 import ../helpers/saves { saved_life, saved_text, shown_and_saved }
-import ../helpers/tabs { color_at, open_game, open_life, play_for, play_to_next_stop, text_of }
+import ../helpers/tabs { open_game, open_life, play_for, play_to_next_stop, text_of }
 import ../helpers/years { year_end }
 import ../rules/calendar { at }
 

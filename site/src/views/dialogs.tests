@@ -1,4 +1,5 @@
 import test_tabs { BrowserTab, css, wait }
+import ../helpers/canvas { Pointer, lift, put_down }
 import ../helpers/lives { lived }
 import ../helpers/saves { save_of, saved_life, saved_text, shown_and_saved, store_save }
 import ../helpers/tabs { open_game, open_life, open_on_phone, text_of }
@@ -7,23 +8,12 @@ import ../rules/sand { Sand }
 
 with test_tabs
 
-type Device = mouse | finger
-
 // Presses whatever is at a point of the window.
-fn press_at(tab: BrowserTab, device: Device, x: F64, y: F64) {
+fn press_at(tab: BrowserTab, pointer: Pointer, x: F64, y: F64) {
   front = css(if tab.count(css("dialog[open]")) > 0 { "dialog[open]" } else { "html" })
   box = tab.bounding_box(front)
-  match device {
-    :mouse => {
-      tab.point_at(front, x - box.x, y - box.y)
-      tab.pointer_down()
-      tab.pointer_up()
-    }
-    :finger => {
-      tab.finger_down(front, x - box.x, y - box.y)
-      tab.finger_up()
-    }
-  }
+  put_down(tab, pointer, front, x - box.x, y - box.y)
+  lift(tab, pointer)
 }
 
 fn middle_of(tab: BrowserTab, target: Str) -> (F64, F64) {
@@ -33,23 +23,23 @@ fn middle_of(tab: BrowserTab, target: Str) -> (F64, F64) {
 
 test "a double press in the New life dialog neither digs nor tests, and a press a second later does" {
   set_time_limit(120s)
-  (device, button, effort) = each(
-    (Device.finger, "Cancel", "115"),
-    (Device.finger, "Abandon it", "115"),
-    (Device.mouse, "Cancel", "114"),
+  (pointer, button, effort) = each(
+    (Pointer.finger, "Cancel", "115"),
+    (Pointer.finger, "Abandon it", "115"),
+    (Pointer.mouse, "Cancel", "114"),
   )
-  tab = if device == :finger { open_on_phone(844, 390) } else { open_game() }
-  if device == :mouse { tab.resize(1920, 1080) }
+  tab = if pointer == :finger { open_on_phone(844, 390) } else { open_game() }
+  if pointer == :mouse { tab.resize(1920, 1080) }
   tab.click("New life")
   wait(1s)
   (x, y) = middle_of(tab, button)
-  press_at(tab, device, x, y)
+  press_at(tab, pointer, x, y)
   wait(200ms)
-  press_at(tab, device, x, y)
+  press_at(tab, pointer, x, y)
   expect tab.count(css("dialog")) == 0 and text_of(tab, ".effort b") == "120"
   expect saved_life(tab).year.mound.sand == Sand()
   wait(1s)
-  press_at(tab, device, x, y)
+  press_at(tab, pointer, x, y)
   expect text_of(tab, ".effort b") == effort
 }
 
@@ -79,12 +69,12 @@ test "whatever is behind a dialog's button, the second press of a double press d
   exit = each(Exit.all)
   tab = open_life(life_before(exit))
   save = saved_text(tab)
-  for (device, width, height) in [
-    (Device.finger, 390, 800),
-    (Device.finger, 844, 390),
-    (Device.finger, 1024, 768),
-    (Device.mouse, 1024, 768),
-    (Device.mouse, 1920, 1080),
+  for (pointer, width, height) in [
+    (Pointer.finger, 390, 800),
+    (Pointer.finger, 844, 390),
+    (Pointer.finger, 1024, 768),
+    (Pointer.mouse, 1024, 768),
+    (Pointer.mouse, 1920, 1080),
   ] {
     tab.resize(width, height)
     store_save(tab, save)
@@ -92,11 +82,11 @@ test "whatever is behind a dialog's button, the second press of a double press d
     tab.set_frame_rate(4)
     open_dialog(tab, exit)
     (x, y) = middle_of(tab, exit.button)
-    press_at(tab, device, x, y)
+    press_at(tab, pointer, x, y)
     expect tab.count(css("dialog")) == 0
     after_one = shown_and_saved(tab)
     wait(400ms)
-    press_at(tab, device, x - 12.0, y + 9.0)
+    press_at(tab, pointer, x - 12.0, y + 9.0)
     expect shown_and_saved(tab) == after_one
   }
 }
@@ -120,11 +110,11 @@ test "a double press just outside the help closes it, and doesn't dig the sand t
   tab = open_game()
   picture = tab.bounding_box(css("canvas"))
   (x, y) = (picture.x + 60.0, picture.y + picture.height * 0.65)
-  device = each(Device.all)
+  pointer = each(Pointer.all)
   tab.click("How to play")
   wait(1s)
   for effort in ["120", "120", "120", "116"] {
-    press_at(tab, device, x, y)
+    press_at(tab, pointer, x, y)
     expect tab.count(css("dialog")) == 0 and text_of(tab, ".effort b") == effort
     wait(200ms)
   }
@@ -136,11 +126,11 @@ test "a double press on On to winter doesn't move the slider that appears by it"
   tab.resize(390, 390)
   open_dialog(tab, :winter)
   tab.scroll_by(css(".summary"), 0.0, 1000.0)
-  device = each(Device.all)
+  pointer = each(Pointer.all)
   (x, y) = middle_of(tab, "On to winter")
-  press_at(tab, device, x, y)
+  press_at(tab, pointer, x, y)
   for chosen in ["3", "5"] {
-    press_at(tab, device, x, middle_of(tab, "Loads for the pit").1)
+    press_at(tab, pointer, x, middle_of(tab, "Loads for the pit").1)
     expect tab.value("Loads for the pit") == chosen
     wait(1s)
   }

@@ -1,10 +1,9 @@
 import random
 import test_tabs { BrowserTab, css, open_tab, wait }
+import ../helpers/canvas { Pointer, begin_drag, color_at, cover, drag, lift, point, tag }
 import ../helpers/lives { tired_to }
 import ../helpers/saves { saved_life, saved_text }
-import ../helpers/tabs {
-  color_at, cover, open_game, open_game_at, open_life, open_on_phone, text_of,
-}
+import ../helpers/tabs { open_game, open_game_at, open_life, open_on_phone, text_of }
 import ../helpers/years { year_end, year_left_until }
 import ../rules/calendar { at }
 import ../rules/life { Life }
@@ -14,18 +13,6 @@ import ../rules/weather { Climate }
 import ../rules/year { Year }
 
 with test_tabs
-
-fn point(tab: BrowserTab, x: F64, y: F64) {
-  scale = tab.bounding_box(css("canvas")).width / 984.0
-  tab.point_at(css("canvas"), x * scale, y * scale)
-}
-
-fn drag(tab: BrowserTab, points: [(F64, F64)]) {
-  point(tab, points[0].0, points[0].1)
-  tab.pointer_down()
-  for (x, y) in points[1..] { point(tab, x, y) }
-  tab.pointer_up()
-}
 
 // Sand is much paler than the dunes behind it.
 fn is_sand(tab: BrowserTab, x: F64, y: F64) -> Bool { color_at(tab, x, y).1 > 150 }
@@ -227,10 +214,7 @@ test "a mouse that slips over a column's edge clicks, and so does a finger that 
   if each(true, false) {
     drag(tab, [(502.0, 330.0), (508.0, 330.0)])
   } else {
-    scale = tab.bounding_box(css("canvas")).width / 984.0
-    tab.finger_down(css("canvas"), 492.0 * scale, 330.0 * scale)
-    tab.finger_move(css("canvas"), 516.0 * scale, 330.0 * scale)
-    tab.finger_up()
+    drag(tab, [(492.0, 330.0), (516.0, 330.0)], pointer: :finger)
   }
 
   expect dug(tab) == [(19, 5), (20, 3), (21, 5), (34, 3), (35, 3), (36, 4), (37, 3)]
@@ -243,8 +227,6 @@ test "a mouse that goes to the next column and back does nothing" {
   expect dug(tab) == [] and text_of(tab, ".effort b") == "120"
 }
 
-fn tag(tab: BrowserTab) -> Text? { tab.attribute(css("canvas"), "aria-description") }
-
 test "the picture's description is the tag of whatever is aimed at" {
   tab = open_game()
   expect tag(tab) is none
@@ -254,23 +236,17 @@ test "the picture's description is the tag of whatever is aimed at" {
   expect tag(tab) == "Kick 5 cells"
 }
 
-type Device = mouse | finger | keys
+type Means = pointer(Pointer) | keys
+
+const by_mouse = Means.pointer(:mouse)
+const by_finger = Means.pointer(:finger)
+const by_keys = Means.keys
 
 // Aims a kick and makes it, and returns what its tag said in between.
-fn kick_with(tab: BrowserTab, device: Device, from: Int, to: Int) -> Text? {
+fn kick_with(tab: BrowserTab, means: Means, from: Int, to: Int) -> Text? {
   before = (saved_text(tab), cover(tab), text_of(tab, ".effort b"))
-  (start, end) = (foot_of(from), foot_of(to))
-  match device {
-    :mouse => {
-      point(tab, start.0, start.1)
-      tab.pointer_down()
-      point(tab, end.0, end.1)
-    }
-    :finger => {
-      scale = tab.bounding_box(css("canvas")).width / 984.0
-      tab.finger_down(css("canvas"), start.0 * scale, start.1 * scale)
-      tab.finger_move(css("canvas"), end.0 * scale, end.1 * scale)
-    }
+  match means {
+    :pointer(pointer) => begin_drag(tab, [foot_of(from), foot_of(to)], pointer)
     :keys => {
       tab.press_in(css("canvas"), "left")
       press_arrows(tab, "", from - 20)
@@ -283,9 +259,8 @@ fn kick_with(tab: BrowserTab, device: Device, from: Int, to: Int) -> Text? {
   wait(250ms)
   expect (saved_text(tab), cover(tab), text_of(tab, ".effort b")) == before
   promised = tag(tab)
-  match device {
-    :mouse => tab.pointer_up()
-    :finger => tab.finger_up()
+  match means {
+    :pointer(pointer) => lift(tab, pointer)
     :keys => tab.press("enter")
   }
 
@@ -295,7 +270,7 @@ fn kick_with(tab: BrowserTab, device: Device, from: Int, to: Int) -> Text? {
 test "the tag counts only the cells that are there to kick" {
   set_time_limit(120s)
   tab = open_game()
-  expect kick_with(tab, each(Device.all), 35, 5) == "Kick 4 cells"
+  expect kick_with(tab, each(by_mouse, by_finger, by_keys), 35, 5) == "Kick 4 cells"
   expect text_of(tab, ".effort b") == "116"
 }
 
@@ -307,7 +282,7 @@ test "the tag counts only the cells that would go the aimed way" {
     (13, "Can’t kick", "120", []),
   )
   tab = open_game_at(Year(Climate(1)))
-  expect kick_with(tab, each(Device.mouse, Device.keys), from, from + 1) == promised
+  expect kick_with(tab, each(by_mouse, by_keys), from, from + 1) == promised
   expect dug(tab) == changes and text_of(tab, ".effort b") == effort
   expect tab.is_visible("There’s no sand there that he can move that way.") == changes.is_empty()
 }
@@ -315,18 +290,18 @@ test "the tag counts only the cells that would go the aimed way" {
 test "the tag follows the sand, when the same kick is aimed again" {
   set_time_limit(120s)
   tab = open_game()
-  expect kick_with(tab, :keys, 20, 21) == "Kick 1 cell"
+  expect kick_with(tab, by_keys, 20, 21) == "Kick 1 cell"
   expect tag(tab) == "Can’t kick"
   tab.press("enter")
-  expect kick_with(tab, :mouse, 20, 21) == "Can’t kick"
+  expect kick_with(tab, by_mouse, 20, 21) == "Can’t kick"
   expect dug(tab) == [(20, 5), (21, 7)] and text_of(tab, ".effort b") == "119"
 }
 
 test "the tag counts only the cells that he has the effort for" {
   tab = open_life(tired_to(Life(1), 3))
-  expect kick_with(tab, :mouse, 35, 5) == "Kick 3 cells"
+  expect kick_with(tab, by_mouse, 35, 5) == "Kick 3 cells"
   expect text_of(tab, ".effort b") == "0"
-  expect kick_with(tab, :mouse, 20, 5) == "Can’t kick"
+  expect kick_with(tab, by_mouse, 20, 5) == "Can’t kick"
 }
 
 test "at night the tag is drawn, and says that he can't kick" {
@@ -335,7 +310,7 @@ test "at night the tag is drawn, and says that he can't kick" {
   plain = color_at(tab, 852.0, 333.0)
   point(tab, 852.0, 330.0)
   expect color_at(tab, 852.0, 333.0).0 < plain.0 - 30
-  expect kick_with(tab, :mouse, 35, 5) == "Can’t kick"
+  expect kick_with(tab, by_mouse, 35, 5) == "Can’t kick"
   expect dug(tab) == [] and text_of(tab, ".notice") == "He’s asleep until dawn."
 }
 
@@ -344,7 +319,7 @@ test "the tag gives the sand's temperature while he senses it, even if he can't 
   year.test_with_beak()
   (from, to, promised) = each((35, 5, "Kick 4 cells"), (13, 14, "Can’t kick"))
   degrees = show_degrees(year.mound.reading_at(year.mound.top(from)))
-  expect kick_with(open_game_at(year), :mouse, from, to) == "{promised} · {degrees}"
+  expect kick_with(open_game_at(year), by_mouse, from, to) == "{promised} · {degrees}"
 }
 
 test "a finished year offers neither a test nor a kick" {
@@ -353,6 +328,6 @@ test "a finished year offers neither a test nor a kick" {
   tab.click("Look at the mound")
   point(tab, 492.0, 380.0)
   expect tag(tab) is none
-  expect kick_with(tab, :mouse, 20, 5) == "Can’t kick"
+  expect kick_with(tab, by_mouse, 20, 5) == "Can’t kick"
   expect dug(tab) == []
 }

@@ -1,18 +1,15 @@
-import test_tabs { BrowserTab, css }
+import test_tabs { css }
+import ../helpers/canvas { color_at }
+import ../helpers/charts { curve, curve_readings, drawn_span }
 import ../helpers/lives { after_chores, cold_spring, left_until, spring }
 import ../helpers/saves { save_of, store_save }
-import ../helpers/tabs { color_at, open_game, open_game_at, open_life, play_for, text_of }
+import ../helpers/tabs { open_game, open_game_at, open_life, play_for, text_of }
 import ../helpers/years { tended, year_end, year_left_until }
 import ../rules/outlook { outlook }
 import ../rules/weather { Climate }
 import ../rules/year { Year }
-import ./chart { drawn_curve, drawn_span }
 
 with test_tabs
-
-fn curve(tab: BrowserTab, kind: Str) -> List<(Int, Int)> { drawn_curve(tab, ".outlook", kind) }
-
-fn degrees(tab: BrowserTab, kind: Str) -> List<Int> { curve(tab, kind).map(point => point.1) }
 
 test "the heat is hidden until he tests, and again six hours later" {
   tab = open_game()
@@ -98,7 +95,7 @@ test "in whatever order he works and tests, the faint line is the forecast from 
       tab.press(key)
       if had_forecast and text_of(tab, ".effort b") != effort { is_shown = true }
       expect tab.count(css(".curve-superseded")) == if is_shown { 1 } else { 0 }
-      if is_shown { expect degrees(tab, "superseded") == unworked }
+      if is_shown { expect curve_readings(tab, "superseded") == unworked }
     }
   }
 }
@@ -114,10 +111,11 @@ test "the chart follows a chamber that's above 41°, and shows that scraping mak
   warm = spring(2, kind: :warm, loads: 5, days: [:clear, :clear, :cold_snap, :cloudy])
   tab = open_life(left_until(after_chores(warm, :rake, 2), at(3, 6)))
   tab.click("Test")
-  before = degrees(tab, "expected")
+  before = curve_readings(tab, "expected")
   expect (before[0], before[36]) == (439, 425) and before.min() == 419
   for _ in 0..2 { tab.click("Scrape off") }
-  expect degrees(tab, "expected").max() == 449 and degrees(tab, "superseded") == before
+  expect curve_readings(tab, "expected").max() == 449
+    and curve_readings(tab, "superseded") == before
   expect drawn_span(tab, ".outlook").1 > 449
 }
 
@@ -127,7 +125,7 @@ test "the chart spans 27° to 41°, until the dashed line sinks below that" {
   afternoon = left_until(spring(1, days: [:clear, :clear]), at(1, 16))
   tab = open_life(after_chores(afternoon, :scrape, scrapes))
   tab.click("Test")
-  expect degrees(tab, "expected").min() == low and drawn_span(tab, ".outlook") == span
+  expect curve_readings(tab, "expected").min() == low and drawn_span(tab, ".outlook") == span
 }
 
 test "a year that ran out with no work says so, and shows its last twelve hours" {

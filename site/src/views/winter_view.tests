@@ -1,7 +1,8 @@
 import test_tabs { BrowserTab, css, wait }
+import ../helpers/canvas { color_at, cover, tag }
 import ../helpers/lives { after_chores, in_winter, left_until, lived }
 import ../helpers/saves { old_save, saved_life, shown_and_saved }
-import ../helpers/tabs { color_at, cover, open_game, open_life, open_save, text_of }
+import ../helpers/tabs { open_game, open_life, open_save, text_of }
 import ../helpers/years { year_end }
 import ../rules/life { Life }
 
@@ -82,10 +83,10 @@ test "a kick that was being aimed when another tab brought winter is forgotten b
     first.finger_down(css("canvas"), 440.0, 230.0)
   }
 
-  expect first.attribute(css("canvas"), "aria-description") == "Can’t kick"
+  expect tag(first) == "Can’t kick"
   second = open_game()
   for button in ["On to winter", "Begin spring"] { second.click(button) }
-  expect first.attribute(css("canvas"), "aria-description") is none
+  expect tag(first) is none
 }
 
 test "winter fits a phone, and works by touch" {
