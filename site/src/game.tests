@@ -1,5 +1,5 @@
 import random
-import test_tabs { wait }
+import test_tabs { css, wait }
 import ./helpers/canvas { cover }
 import ./helpers/lives { after_winter, lived }
 import ./helpers/saves {
@@ -8,8 +8,9 @@ import ./helpers/saves {
 import ./helpers/tabs {
   open_game, open_game_at, open_life, open_save, play_for, play_to_next_stop, text_of,
 }
-import ./helpers/years { tended }
+import ./helpers/years { nearly_over, tended }
 import ./rules/calendar { at }
+import ./rules/weather { Climate }
 
 with test_tabs
 
@@ -182,4 +183,46 @@ test "a save with impossible loads, kinds or chicks is refused, and both bests a
   expect text_of(tab, ".notice") == "The saved year couldn’t be read, so a new one has begun."
   expect text_of(tab, ".which") == "Year 1 of 5 · Usual"
   expect saved_life(tab).number() == 1 and saved_bests(tab) == (17, 62)
+}
+
+test "the best score outlasts a saved year that's refused" {
+  tab = open_game_at(Year(Climate(1)), best: 11)
+  reload_forged(tab, `"depths":[2,`, `"depths":[3,`)
+  tab.click("Test")
+  expect saved_bests(tab) == (11, 0)
+}
+
+// What may have become of the saved year by the time that the page is next opened.
+table Mishap | real: Str      | damaged: Str {
+  nothing    | `"year":`      | `"year":`
+  bad_value  | `"effort":120` | `"effort":121`
+  bad_type   | `"eggs":[]`    | `"eggs":7`
+  lost_field | `"readings":`  | `"heats":`
+  bad_rule   | `"now":36`     | `"now":37`
+}
+
+test "the best is that of all his finished years, whatever befalls the saved one" {
+  set_time_limit(120s)
+  (earlier, is_full) = each((11, false), (3, true))
+  mishap = each(Mishap.all)
+  best = max(earlier, 4)
+  tab = open_game_at(nearly_over(Year(Climate(1))), best: earlier)
+  tab.set_storage_full(is_full)
+  play_to_next_stop(tab)
+  expect tab.texts(css(".tally dd")).last() == "{best}"
+  tab.set_storage_full(false)
+  for button in ["On to winter", "Begin spring"] { tab.click(button) }
+  reload_forged(tab, mishap.real, mishap.damaged)
+
+  // He's told just when the year has been lost.
+  expect text_of(tab, ".notice").is_empty() == (mishap == :nothing)
+  tab.click("Test")
+  expect saved_bests(tab) == (best, 0)
+}
+
+test "an old save whose year had ended goes on to winter, with its chicks as the total" {
+  tab = open_save(old_save(lived([4]).year, 15))
+  expect tab.texts(css(".tally dd")).last() == "15"
+  tab.click("On to winter")
+  expect text_of(tab, ".total") == "Total 4"
 }

@@ -35,7 +35,7 @@ test "a chamber that stays too warm is given its low and the time of that, and i
   expect (text_of(later, ".when"), text_of(later, ".reading")) == ("Spring · Day 2 · {time}", low)
 }
 
-test "so is one that will get too cold" {
+test "a chamber that will get too cold is given its low and the time of that" {
   tab = open_life(
     after_chores(left_until(spring(1, days: [:clear, :clear]), at(1, 16)), :scrape, 3)
   )

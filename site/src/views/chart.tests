@@ -74,7 +74,7 @@ test "in any year, the outlook's chart takes in all that it draws, at its true t
   ])
 }
 
-test "and so does the summary's" {
+test "in any year, the summary's chart takes in the whole record, at its true temperature" {
   set_time_limit(120s)
   life = left_until(each_spring(), year_end)
   tab = open_life(life)

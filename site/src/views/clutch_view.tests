@@ -1,12 +1,27 @@
 import json
 import test_tabs { css }
-import ../helpers/tabs { open_game_at }
-import ../helpers/years { year_left_until }
+import ../helpers/tabs { open_game_at, play_for, play_to_next_stop, text_of }
+import ../helpers/years { tended, year_left_until }
 import ../rules/calendar { at }
 import ../rules/weather { Climate }
 import ../rules/year { Year }
 
 with test_tabs
+
+test "a chick hatches, digs for some hours, and only then is counted" {
+  tab = open_game_at(tended(1, until: at(5, 11)))
+
+  // The third egg lies on the leaves, and is warmer than the rest.
+  expect tab.texts(css(".clutch li"))[..3] == ["1 33.6°", "2 33.7°", "3 36.0°"]
+  expect tab.attribute(css(".clutch li:first-child"), "data-tip")
+    == "Egg 1 is 98% grown, with 100% of its health."
+  play_for(tab, hours: 2)
+  expect (tab.texts(css(".clutch li"))[0], text_of(tab, ".score")) == ("digging", "0 chicks")
+  play_to_next_stop(tab)
+  play_for(tab, hours: 2)
+  expect (tab.texts(css(".clutch li"))[0], text_of(tab, ".score")) == ("Wattle", "1 chick")
+  expect text_of(tab, ".notice") == "Wattle is out, and off into the scrub."
+}
 
 test "an egg's health bar shows the heat that it has been through" {
   var year = Year(Climate(1)), excess = 0

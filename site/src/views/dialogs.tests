@@ -91,7 +91,7 @@ test "whatever is behind a dialog's button, the second press of a double press d
   }
 }
 
-test "nor does a second Enter or Space, though the focus has gone back to another button" {
+test "a second Enter or Space on a dialog's button doesn't press the one that gets the focus next" {
   set_time_limit(120s)
   (exit, key) = (each(Exit.all), each("enter", "space"))
   tab = open_game()
@@ -134,6 +134,14 @@ test "a double press on On to winter doesn't move the slider that appears by it"
     expect tab.value("Loads for the pit") == chosen
     wait(1s)
   }
+}
+
+test "a double click on On to winter doesn't go on to the Begin spring that appears under it" {
+  tab = open_life(lived([16]))
+  tab.click("Look at the mound")
+  tab.point_at("On to winter", tab.bounding_box("On to winter").width - 40.0, 30.0)
+  tab.double_click("On to winter")
+  expect text_of(tab, ".when") == "Winter"
 }
 
 test "a quick press that's somewhere else, or comes by another key, still counts" {

@@ -1,7 +1,7 @@
 import random
 import test_tabs { BrowserTab, css, open_tab, wait }
 import ../helpers/canvas { Pointer, begin_drag, color_at, cover, drag, lift, point, tag }
-import ../helpers/lives { tired_to }
+import ../helpers/lives { lived, tired_to }
 import ../helpers/saves { saved_life, saved_text }
 import ../helpers/tabs { open_game, open_game_at, open_life, open_on_phone, text_of }
 import ../helpers/years { year_end, year_left_until }
@@ -330,4 +330,20 @@ test "a finished year offers neither a test nor a kick" {
   expect tag(tab) is none
   expect kick_with(tab, by_mouse, 20, 5) == "Can’t kick"
   expect dug(tab) == []
+}
+
+test "a kick that was being aimed when another tab brought winter is forgotten by spring" {
+  set_time_limit(120s)
+  first = open_life(lived([0]))
+  first.click("Look at the mound")
+  if each(true, false) {
+    first.press_in(css("canvas"), "left")
+  } else {
+    first.finger_down(css("canvas"), 440.0, 230.0)
+  }
+
+  expect tag(first) == "Can’t kick"
+  second = open_game()
+  for button in ["On to winter", "Begin spring"] { second.click(button) }
+  expect tag(first) is none
 }

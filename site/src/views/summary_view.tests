@@ -1,28 +1,13 @@
 import test_tabs { BrowserTab, becomes_true, css, wait }
 import ../helpers/lives { after_winter, lived, nearly_raising }
-import ../helpers/saves { reload_forged, saved_bests }
-import ../helpers/tabs { open_game_at, open_life, play_for, play_to_next_stop, text_of }
-import ../helpers/years { nearly_over, tended }
+import ../helpers/saves { saved_bests }
+import ../helpers/tabs { open_game_at, open_life, play_to_next_stop, text_of }
+import ../helpers/years { nearly_over }
 import ../rules/life { Life }
 import ../rules/weather { Climate }
 import ../rules/year { Year }
 
 with test_tabs
-
-test "a chick hatches, digs for some hours, and only then is counted" {
-  tab = open_game_at(tended(1, until: at(5, 11)))
-
-  // The third egg lies on the leaves, and is warmer than the rest.
-  expect tab.texts(css(".clutch li"))[..3] == ["1 33.6°", "2 33.7°", "3 36.0°"]
-  expect tab.attribute(css(".clutch li:first-child"), "data-tip")
-    == "Egg 1 is 98% grown, with 100% of its health."
-  play_for(tab, hours: 2)
-  expect (tab.texts(css(".clutch li"))[0], text_of(tab, ".score")) == ("digging", "0 chicks")
-  play_to_next_stop(tab)
-  play_for(tab, hours: 2)
-  expect (tab.texts(css(".clutch li"))[0], text_of(tab, ".score")) == ("Wattle", "1 chick")
-  expect text_of(tab, ".notice") == "Wattle is out, and off into the scrub."
-}
 
 test "the summary agrees with the clutch" {
   tab = open_game_at(nearly_over(Year(Climate(1))))
@@ -46,41 +31,6 @@ test "a worse year leaves the best as it was" {
   expect tab.texts(css(".tally dd")).last() == "11"
   for button in ["On to winter", "Begin spring"] { tab.click(button) }
   expect text_of(tab, ".when") == "Spring · Day 1 · 06:00"
-}
-
-test "the best score outlasts a saved year that's refused" {
-  tab = open_game_at(Year(Climate(1)), best: 11)
-  reload_forged(tab, `"depths":[2,`, `"depths":[3,`)
-  tab.click("Test")
-  expect saved_bests(tab) == (11, 0)
-}
-
-// What may have become of the saved year by the time that the page is next opened.
-table Mishap | real: Str      | damaged: Str {
-  nothing    | `"year":`      | `"year":`
-  bad_value  | `"effort":120` | `"effort":121`
-  bad_type   | `"eggs":[]`    | `"eggs":7`
-  lost_field | `"readings":`  | `"heats":`
-  bad_rule   | `"now":36`     | `"now":37`
-}
-
-test "the best is that of all his finished years, whatever befalls the saved one" {
-  set_time_limit(120s)
-  (earlier, is_full) = each((11, false), (3, true))
-  mishap = each(Mishap.all)
-  best = max(earlier, 4)
-  tab = open_game_at(nearly_over(Year(Climate(1))), best: earlier)
-  tab.set_storage_full(is_full)
-  play_to_next_stop(tab)
-  expect tab.texts(css(".tally dd")).last() == "{best}"
-  tab.set_storage_full(false)
-  for button in ["On to winter", "Begin spring"] { tab.click(button) }
-  reload_forged(tab, mishap.real, mishap.damaged)
-
-  // He's told just when the year has been lost.
-  expect text_of(tab, ".notice").is_empty() == (mishap == :nothing)
-  tab.click("Test")
-  expect saved_bests(tab) == (best, 0)
 }
 
 fn scores(tab: BrowserTab) -> List<Text> {

@@ -1,8 +1,8 @@
 import test_tabs { BrowserTab, css, wait }
-import ../helpers/canvas { color_at, cover, tag }
+import ../helpers/canvas { color_at, cover }
 import ../helpers/lives { after_chores, in_winter, left_until, lived }
-import ../helpers/saves { old_save, saved_life, shown_and_saved }
-import ../helpers/tabs { open_game, open_life, open_save, text_of }
+import ../helpers/saves { saved_life, shown_and_saved }
+import ../helpers/tabs { open_game, open_life, text_of }
 import ../helpers/years { year_end }
 import ../rules/life { Life }
 
@@ -73,22 +73,6 @@ test "winter's choice outlasts a reload, and tabs share it" {
   expect in_winter(left_until(saved_life(first), year_end)).scrub() == 4
 }
 
-test "a kick that was being aimed when another tab brought winter is forgotten by spring" {
-  set_time_limit(120s)
-  first = open_life(lived([0]))
-  first.click("Look at the mound")
-  if each(true, false) {
-    first.press_in(css("canvas"), "left")
-  } else {
-    first.finger_down(css("canvas"), 440.0, 230.0)
-  }
-
-  expect tag(first) == "Can’t kick"
-  second = open_game()
-  for button in ["On to winter", "Begin spring"] { second.click(button) }
-  expect tag(first) is none
-}
-
 test "winter fits a phone, and works by touch" {
   set_time_limit(120s)
   tab = open_life(in_winter(lived([16])))
@@ -149,19 +133,4 @@ test "only the last winter says that it is, and that what's left can still be ad
   tab = open_life(in_winter(lived(List.filled(years, 0))))
   expect text_of(tab, ".life .muted")
     == "More leaves give more heat, and last year’s are gone. {advice}"
-}
-
-test "an old save whose year had ended goes on to winter, with its chicks as the total" {
-  tab = open_save(old_save(lived([4]).year, 15))
-  expect tab.texts(css(".tally dd")).last() == "15"
-  tab.click("On to winter")
-  expect text_of(tab, ".total") == "Total 4"
-}
-
-test "a double click on On to winter doesn't go on to the Begin spring that appears under it" {
-  tab = open_life(lived([16]))
-  tab.click("Look at the mound")
-  tab.point_at("On to winter", tab.bounding_box("On to winter").width - 40.0, 30.0)
-  tab.double_click("On to winter")
-  expect text_of(tab, ".when") == "Winter"
 }
