@@ -4,10 +4,45 @@ import ../helpers/tabs {
   hinted_button, open_game, open_game_at, open_life, play_for, play_to_next_stop, text_of,
 }
 import ../helpers/years { tended, year_left_until }
+import ../rules/life { Life }
 import ../rules/weather { Climate, Sky }
 import ../rules/year { Year }
 
 with test_tabs
+
+// README.md gives this as its example.
+test "on the first morning he's told to test, and then to rake in until he can rake no higher" {
+  tab = open_game()
+  expect text_of(tab, ".advice") == "Only his beak can tell how warm it is down there. Press Test."
+  expect text_of(tab, ".outlook p > span") == "Test the mound to see what’s coming."
+  tab.click("Test")
+  expect (text_of(tab, ".reading"), text_of(tab, ".effort b")) == ("35.4°", "114")
+  expect text_of(tab, ".advice")
+    == "Left like this, it peaks at 37.8°. Rake in sand, to keep the sun off."
+  tab.click("Rake in")
+  expect text_of(tab, ".advice").starts_with("Left like this, it peaks at 37.5°.")
+  expect text_of(tab, ".effort b") == "104"
+  tab.click("Rake in")
+  expect text_of(tab, ".advice b") == "He can’t rake it any higher. Let some hours pass."
+  expect text_of(tab, ".effort b") == "96"
+  play_to_next_stop(tab)
+  expect text_of(tab, ".when") == "Spring · Day 1 · 16:00"
+  expect text_of(tab, ".clutch li:first-child") == "1 4%"
+}
+
+test "he's told to wait and test again, when it's too late in the day for raking to help" {
+  tab = open_life(left_until(Life(1), at(1, 13)))
+  tab.click("Test")
+  expect text_of(tab, ".advice")
+    == "Left like this, it peaks at 37.8°. Let some hours pass, and then test again."
+}
+
+test "a chamber that needs no work is given its range" {
+  tab = open_life(spring(2, kind: :cold, loads: 2, days: [:clear, :clear]))
+  tab.click("Test")
+  expect text_of(tab, ".advice")
+    == "Left like this, it ranges from 32.2° to 35.4°. Let the hours pass."
+}
 
 test "the hen finds what the page said she would" {
   tab = open_game()
@@ -63,6 +98,18 @@ test "the hints don't have him scrape and rake by turns until he's worn out" {
 
   expect pressed.has("Scrape off") and not pressed.has("Rake in")
   expect text_of(tab, ".effort b") != "0"
+}
+
+test "a hint that's asked for lasts the rest of that day, and no longer" {
+  tab = open_life(left_until(Life(1), at(3, 6)))
+  for button in ["Test", "Hint"] { tab.click(button) }
+  for (time, has_to_ask) in [("Day 3 · 16:00", false), ("Day 4 · 06:00", true)] {
+    play_to_next_stop(tab)
+    tab.click("Test")
+    expect text_of(tab, ".when") == "Spring · {time}"
+    expect text_of(tab, ".advice b").is_empty() == has_to_ask
+    expect (text_of(tab, ".advice button") == "Hint") == has_to_ask
+  }
 }
 
 test "a hint that was asked for last year isn't given away in this one" {

@@ -5,6 +5,7 @@ import ../helpers/lives { after_chores, cold_spring, left_until, spring }
 import ../helpers/saves { save_of, store_save }
 import ../helpers/tabs { open_game, open_game_at, open_life, play_for, text_of }
 import ../helpers/years { tended, year_end, year_left_until }
+import ../rules/life { Life }
 import ../rules/outlook { outlook }
 import ../rules/weather { Climate }
 import ../rules/year { Year }
@@ -98,6 +99,12 @@ test "in whatever order he works and tests, the faint line is the forecast from 
       if is_shown { expect curve_readings(tab, "superseded") == unworked }
     }
   }
+}
+
+test "the chart marks dawn, dusk and each noon, which is the hen's until she has finished" {
+  (day, last) = each((1, "▲ hen"), (18, "noon"))
+  tab = open_life(left_until(Life(1), at(day, 16)))
+  expect tab.texts(css(".outlook .mark")) == ["dawn", "▲ hen", "dusk", "dawn", last]
 }
 
 test "days later, the past line still ends where the expected one begins" {

@@ -1,8 +1,8 @@
 import test_tabs { BrowserTab, becomes_true, css, wait }
-import ../helpers/lives { after_winter, lived, nearly_raising }
+import ../helpers/lives { after_winter, left_until, lived, nearly_raising }
 import ../helpers/saves { saved_bests }
 import ../helpers/tabs { open_game_at, open_life, play_to_next_stop, text_of }
-import ../helpers/years { nearly_over }
+import ../helpers/years { nearly_over, year_end }
 import ../rules/life { Life }
 import ../rules/weather { Climate }
 import ../rules/year { Year }
@@ -22,6 +22,26 @@ test "the summary agrees with the clutch" {
   expect tab.is_disabled("Play")
   for button in ["New life", "Abandon it"] { tab.click(button) }
   expect (text_of(tab, ".when"), text_of(tab, ".score")) == ("Spring · Day 1 · 06:00", "0 chicks")
+}
+
+test "Escape closes a hard year's summary, the clutch then says why, and a reload opens it again" {
+  tab = open_life(left_until(Life(1), year_end))
+  expect text_of(tab, ".summary h2") == "4 chicks dug free"
+  expect text_of(tab, ".summary hgroup p")
+    == "A hard year. Test at dawn and at four, and keep the dashed line in the green."
+  expect tab.texts(css(".summary .mark")) == ["Spring", "Summer", "Autumn"]
+  tab.press("escape")
+  expect tab.count(css(".summary")) == 0 and tab.is_visible("On to winter")
+  for (tile, tip) in [
+    (1, "Egg 1 was too hot for too long."),
+    (16, "Egg 16 was too cold for too long."),
+    (17, "No egg on day 17. The chamber was 30.7°."),
+  ] {
+    expect tab.attribute(css(".clutch li:nth-child({tile})"), "data-tip") == tip
+  }
+
+  tab.reload()
+  expect text_of(tab, ".summary h2") == "4 chicks dug free"
 }
 
 test "a worse year leaves the best as it was" {
