@@ -267,6 +267,40 @@ fn kick_with(tab: BrowserTab, means: Means, from: Int, to: Int) -> Text? {
   promised
 }
 
+test "the keys' aim hides the mouse's until the focus leaves, and outlasts the mouse's leaving" {
+  tab = open_game()
+  point(tab, 492.0, 380.0)
+  tab.press_in(css("canvas"), "left")
+  expect tag(tab) == "Kick 5 cells"
+  has_left = each(false, true)
+  if has_left { tab.hover(css("h1")) }
+  expect tag(tab) == "Kick 5 cells"
+  tab.press("tab")
+  expect tag(tab) == if has_left { none } else { some("Test with his beak") }
+}
+
+test "the keys' aim gives way to a mouse that moves, and a press shuts the keys out" {
+  tab = open_game()
+  tab.press_in(css("canvas"), "left")
+  point(tab, 492.0, 380.0)
+  expect tag(tab) == "Test with his beak"
+  tab.pointer_down()
+  for key in ["left", "enter"] { tab.press(key) }
+  expect tag(tab) == "Test with his beak" and text_of(tab, ".effort b") == "120"
+  tab.pointer_up()
+  expect text_of(tab, ".effort b") == "114"
+}
+
+test "a finger's drag belongs to that finger, whatever the mouse does meanwhile" {
+  tab = open_game()
+  begin_drag(tab, [foot_of(35), foot_of(5)], pointer: :finger)
+  drag(tab, [(492.0, 380.0)])
+  tab.hover(css("h1"))
+  expect tag(tab) == "Kick 4 cells" and text_of(tab, ".effort b") == "120"
+  lift(tab, :finger)
+  expect tag(tab) is none and text_of(tab, ".effort b") == "116"
+}
+
 test "the tag counts only the cells that are there to kick" {
   set_time_limit(120s)
   tab = open_game()
