@@ -1,7 +1,7 @@
 // The game in progress: his life, its clock, and what the player can do to them.
 import json { Json }
 import storage
-import ./picture/stage { Clod, Stage }
+import ./picture/animation { Clod, Animation }
 import ./rules/bests { Bests }
 import ./rules/calendar { is_daytime, strikes, ticks_per_hour, waking_hour }
 import ./rules/chores { Chore }
@@ -51,7 +51,7 @@ pub live bests = Bests { year: @saved.value.best, life: @saved.value.best_life }
 
 pub var life = @saved.value.life else new_life()
 pub live year = @life.year
-pub var stage = Stage(@year)
+pub var animation = Animation(@year)
 pub var notice = ""
 pub var is_running = false
 pub var is_fast = false
@@ -112,7 +112,7 @@ fn follow_other_tab() {
 }
 
 fn take_up(take other: Life) {
-  @stage = Stage(other.year)
+  @animation = Animation(other.year)
   @life = other
   @is_running = false
   @tick_share = 0.0
@@ -169,13 +169,13 @@ task keep_first_life {
 
 pub fn test_with_beak() {
   @life.test_with_beak() catch refusal { return announce(words.explain(refusal)) }
-  @stage.errands.push(:probe)
+  @animation.errands.push(:probe)
   save()
 }
 
 pub fn add_leaves() {
   @life.add_leaves() catch refusal { return announce(words.explain(refusal)) }
-  @stage.fetch_load()
+  @animation.fetch_load()
   note_work()
   save()
 }
@@ -189,7 +189,7 @@ fn dig(bout: Bout, excuse: Str) {
   if @year.obstacle(1) is some(refusal) { return announce(words.explain(refusal)) }
   clods = @life.dig(bout).map(cell => Clod { move: cell.move, degrees: cell.degrees })
   if clods.is_empty() { return announce(excuse) }
-  @stage.add_kicks(clods)
+  @animation.add_kicks(clods)
   note_work()
   save()
 }
@@ -212,8 +212,8 @@ task keep_time {
     seconds = min(now - last_frame, 250.0) / 1000.0
     last_frame = now
     if @is_running { pass_time(seconds) }
-    @stage.advance(seconds, @year)
-    if @stage.clods.any(clod => clod.age == 0.0) { sound.play(:scuff) }
+    @animation.advance(seconds, @year)
+    if @animation.clods.any(clod => clod.age == 0.0) { sound.play(:scuff) }
   }
 }
 
@@ -233,15 +233,15 @@ fn pass_time(seconds: F64) {
 }
 
 fn pass_tick() {
-  stages = @year.clutch.eggs.map(egg => egg.stage)
+  egg_stages = @year.clutch.eggs.map(egg => egg.stage)
   @life.pass_tick()
   forget_work()
-  if @year.clutch.eggs.size > stages.size { sound.play(:boom) }
-  for number, before in stages {
+  if @year.clutch.eggs.size > egg_stages.size { sound.play(:boom) }
+  for number, before in egg_stages {
     egg = @year.clutch.eggs[number]
     if egg.stage == before or (before is :digging(_) and egg.stage != :away) { continue }
     announce(words.describe_egg(egg))
     sound.play(if egg.has_hatched() { :peep } else { :sigh })
-    if egg.stage == :away { @stage.release_chick(egg.cell.column) }
+    if egg.stage == :away { @animation.release_chick(egg.cell.column) }
   }
 }

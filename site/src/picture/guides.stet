@@ -8,32 +8,32 @@ import ./aim { Aim }
 import ./cast { along_flight }
 import ./layout { center, width }
 import ./pen { Pen, oval, polygon, stroke }
-import ./stage { Stage, probing_seconds }
+import ./animation { Animation, probing_seconds }
 
-pub fn draw_aim(pen: Pen, aim: Aim, stage: Stage, year: Year) {
+pub fn draw_aim(pen: Pen, aim: Aim, animation: Animation, year: Year) {
   label = aim.tag(year) else return
   match aim {
     :probe => draw_tag(pen, label, width / 2.0, center(chamber_heart).y + 60.0)
-    :kick(move) => draw_kick(pen, move, stage, label)
+    :kick(move) => draw_kick(pen, move, animation, label)
   }
 }
 
-fn draw_kick(pen: Pen, move: Move, stage: Stage, label: Str) {
+fn draw_kick(pen: Pen, move: Move, animation: Animation, label: Str) {
   dots = 8 + (move.to - move.from).abs()
   for dot in 0..dots {
-    share = (F64(dot) + (stage.seconds * 2.0).floor_mod(1.0)) / F64(dots)
-    at = along_flight(stage, move.from, move.to, share)
+    share = (F64(dot) + (animation.seconds * 2.0).floor_mod(1.0)) / F64(dots)
+    at = along_flight(animation, move.from, move.to, share)
     oval(pen, "#1b141288", at.x, at.y, 4.0, 4.0)
     oval(pen, "#fffaf0", at.x, at.y, 2.8, 2.8)
   }
 
-  end = along_flight(stage, move.from, move.to, 1.0)
+  end = along_flight(animation, move.from, move.to, 1.0)
   polygon(pen, "#fffaf0", [
     (end.x - 9.0, end.y - 14.0),
     (end.x + 9.0, end.y - 14.0),
     (end.x, end.y),
   ])
-  start = along_flight(stage, move.from, move.to, 0.0)
+  start = along_flight(animation, move.from, move.to, 0.0)
   draw_tag(pen, label, start.x, start.y + 42.0)
 }
 
@@ -51,9 +51,9 @@ fn draw_tag(pen: Pen, label: Str, x: F64, y: F64) {
 }
 
 // Rings spread from the heart of the chamber while his beak is in the sand.
-pub fn draw_ripples(pen: Pen, stage: Stage) {
+pub fn draw_ripples(pen: Pen, animation: Animation) {
   heart = center(chamber_heart)
-  left = (stage.cock.busy_for / probing_seconds).clamp(0.0, 1.0)
+  left = (animation.cock.busy_for / probing_seconds).clamp(0.0, 1.0)
   for reach in [30.0, 60.0, 90.0] {
     pen.begin_path()
     pen.ellipse(heart.x, heart.y, 1.6 * reach * (1.0 - left), reach * (1.0 - left), 0, 0, tau)

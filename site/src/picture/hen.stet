@@ -7,7 +7,7 @@ import ../words
 import ./birds { Pose, draw_adult }
 import ./layout { between, width }
 import ./pen { Pen, polygon }
-import ./stage { Stage }
+import ./animation { Animation }
 
 const offstage_x = width + 70.0
 const testing_x = width / 2.0 + 58.0
@@ -17,7 +17,7 @@ const arrives = -0.5
 const leaves = 1.0
 const walk = 1.5
 
-pub fn draw_hen(pen: Pen, stage: Stage, year: Year, hour: F64) {
+pub fn draw_hen(pen: Pen, animation: Animation, year: Year, hour: F64) {
   time = hour - F64(visiting_hour)
   away = max(max(arrives - time, time - leaves), 0.0) / walk
   if away > 1.0 or year.day() > last_laying_day { return }
@@ -28,10 +28,10 @@ pub fn draw_hen(pen: Pen, stage: Stage, year: Year, hour: F64) {
   } else if time < 0.0 {
     birds.probing
   } else {
-    Pose { ..birds.standing(stage.seconds), is_sitting: visit?.verdict == :laid }
+    Pose { ..birds.standing(animation.seconds), is_sitting: visit?.verdict == :laid }
   }
 
-  feet = stage.on_sand(between(testing_x, offstage_x, away))
+  feet = animation.on_sand(between(testing_x, offstage_x, away))
   draw_adult(pen, feet, if time > leaves { 1.0 } else { -1.0 }, 1.02, pose)
   if visit is some(made) { draw_verdict(pen, made, feet.x, feet.y - 86.0) }
 }

@@ -5,7 +5,7 @@ import ../rules/ground { Cell, ground_rows, material_at }
 import ../rules/sand { column_count, middle }
 import ./layout { Point, between, cell_height, cell_width, center, surface_y, width }
 import ./pen { Pen, oval, scatter }
-import ./stage { Stage, settling_seconds }
+import ./animation { Animation, settling_seconds }
 
 const shades = ["#8a5a26", "#c98a36", "#5e3b1b", "#8b8438", "#b5622a", "#dba850"]
 const leaves_per_load = 110
@@ -30,17 +30,17 @@ pub fn draw_litter(pen: Pen, depths: [F64], loads: Int, raked: F64) {
 }
 
 // The load that he's fetching during a year, and those that are settling in among the rest.
-pub fn draw_fetched_leaves(pen: Pen, stage: Stage) {
+pub fn draw_fetched_leaves(pen: Pen, animation: Animation) {
   for leaf in 0..leaves_per_load {
-    if stage.cock.has_load {
-      flutter = 0.5 * (20.0 * stage.seconds + F64(leaf)).sin()
-      draw_leaf(pen, leaf, at_his_heels(leaf, stage, stage.cock.x), flutter)
+    if animation.cock.has_load {
+      flutter = 0.5 * (20.0 * animation.seconds + F64(leaf)).sin()
+      draw_leaf(pen, leaf, at_his_heels(leaf, animation, animation.cock.x), flutter)
     }
 
-    for shower in stage.showers {
+    for shower in animation.showers {
       done = shower.age / settling_seconds
       share = (2.2 * done - 0.6 * scatter(leaf, 50)).clamp(0.0, 1.0)
-      start = at_his_heels(leaf, stage, shower.x)
+      start = at_his_heels(leaf, animation, shower.x)
       pen.global_alpha = min(4.0 * (1.0 - done), 1.0)
       draw_flying_leaf(pen, leaf, start, in_pit(leaf * most_loads), share)
       pen.global_alpha = 1
@@ -68,9 +68,9 @@ fn in_scrub(leaf: Int, depths: [F64]) -> Point {
   Point { x, y: min(scrub_floor_y, surface_y(depths, x) - 5.0) - 26.0 * lift }
 }
 
-fn at_his_heels(leaf: Int, stage: Stage, his_x: F64) -> Point {
+fn at_his_heels(leaf: Int, animation: Animation, his_x: F64) -> Point {
   lift = scatter(leaf, 53).powi(2)
-  under = stage.on_sand(his_x + 62.0 + 60.0 * (scatter(leaf, 54) - 0.5) * (1.0 - lift).sqrt())
+  under = animation.on_sand(his_x + 62.0 + 60.0 * (scatter(leaf, 54) - 0.5) * (1.0 - lift).sqrt())
   Point { ..under, y: under.y - 5.0 - 24.0 * lift }
 }
 

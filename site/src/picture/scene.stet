@@ -14,7 +14,7 @@ import ./pen { Pen, Sheets, fit_canvas, new_layer }
 import ./scrub { draw_scrub }
 import ./section { draw_heat_map, draw_section, draw_strata }
 import ./sky { draw_nightfall, draw_rain, draw_sky }
-import ./stage { Stage }
+import ./animation { Animation }
 
 pub type Easel { pub readonly sheets: Sheets, heat_map: Pen }
 
@@ -26,22 +26,22 @@ pub fn Easel.set_up(canvas: HTMLCanvasElement) -> Easel? {
   Easel { sheets, heat_map: try new_layer(column_count, row_count) }
 }
 
-pub fn Easel.draw(self, year: Year, tick_share: F64, stage: Stage, aim: Aim?) {
+pub fn Easel.draw(self, year: Year, tick_share: F64, animation: Animation, aim: Aim?) {
   pen = @sheets.pen
   hour = hour_of(year.now) + tick_share / F64(ticks_per_hour)
   draw_sky(pen, hour, year.climate.sky(year.day()))
   pen.draw_image(@sheets.scrub.canvas, 0, 0, width, height)
-  draw_distant_chicks(pen, stage, year)
-  if year.weather().is_raining { draw_rain(pen, stage.seconds) }
-  if stage.glow > 0.0 { draw_heat_map(@heat_map, year.mound) }
-  draw_steam(pen, stage, year)
-  draw_hen(pen, stage, year, hour)
-  draw_cock(pen, stage, year)
-  draw_section(pen, stage.depths, @sheets.strata, @heat_map, stage.glow)
-  draw_clods(pen, stage)
-  draw_fetched_leaves(pen, stage)
+  draw_distant_chicks(pen, animation, year)
+  if year.weather().is_raining { draw_rain(pen, animation.seconds) }
+  if animation.glow > 0.0 { draw_heat_map(@heat_map, year.mound) }
+  draw_steam(pen, animation, year)
+  draw_hen(pen, animation, year, hour)
+  draw_cock(pen, animation, year)
+  draw_section(pen, animation.depths, @sheets.strata, @heat_map, animation.glow)
+  draw_clods(pen, animation)
+  draw_fetched_leaves(pen, animation)
   draw_nightfall(pen, hour)
-  draw_young(pen, stage, year)
-  if stage.cock.activity == :probing { draw_ripples(pen, stage) }
-  if aim is some(aimed) { draw_aim(pen, aimed, stage, year) }
+  draw_young(pen, animation, year)
+  if animation.cock.activity == :probing { draw_ripples(pen, animation) }
+  if aim is some(aimed) { draw_aim(pen, aimed, animation, year) }
 }

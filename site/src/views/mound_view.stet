@@ -25,7 +25,7 @@ fn paint(canvas: HTMLCanvasElement) {
   loop {
     _ = await Window.next_frame()
     if easel?.sheets.are_usable() != true { easel = Easel.set_up(canvas) }
-    if easel is some(ready) { ready.draw(game.year, game.tick_share, game.stage, @aim) }
+    if easel is some(ready) { ready.draw(game.year, game.tick_share, game.animation, @aim) }
   }
 }
 

@@ -29,7 +29,7 @@ pub view SummaryView() {
   if @is_dismissed { <p class="onward"><Onward/></p> }
 
   // The last chick gets to run off first.
-  if not @is_dismissed and game.stage.runners.is_empty() {
+  if not @is_dismissed and game.animation.runners.is_empty() {
     <dialog.Dialog
       class="summary"
       aria-label="The year’s end"

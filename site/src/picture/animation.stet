@@ -1,5 +1,5 @@
-// What's moving in the picture. The rules move sand at once, and the stage acts that out afterward,
-// so nothing here can change the game.
+// What's moving in the picture. The rules move sand at once, and this acts that out afterward, so
+// nothing here can change the game.
 import ../rules/sand { Move, middle }
 import ../rules/year { Year }
 import ./layout { Point, between, column_x, surface_y, width }
@@ -40,7 +40,7 @@ pub data Shower { x: F64, age: F64 = 0.0 }
 // A chick that has surfaced, and is making for the scrub.
 pub data Runner { x: F64, facing: F64 }
 
-pub data Stage {
+pub data Animation {
   depths: List<F64>,
   glow: F64,
   cock: Cock = Cock {},
@@ -51,29 +51,29 @@ pub data Stage {
   seconds: F64 = 0.0,
 }
 
-pub fn Stage.new(year: Year) -> Stage {
-  Stage { depths: year.mound.sand.depths.map(depth => F64(depth)), glow: full_glow(year) }
+pub fn Animation.new(year: Year) -> Animation {
+  Animation { depths: year.mound.sand.depths.map(depth => F64(depth)), glow: full_glow(year) }
 }
 
 fn full_glow(year: Year) -> F64 {
   if year.senses_heat() { 1.0 } else { 0.0 }
 }
 
-pub fn Stage.on_sand(self, x: F64) -> Point { Point { x, y: surface_y(@depths, x) } }
+pub fn Animation.on_sand(self, x: F64) -> Point { Point { x, y: surface_y(@depths, x) } }
 
-pub fn Stage.release_chick(edit self, column: Int) {
+pub fn Animation.release_chick(edit self, column: Int) {
   @runners.push(Runner { x: column_x(column), facing: if column < middle { -1.0 } else { 1.0 } })
 }
 
 // He takes them in one sweep from the nearer end, and doesn't dash to and fro.
-pub fn Stage.add_kicks(edit self, clods: [Clod]) {
+pub fn Animation.add_kicks(edit self, clods: [Clod]) {
   direction = if @cock.x < column_x(middle) { 1 } else { -1 }
   for clod in clods.sorted_by(it => it.move.from * direction) { @errands.push(:kick(clod)) }
 }
 
-pub fn Stage.fetch_load(edit self) { @errands.extend([:gather, :deliver]) }
+pub fn Animation.fetch_load(edit self) { @errands.extend([:gather, :deliver]) }
 
-pub fn Stage.advance(edit self, seconds: F64, year: Year) {
+pub fn Animation.advance(edit self, seconds: F64, year: Year) {
   @seconds += seconds
   for edit clod in @clods { clod.age += seconds }
   @clods.retain(clod => clod.age < flight_seconds)
@@ -95,7 +95,7 @@ pub fn Stage.advance(edit self, seconds: F64, year: Year) {
 }
 
 // The sand that's lying still: it includes what he has yet to kick, and not what has yet to land.
-fn Stage.settled_depths(self, year: Year) -> List<Int> {
+fn Animation.settled_depths(self, year: Year) -> List<Int> {
   var depths: List<Int> = year.mound.sand.depths.map(depth => Int(depth))
   for clod in @clods { depths[clod.move.to] -= 1 }
   for errand in @errands {
@@ -107,7 +107,7 @@ fn Stage.settled_depths(self, year: Year) -> List<Int> {
   depths
 }
 
-fn Stage.run_errands(edit self, seconds: F64) {
+fn Animation.run_errands(edit self, seconds: F64) {
   if not @errands.is_empty() { @cock.busy_for = max(@cock.busy_for, 0.0) }
   @cock.busy_for -= seconds
   while @cock.busy_for < 0.0 and not @errands.is_empty() {
@@ -124,7 +124,7 @@ fn Stage.run_errands(edit self, seconds: F64) {
   }
 }
 
-fn Stage.perform(edit self, errand: Errand) {
+fn Animation.perform(edit self, errand: Errand) {
   match errand {
     :probe => @cock = Cock { ..@cock, facing: 1.0, activity: :probing, busy_for: probing_seconds }
     :kick(clod) => {
