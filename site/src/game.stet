@@ -68,7 +68,7 @@ pub live expected = outlook(@year)
 var unworked = @year.mound
 
 // The outlook of that mound, to show what difference his work has made.
-pub var superseded: List<Reading>? = none
+pub var before_work: List<Reading>? = none
 
 fn read_saved(text: Str) -> Saved? {
   // A reading can say how warm each cell of a loaded mound is.
@@ -195,12 +195,12 @@ fn dig(bout: Bout, excuse: Str) {
 }
 
 fn note_work() {
-  if @superseded is none and @expected is not none { @superseded = run_ahead(@year, @unworked) }
+  if @before_work is none and @expected is not none { @before_work = run_ahead(@year, @unworked) }
 }
 
 fn forget_work() {
   @unworked = @year.mound
-  @superseded = none
+  @before_work = none
 }
 
 task keep_time {

@@ -13,4 +13,4 @@ span { position: absolute; white-space: nowrap; }
 polyline { fill: none; stroke-width: 2.5; stroke-linejoin: round; vector-effect: non-scaling-stroke; }
 .curve-past { stroke: #fff6e4; }
 .curve-expected { stroke: #ffc764; stroke-dasharray: 7 4; }
-.curve-superseded { stroke: #ffffff66; stroke-width: 1.5; }
+.curve-before_work { stroke: #ffffff66; stroke-width: 1.5; }

@@ -22,7 +22,7 @@ fn points(curve: Curve, scale: Scale) -> Text {
 }
 
 test "a reading beyond the usual span is drawn where it belongs" {
-  curve = Curve { kind: :past, start: 36, readings: [340, 500, 100] }
+  curve = Curve { role: :past, start: 36, readings: [340, 500, 100] }
   expect points(curve, Scale([curve])) == "36,165 37,5 38,405"
 }
 
@@ -72,7 +72,7 @@ pub view Chart(
       />
       children()
       for curve in curves {
-        <polyline class="curve-{curve.kind.name}" points={points(curve, @scale)}/>
+        <polyline class="curve-{curve.role.name}" points={points(curve, @scale)}/>
       }
     </svg>
     for mark in marks if from < mark.tick < to {

@@ -19,8 +19,8 @@ with test_tabs
 fn expect_true(tab: BrowserTab, panel: Str, curves: [(Str, Int, List<Reading>)]) {
   expect tab.count(css("{panel} polyline")) == curves.size
   var drawn = List<Int>()
-  for (kind, start, readings) in curves {
-    expect drawn_curve(tab, panel, kind)
+  for (role, start, readings) in curves {
+    expect drawn_curve(tab, panel, role)
       == List.filled_by(readings.size, step => (start + step, Int(readings[step])))
     for reading in readings { drawn.push(reading) }
   }
@@ -69,7 +69,7 @@ test "in any year, the outlook's chart takes in all that it draws, at its true t
   (before, now) = (life.year, life.year.now)
   expect_true(tab, ".outlook", [
     ("past", now - 72, before.readings[now - 72 - first_tick..]),
-    ("superseded", now, outlook(before) else []),
+    ("before_work", now, outlook(before) else []),
     ("expected", now, outlook(saved_life(tab).year) else []),
   ])
 }

@@ -11,6 +11,6 @@ b { margin-right: auto; color: var(--foreground); font-weight: 500; }
   vertical-align: middle;
 }
 
-.key.before::before { border-top: 2px solid #ffffff66; }
+.key.before_work::before { border-top: 2px solid #ffffff66; }
 .night { fill: #05061c; opacity: 0.35; }
 .now { stroke: #fff6e4aa; vector-effect: non-scaling-stroke; }

@@ -23,14 +23,14 @@ fn curves_from(edge: Int) -> List<Curve> {
   (known, now) = (game.year.known_readings(), game.year.now)
   skipped = (edge - first_tick).clamp(0, known.size)
   var curves: List<Curve> = [
-    Curve { kind: :past, start: first_tick + skipped, readings: known[skipped..] },
+    Curve { role: :past, start: first_tick + skipped, readings: known[skipped..] },
   ]
-  if game.superseded is some(readings) {
-    curves.push(Curve { kind: :superseded, start: now, readings })
+  if game.before_work is some(readings) {
+    curves.push(Curve { role: :before_work, start: now, readings })
   }
 
   if game.expected is some(readings) {
-    curves.push(Curve { kind: :expected, start: now, readings })
+    curves.push(Curve { role: :expected, start: now, readings })
   }
 
   curves
@@ -50,7 +50,7 @@ pub view OutlookView() {
       } else if game.expected is none {
         <span>"Test the mound to see what’s coming."</span>
       } else {
-        if game.superseded is not none { <span class="key before">"before his work"</span> }
+        if game.before_work is not none { <span class="key before_work">"before his work"</span> }
         <span class="key">"if left like this"</span>
       }
     </p>

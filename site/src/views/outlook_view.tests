@@ -44,13 +44,13 @@ test "digging changes the outlook only hours ahead, and the advice gives its pea
   before = curve(tab, "expected")
   for _ in 0..2 { tab.click("Scrape off") }
   after = curve(tab, "expected")
-  expect curve(tab, "superseded") == before
+  expect curve(tab, "before_work") == before
   expect after[..6] == before[..6] and after[72].1 > before[72].1 + 20
   peak = after.map(point => point.1).max() else 0
   expect text_of(tab, ".advice")
     == "Left like this, it peaks at {peak / 10}.{peak % 10}°. Rake in sand, to keep the sun off."
   play_for(tab)
-  expect tab.count(css(".curve-superseded")) == 0
+  expect tab.count(css(".curve-before_work")) == 0
 }
 
 test "adding leaves bends the expected line at once, and that comes true" {
@@ -70,12 +70,12 @@ test "after leaves alone the faint line is where the dashed one was, until time 
   before = curve(tab, "expected")
   for button in ["Add leaves", "Rake in"] {
     tab.click(button)
-    expect curve(tab, "superseded") == before and curve(tab, "expected") != before
+    expect curve(tab, "before_work") == before and curve(tab, "expected") != before
     expect text_of(tab, ".key") == "before his work | if left like this"
   }
 
   play_for(tab)
-  expect tab.count(css(".curve-superseded")) == 0 and text_of(tab, ".key") == "if left like this"
+  expect tab.count(css(".curve-before_work")) == 0 and text_of(tab, ".key") == "if left like this"
 }
 
 test "in whatever order he works and tests, the faint line is the forecast from before all his work" {
@@ -95,8 +95,8 @@ test "in whatever order he works and tests, the faint line is the forecast from 
       (had_forecast, effort) = (tab.count(css(".curve-expected")) == 1, text_of(tab, ".effort b"))
       tab.press(key)
       if had_forecast and text_of(tab, ".effort b") != effort { is_shown = true }
-      expect tab.count(css(".curve-superseded")) == if is_shown { 1 } else { 0 }
-      if is_shown { expect curve_readings(tab, "superseded") == unworked }
+      expect tab.count(css(".curve-before_work")) == if is_shown { 1 } else { 0 }
+      if is_shown { expect curve_readings(tab, "before_work") == unworked }
     }
   }
 }
@@ -122,7 +122,7 @@ test "the chart follows a chamber that's above 41°, and shows that scraping mak
   expect (before[0], before[36]) == (439, 425) and before.min() == 419
   for _ in 0..2 { tab.click("Scrape off") }
   expect curve_readings(tab, "expected").max() == 449
-    and curve_readings(tab, "superseded") == before
+    and curve_readings(tab, "before_work") == before
   expect drawn_span(tab, ".outlook").1 > 449
 }
 

@@ -8,9 +8,10 @@ const usual_top = 410
 // A chart that stretches leaves this much room, so that its edge doesn't cut the line's stroke.
 const margin = 5
 
-pub type Kind = past | expected | superseded
+// `before_work` is the faint line, which the page marks "before his work".
+pub type Role = past | expected | before_work
 
-pub data Curve { key kind: Kind, start: Tick, readings: List<Reading> }
+pub data Curve { key role: Role, start: Tick, readings: List<Reading> }
 
 // These are in tenths of a degree.
 pub type Scale { pub readonly bottom: Int, pub readonly top: Int }

@@ -55,7 +55,7 @@ pub view SummaryView() {
         from={first_tick}
         to={game.year.now}
         marks={seasons}
-        curves={[Curve { kind: :past, start: first_tick, readings: game.year.readings }]}
+        curves={[Curve { role: :past, start: first_tick, readings: game.year.readings }]}
       />
       <Tally/>
       if game.life.is_finished() {
