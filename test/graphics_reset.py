@@ -50,7 +50,7 @@ def crash(tab):
 
 
 def expect_recovery(tab):
-    # The heat takes a moment to show, and winter's leaves to be raked in.
+    # The heat takes a moment to show, and winter's leaves to reach the pit.
     time.sleep(3)
     right, saved = tab.value(THUMBNAIL), tab.saved()
 

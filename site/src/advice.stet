@@ -1,8 +1,7 @@
-// Puts his hunch into words.
-import ./rules/calendar { Season, Tick, clock, season_of }
+// Puts his hunch into words, as the outlook and the hint in the chamber's panel.
+import ./rules/calendar { Tick, clock, season_of }
 import ./rules/outlook { Hunch, hunch, ticks_to_low }
 import ./rules/reading { Reading, show_degrees }
-import ./rules/weather { Kind }
 import ./rules/year { Year, test_cost }
 import ./words
 
@@ -52,29 +51,6 @@ table remedy(felt: Hunch) -> Text? {
   :vent(_)    => "Scrape off the hot sand, and let the night cool it."
   :blanket(_) => "Rake in the warmed sand before night."
   :content    => none
-}
-
-pub table lore(season: Season, kind: Kind) -> Str {
-  :spring | :dry => "The heat comes from below, and deep sand holds it in. No rain will come this year."
-  :spring | _    => "The heat comes from below. Deep sand holds it in, and thin sand lets rain stoke the leaves."
-  :summer | _    => "The heat comes from above. Pile on cool sand at dawn, and throw it off once it’s baked."
-  :autumn | _    => "The leaves are spent. Spread sand in the morning sun, and rake it in while it’s warm."
-}
-
-pub table meaning(kind: Kind) -> Str {
-  :usual => "The weather is as usual."
-  :warm  => "The air is always 4° warmer."
-  :cold  => "The air is always 3° colder."
-  :wet   => "Every cloudy day is rainy, which stokes the leaves."
-  :dry   => "Every rainy day is clear, and the leaves begin 50% damp, not 90%."
-}
-
-// These go by what the hints raise with each heap, which outlook.tests measures.
-pub table heap_advice(kind: Kind) -> Str {
-  :warm          => "It wants a small heap, of about 2 loads."
-  :cold          => "It wants a big heap, of about 5 loads."
-  :usual or :wet => "It wants a middling heap, of 3 or 4 loads."
-  :dry           => "It wants a big heap, but gains only a little by it."
 }
 
 expect [1, 2, 3, 7, 8, 9, 10, 16, 17].filter(is_teaching) == [1, 2, 8, 9, 16]

@@ -3,7 +3,7 @@ import ./helpers/years { year_left_until }
 import ./rules/calendar { at }
 import ./rules/digging { dig }
 import ./rules/outlook { outlook }
-import ./rules/weather { Climate }
+import ./rules/weather { Climate, Kind }
 
 // The chamber's readings for the next 24 hours, by living through them. It's none if the year ends.
 fn lived_readings(year: Year) -> List<Reading>? {

@@ -8,7 +8,7 @@ pub const flight_seconds = 0.5
 pub const probing_seconds = 0.7
 pub const settling_seconds = 1.4
 const kicking_seconds = 0.09
-const raking_seconds = 0.3
+const sweeping_seconds = 0.3
 const running_speed = 900.0
 const hauling_speed = 380.0
 const strolling_speed = 170.0
@@ -133,23 +133,23 @@ fn Animation.perform(edit self, errand: Errand) {
       @cock = Cock { ..@cock, facing, activity: :kicking, busy_for: kicking_seconds }
       @clods.push(clod)
     }
-    :gather => @cock.rake(has_load: true)
+    :gather => @cock.sweep_leaves(has_load: true)
     :deliver => {
-      @cock.rake(has_load: false)
+      @cock.sweep_leaves(has_load: false)
       @showers.push(Shower { x: @cock.x })
     }
   }
 }
 
-// The leaves come from the scrub on the left, and he rakes them backward.
-fn Cock.rake(edit self, has_load: Bool) {
-  self = Cock { ..self, facing: -1.0, activity: :kicking, busy_for: raking_seconds, has_load }
+// The leaves come from the scrub on the left, and he sweeps them backward.
+fn Cock.sweep_leaves(edit self, has_load: Bool) {
+  self = Cock { ..self, facing: -1.0, activity: :kicking, busy_for: sweeping_seconds, has_load }
 }
 
 // Takes a step toward `x` if it's out of reach, and returns whether he has arrived.
 fn Cock.approach(edit self, x: F64, reach: F64, step: F64) -> Bool {
   if (x - @x).abs() > reach {
-    // With a load he goes on raking, and backs toward it.
+    // With a load he goes on sweeping, and backs toward it.
     if not @has_load {
       @facing = (x - @x).sign()
       @activity = :running

@@ -20,11 +20,12 @@ const pit_cells = List
   .filter(cell => material_at(cell) == :leaves)
   .sorted_by(cell => (cell.row, (cell.column - middle).abs()))
 
-// `raked` is how many of the loads are in the pit. Its fraction is how far the next has flown.
-pub fn draw_litter(pen: Pen, depths: [F64], loads: Int, raked: F64) {
+// The fraction of `loads_in_pit` is how far the next load has flown.
+pub fn draw_litter(pen: Pen, depths: [F64], loads: Int, loads_in_pit: F64) {
   for leaf in 0..loads * leaves_per_load {
     // A load's leaves set off one after another.
-    share = (1.6 * (raked - F64(leaf / leaves_per_load)) - 0.6 * scatter(leaf, 50)).clamp(0.0, 1.0)
+    share =
+      (1.6 * (loads_in_pit - F64(leaf / leaves_per_load)) - 0.6 * scatter(leaf, 50)).clamp(0.0, 1.0)
     draw_flying_leaf(pen, leaf, in_scrub(leaf, depths), in_pit(leaf), share)
   }
 }

@@ -30,22 +30,22 @@ fn chill(layer: Pen, color: Str) {
 }
 
 // The loads that are drawn in the pit follow the choice, one at a time. He hurries if he's behind.
-pub fn rake_toward(raked: F64, chosen: Int, seconds: F64) -> F64 {
-  step = loads_per_second * seconds * max((F64(chosen) - raked).abs(), 1.0)
-  F64(chosen).clamp(raked - step, raked + step)
+pub fn fill_toward(loads_in_pit: F64, chosen: Int, seconds: F64) -> F64 {
+  step = loads_per_second * seconds * max((F64(chosen) - loads_in_pit).abs(), 1.0)
+  F64(chosen).clamp(loads_in_pit - step, loads_in_pit + step)
 }
 
-pub fn WinterEasel.draw(self, life: Life, raked: F64, seconds: F64) {
+pub fn WinterEasel.draw(self, life: Life, loads_in_pit: F64, seconds: F64) {
   chosen = life.choice else return
   pen = @sheets.pen
   depths = life.year.mound.sand.depths.map(depth => F64(depth))
   draw_winter_sky(pen, seconds)
   pen.draw_image(@sheets.scrub.canvas, 0, 0, width, height)
   draw_leaf_fall(pen, seconds)
-  draw_raker(pen, depths, F64(chosen) - raked, seconds)
+  draw_sweeper(pen, depths, F64(chosen) - loads_in_pit, seconds)
   draw_cut(pen, depths, @sheets.strata)
   draw_frost(pen, depths, seconds)
-  draw_litter(pen, depths, life.scrub(), raked)
+  draw_litter(pen, depths, life.scrub(), loads_in_pit)
 }
 
 fn draw_leaf_fall(pen: Pen, seconds: F64) {
@@ -61,8 +61,8 @@ fn draw_leaf_fall(pen: Pen, seconds: F64) {
   pen.global_alpha = 1
 }
 
-// `owed` is how many loads he has yet to rake in, or below 0, to throw out. He kicks backward.
-fn draw_raker(pen: Pen, depths: [F64], owed: F64, seconds: F64) {
+// `owed` is how many loads he has yet to bring in, or below 0, to throw out. He kicks backward.
+fn draw_sweeper(pen: Pen, depths: [F64], owed: F64, seconds: F64) {
   x = 365.0
   pose = if owed == 0.0 { birds.standing(seconds) } else { birds.kicking(seconds) }
   draw_adult(

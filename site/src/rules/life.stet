@@ -1,4 +1,4 @@
-// His life: five years of nesting, and the winters between them, when he rakes in the leaves.
+// His life: five years of nesting, and the winters between them, when he gathers the leaves.
 import json { Json }
 import random
 import ./calendar { is_daytime }
@@ -39,7 +39,7 @@ pub type Life {
   claim heaps_of(@past, @year.mound.compost.loads)[0] == 4
   claim every kind in Kind.all { kinds_of(@past, @year.climate.kind, @coming).has(kind) }
 
-  // He has never raked in leaves that hadn't yet fallen.
+  // He has never taken leaves that hadn't yet fallen.
   // allow(slow-guard): There are at most four winters.
   claim every winter in 1..=@past.size {
     heaps_of(@past, @year.mound.compost.loads)[1..=winter].sum() <= 5 + 3 * (winter - 1)
@@ -133,17 +133,17 @@ fn Life.winters(self) -> Int {
 }
 
 // The loads that have gone into the pit, in winter or later. Year 1's were there already.
-fn Life.raked(self) -> Int { heaps_of(@past, @year.mound.compost.loads)[1..].sum() }
+fn Life.loads_taken(self) -> Int { heaps_of(@past, @year.mound.compost.loads)[1..].sum() }
 
 // The loads that lie in the scrub. Those that are chosen don't leave it until spring.
 pub fn Life.scrub(self) -> Int {
   // No load is created or lost.
   claim result >= 0
   claim if @choice is some(loads) { loads <= result }
-  claim result + @raked() == if @winters() == 0 { 0 } else { 5 + 3 * (@winters() - 1) }
+  claim result + @loads_taken() == if @winters() == 0 { 0 } else { 5 + 3 * (@winters() - 1) }
 
   if @winters() == 0 { return 0 }
-  first_fall + later_fall * (@winters() - 1) - @raked()
+  first_fall + later_fall * (@winters() - 1) - @loads_taken()
 }
 
 // How many loads fall in the winter after this year.

@@ -28,7 +28,7 @@ test "of the 14 loads that fall, he can take 1, 6, 4 and 2, which leaves 1" {
     life.year = raising(life.year, 0)
   }
 
-  expect (life.raked(), life.scrub()) == (13, 1)
+  expect (life.loads_taken(), life.scrub()) == (13, 1)
   expect life.is_finished() and in_winter(life) == life
 }
 

@@ -14,8 +14,8 @@ const highest_good_peak = 365
 const lowest_good_low = 320
 const highest_good_low = 340
 
-// The chamber's temperature now and at each tick of the next 24 hours, if no more sand is moved.
-// It's none unless he can sense the heat, and the year is still going.
+// The chamber's temperature now and at each tick of the next 24 hours, if he moves no more sand
+// and adds no more leaves. It's none unless he can sense the heat, and the year is still going.
 pub fn outlook(year: Year) -> List<Reading>? {
   claim (result is none) == (year.is_over() or not year.senses_heat())
 

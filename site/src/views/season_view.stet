@@ -1,9 +1,9 @@
 // The season's lesson, the weather that's coming, and the state of the leaves.
 import icons { Icon }
-import ../advice { lore }
 import ../game
 import ../rules/calendar { season_of }
 import ../rules/weather { Sky }
+import ../words
 
 pub view SeasonView() {
   live today = game.year.day()
@@ -17,7 +17,7 @@ pub view SeasonView() {
     <h2>
       {season_of(@today).title} <small class="air">"Air {@air}°"</small>
     </h2>
-    <p class="muted">{lore(season_of(@today), game.year.climate.kind)}</p>
+    <p class="muted">{words.season_lesson(season_of(@today), game.year.climate.kind)}</p>
     <ol class="forecast">
       for day in @today..@today + @days_shown {
         sky = game.year.climate.sky(day)

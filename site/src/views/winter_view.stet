@@ -1,22 +1,22 @@
 // Winter, when the player chooses how many loads of leaves go in the pit.
 import browser
 import icons { Icon }
-import ../advice { heap_advice, meaning }
 import ../game
-import ../picture/winter { WinterEasel, rake_toward }
+import ../picture/winter { WinterEasel, fill_toward }
 import ../rules/compost { Loads }
 import ../rules/life { later_fall, years_in_life }
+import ../words
 import ./years_view { YearsView }
 
 fn paint(canvas: HTMLCanvasElement) {
-  var easel: WinterEasel? = none, raked = 0.0, last_frame: F64? = none
+  var easel: WinterEasel? = none, loads_in_pit = 0.0, last_frame: F64? = none
   loop {
     seconds = await Window.next_frame() / 1000.0
     chosen = game.life.choice else continue
-    raked = rake_toward(raked, chosen, seconds - (last_frame else seconds))
+    loads_in_pit = fill_toward(loads_in_pit, chosen, seconds - (last_frame else seconds))
     last_frame = seconds
     if easel?.sheets.are_usable() != true { easel = WinterEasel.set_up(canvas) }
-    if easel is some(ready) { ready.draw(game.life, raked, seconds) }
+    if easel is some(ready) { ready.draw(game.life, loads_in_pit, seconds) }
   }
 }
 
@@ -98,7 +98,7 @@ view ComingYears() {
     for ahead, climate in game.life.coming key ahead {
       <li>
         <h3>"Year {game.life.number() + 1 + ahead} · {climate.kind.title}"</h3>
-        <p>{meaning(climate.kind)} " " <b>{heap_advice(climate.kind)}</b></p>
+        <p>{words.describe_kind(climate.kind)} " " <b>{words.heap_advice(climate.kind)}</b></p>
       </li>
     }
   </ol>
