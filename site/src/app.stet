@@ -7,7 +7,7 @@ import ./rules/life { years_in_life }
 import ./views/chamber_view { ChamberView }
 import ./views/clutch_view { ClutchView }
 import ./views/controls { Controls }
-import ./views/dialogs { drop_second_presses }
+import ./views/double_press { drop_second_presses }
 import ./views/masthead { Masthead }
 import ./views/mound_view { MoundView }
 import ./views/outlook_view { OutlookView }
