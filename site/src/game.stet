@@ -1,17 +1,13 @@
 // The game in progress: his life, its clock, and what the player can do to them.
-import json { Json }
-import storage
+import ./game/save { browser_save }
 import ./picture/animation { Clod, Animation }
-import ./rules/bests { Bests }
 import ./rules/calendar { is_daytime, strikes, ticks_per_hour, waking_hour }
 import ./rules/chores { Chore }
 import ./rules/digging { Bout }
-import ./rules/ground { Cell }
 import ./rules/life { Life }
 import ./rules/outlook { outlook, run_ahead }
 import ./rules/reading { Reading }
 import ./rules/sand { Move }
-import ./rules/year { Year }
 import ./sound
 import ./words
 
@@ -24,32 +20,11 @@ const ticks_between_saves = 2 * ticks_per_hour
 // The clock stops twice a day, so that there's time to prepare for the sun and for the night.
 const stopping_hours = [waking_hour, 16]
 
-data Saved {
-  life: Life? = none,
-  // Only a save from before there were lives has this.
-  year: Year? = none,
-  // The most chicks that a finished year has had, and a finished life.
-  best: Int = 0,
-  best_life: Int = 0,
-  // Other tabs hear of a save only if its text differs, so each one has a new number.
-  serial: u32 = 0,
-}
+// The tab that last played has the say.
+live saved = browser_save(on.other_tab: take_up(value))
+pub live bests = @saved.bests
 
-Saved is Json
-
-// What can still be read of a save whose life is refused.
-data Salvage { best: Int = 0, best_life: Int = 0 }
-
-Salvage is Json
-
-const save_key = "mound"
-
-live saved =
-  storage.slot(save_key, Saved {}, from_text: read_saved, on.outside_change: follow_other_tab())
-
-pub live bests = Bests { year: @saved.value.best, life: @saved.value.best_life }
-
-pub var life = @saved.value.life else new_life()
+pub var life = @saved.life else new_life()
 pub live year = @life.year
 pub var animation = Animation(@year)
 pub var notice = ""
@@ -69,18 +44,6 @@ var unworked = @year.mound
 
 // The outlook of that mound, to show what difference his work has made.
 pub var before_work: List<Reading>? = none
-
-fn read_saved(text: Str) -> Saved? {
-  // A reading can say how warm each cell of a loaded mound is.
-  claim if result is some(loaded) and loaded.life is some(resumed) {
-    every cell: Cell { -50.0 <= resumed.year.mound.heat.at(cell) <= 150.0 }
-  }
-
-  var found = try json.try_decode<Saved>(text)
-  if found.year.take() is some(first) { found.life = try Life.from_first_year(first) }
-  if found.life is some(resumed) and not resumed.year.mound.heat.is_on_scale() { return none }
-  found
-}
 
 fn new_life() -> Life { Life(Random.below(1_000_000)) }
 
@@ -106,11 +69,6 @@ pub fn begin_spring() {
   save()
 }
 
-// There's one game in a browser, and the tab that last played it has the say.
-fn follow_other_tab() {
-  if @saved.value.life is some(theirs) { take_up(theirs) }
-}
-
 fn take_up(take other: Life) {
   @animation = Animation(other.year)
   @life = other
@@ -121,21 +79,7 @@ fn take_up(take other: Life) {
   @notice = ""
 }
 
-fn save() {
-  best = earlier_bests().counting(@life)
-  @saved.set(Saved {
-    life: @life,
-    best: best.year,
-    best_life: best.life,
-    serial: @saved.value.serial +% 1,
-  })
-}
-
-fn earlier_bests() -> Bests {
-  if not @saved.is_unreadable { return @bests }
-  kept = json.try_decode<Salvage>(Storage.get(:local, save_key) else "") else return Bests {}
-  Bests { year: kept.best, life: kept.best_life }
-}
+fn save() { @saved.write(@life) }
 
 pub fn toggle_clock() {
   @is_running = not @is_running and not @year.is_over()
@@ -159,12 +103,12 @@ action announce(news: Text) {
 }
 
 task keep_first_life {
-  if @saved.is_unreadable {
+  if @saved.is_refused {
     announce("The saved year couldn’t be read, so a new one has begun.")
   }
 
   // It's saved at once, so that a reload can't draw its weather again.
-  if @saved.value.life is none { save() }
+  if @saved.life is none { save() }
 }
 
 pub fn test_with_beak() {
