@@ -2,6 +2,7 @@ import widgets/shortcuts
 import widgets/tooltips
 import ./commands
 import ./game
+import ./game/notice
 import ./rules/calendar { clock, season_of }
 import ./rules/life { years_in_life }
 import ./views/chamber_view { ChamberView }
@@ -43,7 +44,7 @@ view YearView() {
       <p class="which">
         "Year {game.life.number()} of {years_in_life} · " <b>{game.year.climate.kind.title}</b>
       </p>
-      <p class="notice" role="status">{game.notice}</p>
+      <p class="notice" role="status">{notice.text}</p>
     </div>
     if game.year.is_over() { <SummaryView key={game.life.number()}/> }
     <Controls/>

@@ -1,6 +1,7 @@
 // The keyboard's shortcuts.
 import widgets/shortcuts { Command }
-import ./game
+import ./game/clock
+import ./game/orders
 
 pub type Order = play | speed | scrape | rake | leaves | probe
 
@@ -15,11 +16,11 @@ pub const all: List<Command<Order>> = [
 
 pub fn carry_out(order: Order) {
   match order {
-    :play => game.toggle_clock()
-    :speed => game.toggle_speed()
-    :scrape => game.do_chore(:scrape)
-    :rake => game.do_chore(:rake)
-    :leaves => game.add_leaves()
-    :probe => game.test_with_beak()
+    :play => clock.toggle()
+    :speed => clock.toggle_speed()
+    :scrape => orders.do_chore(:scrape)
+    :rake => orders.do_chore(:rake)
+    :leaves => orders.add_leaves()
+    :probe => orders.test_with_beak()
   }
 }

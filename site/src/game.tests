@@ -1,6 +1,6 @@
 import random
 import test_tabs { wait }
-import ./helpers/canvas { cover }
+import ./helpers/canvas { color_at, cover }
 import ./helpers/saves { save_of, store_save }
 import ./helpers/tabs { open_game, open_game_at, text_of }
 import ./helpers/years { tended }
@@ -78,4 +78,14 @@ test "nothing that was done in one year shows in another" {
   taken_up = tab.screen()
   tab.reload()
   expect taken_up == tab.screen()
+}
+
+test "a life that's taken up is drawn at once, with none of the last one's heat left to fade" {
+  tab = open_game()
+  plain = color_at(tab, 100.0, 330.0)
+  tab.click("Test")
+  wait(1s)
+  expect color_at(tab, 100.0, 330.0) != plain
+  store_save(tab, save_of(Life(1)))
+  expect color_at(tab, 100.0, 330.0) == plain
 }

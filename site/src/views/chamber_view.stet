@@ -8,9 +8,18 @@ import ../rules/outlook { at_next_visit }
 import ./degrees { Degrees }
 
 pub view ChamberView() {
+  // The last day on which a hint was asked for.
+  var hinted_day: Int? = none
+
   live counsel = advise(game.year, game.expected)
   live has_hen_been = game.year.now >= at(game.year.day(), visiting_hour)
   live noon = if @has_hen_been { "noon tomorrow" } else { "noon" }
+
+  task begin_afresh {
+    restart on game.take_ups
+
+    @hinted_day = none
+  }
 
   <section class="panel chamber">
     <h2>
@@ -23,10 +32,10 @@ pub view ChamberView() {
       {@counsel.outlook}
       if @counsel.hint is some(hint) {
         " "
-        if is_teaching(game.year.day()) or game.hinted_day == game.year.day() {
+        if is_teaching(game.year.day()) or @hinted_day == game.year.day() {
           <b>{hint}</b>
         } else {
-          <button class="link" on.click={game.ask_for_hint()}>"Hint"</button>
+          <button class="link" on.click={@hinted_day = game.year.day()}>"Hint"</button>
         }
       }
     </p>

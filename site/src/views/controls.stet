@@ -1,14 +1,16 @@
 // The buttons under the picture.
 import icons { Icon }
 import ../game
+import ../game/clock
+import ../game/orders
 import ../rules/chores { cells_per_chore }
 import ../rules/year { Refusal, daily_effort, load_cost, test_cost }
 
 pub view Controls() {
   <div class="controls">
     <div class="group" role="group" aria-label="Time">
-      <button class="primary play" disabled={game.year.is_over()} on.click={game.toggle_clock()}>
-        if game.is_running {
+      <button class="primary play" disabled={game.year.is_over()} on.click={clock.toggle()}>
+        if clock.is_running {
           <Icon name={icons.pause}/>"Pause"
         } else {
           <Icon name={icons.play}/>"Play"
@@ -17,8 +19,8 @@ pub view Controls() {
       <button
         class="icon"
         aria-label="Fast"
-        aria-pressed={game.is_fast}
-        on.click={game.toggle_speed()}
+        aria-pressed={clock.is_fast}
+        on.click={clock.toggle_speed()}
       >
         <Icon name={icons.fast_forward}/>
       </button>
@@ -30,7 +32,7 @@ pub view Controls() {
         obstacle={game.year.obstacle(1)}
         data-tip="Uncover the eggs, and spread the sand out"
         data-tip-keys="S"
-        on.click={game.do_chore(:scrape)}
+        on.click={orders.do_chore(:scrape)}
       >
         <Icon name={icons.chevrons_left_right}/>
       </Job>
@@ -40,7 +42,7 @@ pub view Controls() {
         obstacle={game.year.obstacle(1)}
         data-tip="Heap the spread sand over the eggs"
         data-tip-keys="R"
-        on.click={game.do_chore(:rake)}
+        on.click={orders.do_chore(:rake)}
       >
         <Icon name={icons.chevrons_right_left}/>
       </Job>
@@ -50,7 +52,7 @@ pub view Controls() {
         obstacle={game.life.obstacle_to_leaves()}
         data-tip="Fetch one more load from the scrub"
         data-tip-keys="L"
-        on.click={game.add_leaves()}
+        on.click={orders.add_leaves()}
       >
         <Icon name={icons.leaf}/>
       </Job>
@@ -61,7 +63,7 @@ pub view Controls() {
         obstacle={game.year.obstacle(test_cost)}
         data-tip="See the heat for six hours"
         data-tip-keys="T"
-        on.click={game.test_with_beak()}
+        on.click={orders.test_with_beak()}
       >
         <Icon name={icons.thermometer}/>
       </Job>

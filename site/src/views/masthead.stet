@@ -2,6 +2,7 @@
 import icons { Icon }
 import widgets/dialog
 import ../game
+import ../game/clock
 import ../sound
 import ./help_view { HelpView }
 
@@ -9,7 +10,7 @@ action ask_to_start_over() {
   skip if running
 
   if game.life.is_finished() { return game.start_over() }
-  game.pause()
+  clock.pause()
   is_sure = await dialog.confirm(
     "Abandon this life?",
     detail: "Its eggs and its total will be lost, and he’ll begin again at year 1.",
@@ -23,7 +24,7 @@ pub view Masthead() {
   var shows_help = false
 
   fn open_help() {
-    game.pause()
+    clock.pause()
     @shows_help = true
   }
 

@@ -1,6 +1,9 @@
 // The canvas on which the mound is drawn, and dug with the pointer or the keys.
 import browser
 import ../game
+import ../game/acting
+import ../game/clock
+import ../game/orders
 import ../picture/aim { Aim, Gesture, after_arrow }
 import ../picture/layout { Point }
 import ../picture/scene { Easel }
@@ -25,7 +28,9 @@ fn paint(canvas: HTMLCanvasElement) {
   loop {
     _ = await Window.next_frame()
     if easel?.sheets.are_usable() != true { easel = Easel.set_up(canvas) }
-    if easel is some(ready) { ready.draw(game.year, game.tick_share, game.animation, @aim) }
+    if easel is some(ready) {
+      ready.draw(game.year, clock.tick_share, acting.animation, @aim)
+    }
   }
 }
 
@@ -57,8 +62,8 @@ fn follow(event: PointerEvent) {
 fn release(event: PointerEvent) {
   if @held_by != event.id { return }
   match copy @aim {
-    some(:kick(move)) => game.kick(move)
-    some(:probe) => game.test_with_beak()
+    some(:kick(move)) => orders.kick(move)
+    some(:probe) => orders.test_with_beak()
     none => {}
   }
 
@@ -92,7 +97,7 @@ fn press_key(event: KeyEvent) {
   match event.key {
     "ArrowLeft" => @keyed_kick = after_arrow(@keyed_kick, -1, event.shift)
     "ArrowRight" => @keyed_kick = after_arrow(@keyed_kick, 1, event.shift)
-    "Enter" => if @keyed_kick is some(move) and not event.repeat { game.kick(move) }
+    "Enter" => if @keyed_kick is some(move) and not event.repeat { orders.kick(move) }
     else => return
   }
 

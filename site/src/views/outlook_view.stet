@@ -1,5 +1,6 @@
 // The chart under the picture, of the last 12 hours and the next 24.
 import ../game
+import ../game/before_work
 import ../rules/calendar { at, roosting_hour, ticks_per_day, waking_hour }
 import ../rules/clutch { is_visiting_time }
 import ../rules/year { first_tick }
@@ -25,7 +26,7 @@ fn curves_from(edge: Int) -> List<Curve> {
   var curves: List<Curve> = [
     Curve { role: :past, start: first_tick + skipped, readings: known[skipped..] },
   ]
-  if game.before_work is some(readings) {
+  if before_work.readings is some(readings) {
     curves.push(Curve { role: :before_work, start: now, readings })
   }
 
@@ -50,7 +51,9 @@ pub view OutlookView() {
       } else if game.expected is none {
         <span>"Test the mound to see what’s coming."</span>
       } else {
-        if game.before_work is not none { <span class="key before_work">"before his work"</span> }
+        if before_work.readings is not none {
+          <span class="key before_work">"before his work"</span>
+        }
         <span class="key">"if left like this"</span>
       }
     </p>

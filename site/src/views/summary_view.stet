@@ -3,6 +3,8 @@ import browser
 import icons { Icon }
 import widgets/dialog
 import ../game
+import ../game/acting
+import ../game/orders
 import ../rules/calendar { Season, at }
 import ../rules/clutch { last_laying_day }
 import ../rules/year { first_tick }
@@ -29,7 +31,7 @@ pub view SummaryView() {
   if @is_dismissed { <p class="onward"><Onward/></p> }
 
   // The last chick gets to run off first.
-  if not @is_dismissed and game.animation.runners.is_empty() {
+  if not @is_dismissed and acting.animation.runners.is_empty() {
     <dialog.Dialog
       class="summary"
       aria-label="The year’s end"
@@ -80,7 +82,7 @@ view Onward(...button) {
 
   <button
     class="primary"
-    on.click={if @is_last { game.start_over() } else { game.begin_winter() }}
+    on.click={if @is_last { game.start_over() } else { orders.begin_winter() }}
     ...
   >
     if @is_last { "Begin a new life" } else { "On to winter" }

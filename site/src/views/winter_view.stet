@@ -2,6 +2,7 @@
 import browser
 import icons { Icon }
 import ../game
+import ../game/orders
 import ../picture/winter { WinterEasel, fill_toward }
 import ../rules/compost { Loads }
 import ../rules/life { later_fall, years_in_life }
@@ -63,7 +64,7 @@ view Chooser(choice: Loads) {
       </p>
     </div>
     <div class="heap">
-      <Step label="Fewer leaves" aria-disabled={choice == 1} on.click={game.choose(choice - 1)}>
+      <Step label="Fewer leaves" aria-disabled={choice == 1} on.click={orders.choose(choice - 1)}>
         <Icon name={icons.minus}/>
       </Step>
       <div>
@@ -77,10 +78,14 @@ view Chooser(choice: Loads) {
           min="1"
           max={@most}
           value={Int(choice)}
-          on.input={game.choose(value)}
+          on.input={orders.choose(value)}
         />
       </div>
-      <Step label="More leaves" aria-disabled={choice == @most} on.click={game.choose(choice + 1)}>
+      <Step
+        label="More leaves"
+        aria-disabled={choice == @most}
+        on.click={orders.choose(choice + 1)}
+      >
         <Icon name={icons.plus}/>
       </Step>
     </div>
