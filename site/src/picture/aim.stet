@@ -70,9 +70,10 @@ fn usual_kick(from: Column) -> Move {
   Move { from, to: if is_on_mound(from) { apron } else { middle } }
 }
 
-// The kick that's aimed after an arrow key. The first press starts at the middle.
-pub fn after_arrow(aimed: Move?, step: Int, moves_target: Bool) -> Move {
-  kick = aimed else return usual_kick(middle)
+// The first press of an arrow key aims this kick, and each later one nudges it.
+pub const first_kick = usual_kick(middle)
+
+pub fn nudged(kick: Move, step: Int, moves_target: Bool) -> Move {
   if moves_target {
     return Move { ..kick, to: Column.of(kick.to + step) else kick.to }
   }

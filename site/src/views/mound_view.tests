@@ -5,10 +5,11 @@ import ../helpers/lives { lived, tired_to }
 import ../helpers/saves { saved_life, saved_text }
 import ../helpers/tabs { open_game, open_game_at, open_life, open_on_phone, text_of }
 import ../helpers/years { year_end, year_left_until }
+import ../picture/aim { nudged }
 import ../rules/calendar { at }
 import ../rules/life { Life }
 import ../rules/reading { show_degrees }
-import ../rules/sand { Sand }
+import ../rules/sand { Move, Sand }
 import ../rules/weather { Climate }
 import ../rules/year { Year }
 
@@ -250,7 +251,7 @@ fn kick_with(tab: BrowserTab, means: Means, from: Int, to: Int) -> Text? {
     :keys => {
       tab.press_in(css("canvas"), "left")
       press_arrows(tab, "", from - 20)
-      usual = after_arrow(Move { from, to }, 0, moves_target: false)
+      usual = nudged(Move { from, to }, 0, moves_target: false)
       press_arrows(tab, "shift+", to - usual.to)
     }
   }
