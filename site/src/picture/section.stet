@@ -4,6 +4,7 @@ import ../rules/ground { Cell, chamber_reach, ground_rows, material_at, pit_reac
 import ../rules/mound { Mound }
 import ../rules/sand { column_count }
 import ./color { css, heat_color }
+import ./easel { Easel }
 import ./layout {
   cell_height, cell_width, center, column_x, ground_y, height, row_y, surface_y, width,
 }
@@ -126,11 +127,12 @@ pub fn draw_heat_map(pen: Pen, mound: Mound) {
   }
 }
 
-// `glow` is how plainly the heat shows, from 0 to 1.
-pub fn draw_section(pen: Pen, depths: [F64], strata: Pen, heat_map: Pen, glow: F64) {
+// Draws the ground and the sand. `glow` is how plainly their heat shows, from 0 to 1.
+pub fn draw_section(easel: Easel, depths: [F64], glow: F64 = 0.0) {
+  pen = easel.pen
   pen.save()
   clip_to_ground(pen, depths)
-  pen.draw_image(strata.canvas, 0, 0, width, height)
+  pen.draw_image(easel.strata.canvas, 0, 0, width, height)
   if glow > 0.0 {
     map_height = F64(row_count) * cell_height
 
@@ -138,22 +140,17 @@ pub fn draw_section(pen: Pen, depths: [F64], strata: Pen, heat_map: Pen, glow: F
     pen.global_composite_operation = :color
     for strength in [0.8, 0.55] {
       pen.global_alpha = glow * strength
-      pen.draw_image(heat_map.canvas, 0, height - map_height, width, map_height)
+      pen.draw_image(easel.heat_map.canvas, 0, height - map_height, width, map_height)
       pen.global_composite_operation = :source_over
     }
   }
 
   pen.restore()
-  trace_surface(pen, depths)
-  stroke(pen, "#f6d9a2", 3.5)
 }
 
-// Just the ground and the sand, with no heat.
-pub fn draw_cut(pen: Pen, depths: [F64], strata: Pen) {
-  pen.save()
-  clip_to_ground(pen, depths)
-  pen.draw_image(strata.canvas, 0, 0, width, height)
-  pen.restore()
+pub fn draw_surface(pen: Pen, depths: [F64], color: Str, thickness: F64) {
+  trace_surface(pen, depths)
+  stroke(pen, color, thickness)
 }
 
 fn clip_to_ground(pen: Pen, depths: [F64]) {
@@ -164,7 +161,7 @@ fn clip_to_ground(pen: Pen, depths: [F64]) {
 }
 
 // Runs along the tops of the columns, rounding off each corner.
-pub fn trace_surface(pen: Pen, depths: [F64]) {
+fn trace_surface(pen: Pen, depths: [F64]) {
   pen.begin_path()
   pen.move_to(0, surface_y(depths, 0.0))
   for column in 0..column_count {

@@ -2,24 +2,21 @@
 import browser
 import ../rules/life { Life }
 import ./birds { draw_adult }
+import ./easel { Easel }
 import ./layout { Point, between, ground_y, height, surface_y, width }
 import ./litter { draw_leaf, draw_litter }
-import ./pen { Pen, Sheets, fit_canvas, oval, scatter, stroke }
+import ./pen { Pen, oval, scatter }
 import ./scrub { draw_scrub }
-import ./section { draw_cut, draw_strata, trace_surface }
+import ./section { draw_section, draw_strata, draw_surface }
 import ./sky { draw_winter_sky }
 
 const loads_per_second = 1.1
 
-pub type WinterEasel { pub readonly sheets: Sheets }
-
-pub fn WinterEasel.set_up(canvas: HTMLCanvasElement) -> WinterEasel? {
-  sheets = try fit_canvas(canvas)
-  draw_scrub(sheets.scrub)
-  draw_strata(sheets.strata, has_leaves: false)
-  chill(sheets.scrub, "#dbe7f299")
-  chill(sheets.strata, "#9db4d633")
-  WinterEasel { sheets }
+pub fn prepare(easel: Easel) {
+  draw_scrub(easel.scrub)
+  draw_strata(easel.strata, has_leaves: false)
+  chill(easel.scrub, "#dbe7f299")
+  chill(easel.strata, "#9db4d633")
 }
 
 // Tints just what has been drawn on a layer.
@@ -35,15 +32,15 @@ pub fn fill_toward(loads_in_pit: F64, chosen: Int, seconds: F64) -> F64 {
   F64(chosen).clamp(loads_in_pit - step, loads_in_pit + step)
 }
 
-pub fn WinterEasel.draw(self, life: Life, loads_in_pit: F64, seconds: F64) {
+pub fn draw(easel: Easel, life: Life, loads_in_pit: F64, seconds: F64) {
   chosen = life.choice else return
-  pen = @sheets.pen
+  pen = easel.pen
   depths = life.year.mound.sand.depths.map(depth => F64(depth))
   draw_winter_sky(pen, seconds)
-  pen.draw_image(@sheets.scrub.canvas, 0, 0, width, height)
+  pen.draw_image(easel.scrub.canvas, 0, 0, width, height)
   draw_leaf_fall(pen, seconds)
   draw_sweeper(pen, depths, F64(chosen) - loads_in_pit, seconds)
-  draw_cut(pen, depths, @sheets.strata)
+  draw_section(easel, depths)
   draw_frost(pen, depths, seconds)
   draw_litter(pen, depths, life.scrub(), loads_in_pit)
 }
@@ -75,8 +72,7 @@ fn draw_sweeper(pen: Pen, depths: [F64], owed: F64, seconds: F64) {
 }
 
 fn draw_frost(pen: Pen, depths: [F64], seconds: F64) {
-  trace_surface(pen, depths)
-  stroke(pen, "#f3f8ff", 5.0)
+  draw_surface(pen, depths, "#f3f8ff", 5.0)
   for glint in 0..70 {
     x = scatter(glint, 62) * width
     size = 1.1 + 0.9 * (2.0 * seconds + F64(glint)).sin()

@@ -6,8 +6,9 @@ import ../game/clock
 import ../game/orders
 import ../picture/aim { Gesture }
 import ../picture/aiming { Aiming }
+import ../picture/easel { Easel, paint }
 import ../picture/layout { Point }
-import ../picture/scene { Easel }
+import ../picture/scene
 
 fn gesture_at(event: PointerEvent) -> Gesture {
   scale = layout.width / event.width
@@ -20,15 +21,8 @@ pub view MoundView() {
   var aiming = Aiming.idle
   live aim = @aiming.aim(game.year.mound.sand)
 
-  fn paint(canvas: HTMLCanvasElement) {
-    var easel: Easel? = none
-    loop {
-      _ = await Window.next_frame()
-      if easel?.sheets.are_usable() != true { easel = Easel.set_up(canvas) }
-      if easel is some(ready) {
-        ready.draw(game.year, clock.tick_share, acting.animation, @aim)
-      }
-    }
+  fn draw(easel: Easel) {
+    scene.draw(easel, game.year, clock.tick_share, acting.animation, @aim)
   }
 
   fn press(event: PointerEvent) {
@@ -80,7 +74,7 @@ pub view MoundView() {
     class.aiming={@aim is not none}
     on.mount={
       watch_for_pinches()
-      await paint(element)
+      await paint(element, scene.prepare, (easel, _) => draw(easel))
     }
     on.pointerdown={press(event)}
     on.pointermove={follow(event)}

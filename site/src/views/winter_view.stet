@@ -3,22 +3,21 @@ import browser
 import icons { Icon }
 import ../game
 import ../game/orders
-import ../picture/winter { WinterEasel, fill_toward }
+import ../picture/easel { paint }
+import ../picture/winter
 import ../rules/compost { Loads }
 import ../rules/life { later_fall, years_in_life }
 import ../words
 import ./years_view { YearsView }
 
-fn paint(canvas: HTMLCanvasElement) {
-  var easel: WinterEasel? = none, loads_in_pit = 0.0, last_frame: F64? = none
-  loop {
-    seconds = await Window.next_frame() / 1000.0
-    chosen = game.life.choice else continue
-    loads_in_pit = fill_toward(loads_in_pit, chosen, seconds - (last_frame else seconds))
+fn paint_winter(canvas: HTMLCanvasElement) {
+  var loads_in_pit = 0.0, last_frame: F64? = none
+  await paint(canvas, winter.prepare, (easel, seconds) => {
+    chosen = game.life.choice else return
+    loads_in_pit = winter.fill_toward(loads_in_pit, chosen, seconds - (last_frame else seconds))
     last_frame = seconds
-    if easel?.sheets.are_usable() != true { easel = WinterEasel.set_up(canvas) }
-    if easel is some(ready) { ready.draw(game.life, loads_in_pit, seconds) }
-  }
+    winter.draw(easel, game.life, loads_in_pit, seconds)
+  })
 }
 
 pub view WinterView(choice: Loads) {
@@ -27,7 +26,7 @@ pub view WinterView(choice: Loads) {
       <canvas
         role="img"
         aria-label="The mound in winter, with {choice} of {game.life.scrub()} loads of leaves in the pit"
-        on.mount={await paint(element)}
+        on.mount={await paint_winter(element)}
       ></canvas>
       <p class="when"><b>"Winter"</b></p>
       <p class="which">"After year {game.life.number()} of {years_in_life}"</p>
