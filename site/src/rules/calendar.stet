@@ -5,7 +5,6 @@ pub const ticks_per_day = 24 * ticks_per_hour
 
 pub const waking_hour = 6
 pub const roosting_hour = 20
-pub const last_day = 24
 
 pub type Tick = Int where it >= 0
 

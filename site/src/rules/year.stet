@@ -1,8 +1,7 @@
 // One year's nesting, from the first day of spring until the last egg's fate is known.
 import json { Json }
 import ./calendar {
-  Tick, at, day_of, is_daytime, last_day, roosting_hour, strikes, ticks_per_day, ticks_per_hour,
-  waking_hour,
+  Tick, at, day_of, is_daytime, roosting_hour, strikes, ticks_per_day, ticks_per_hour, waking_hour,
 }
 import ./clutch { Clutch, Visit, is_new_laid, is_visiting_time, last_laying_day, visiting_hour }
 import ./compost { Compost, Loads, most_loads, usual_loads }
@@ -120,9 +119,7 @@ pub fn Year.is_over(self) -> Bool {
     == (@now >= earliest_end and every egg in @clutch.eggs { egg.stage is :away | :lost(_) })
   claim if @now == latest_end { result }
 
-  if @clutch.eggs.any(egg => egg.stage is :digging(_)) { return false }
-  has_hope = @clutch.eggs.any(egg => egg.stage == :growing)
-  @now >= at(if has_hope { last_day } else { last_laying_day }, roosting_hour)
+  @now >= at(last_laying_day, roosting_hour) and not @clutch.eggs.any(egg => egg.is_in_mound())
 }
 
 spec fn Year.can_spend(self, cost: Int) -> Bool {
