@@ -152,22 +152,9 @@ spec fn has_climbed(before: Egg, after: Egg, row: Row, surface: Int) -> Bool {
 // `reading` is the temperature where the egg lies, and `surface` is the top cell's row above it.
 pub fn Egg.after_tick(self, now: Tick, reading: Reading, surface: Row) -> Egg {
   claim is_next(self, result, now, reading, surface)
-  claim result.cell == @cell and result.laid == @laid
-  claim if @stage == :growing { result.growth == @growth + growth_rate(reading) }
 
-  // Harm never heals, and growth is never undone.
-  claim result.harm >= @harm and result.growth >= @growth
-
-  // An egg is never lost while it's at a safe temperature, and nor is a chick at any.
-  claim if @is_in_mound() and result.stage is :lost(_) {
-    @stage == :growing and not (300 <= reading <= 380)
-  }
-
-  // No egg hatches early, and no chick is out before it has climbed to the surface.
-  claim if result.has_hatched() and not @has_hatched() { result.growth >= full_growth }
-  claim if result.stage == :away and @stage != :away { @stage is :digging(row) and row >= surface }
-  claim if not @is_in_mound() { result == self }
-  claim if result.stage == :growing { @stage == :growing }
+  // That covers this too, but nothing else says it outright: harm never heals.
+  claim result.harm >= @harm
 
   match @stage {
     :growing => @incubated(reading)

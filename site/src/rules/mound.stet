@@ -52,9 +52,6 @@ pub spec fn is_shifted(before: Mound, after: Mound, move: Move) -> Bool {
 
 pub fn Mound.shift(edit self, move: Move) {
   require @sand.allows(move)
-
-  // The cell lands as warm as it left.
-  claim identical(@heat.at(@top(move.to)), old @heat.at(@top(move.from)))
   claim is_shifted(old self, self, move)
 
   source = @top(move.from)

@@ -154,11 +154,6 @@ pub fn Year.kick(edit self, kick: Move) -> Move {
 
   claim if fails { identical(self, old self) }
   claim if succeeds { is_daytime(@now) and @effort == old @effort - 1 }
-  claim if succeeds {
-    @mound.sand.depth(result.from) == old @mound.sand.depth(result.from) - 1
-      and @mound.sand.depth(result.to) == old @mound.sand.depth(result.to) + 1
-  }
-
   claim identical(self, Year { ..old self, mound: @mound, effort: @effort })
   claim never panics
   claim terminates
