@@ -12,7 +12,11 @@ import ./rules/outlook { outlook }
 live saved = browser_save(on.other_tab: take_up(value))
 
 pub var life = @saved.life else new_life()
+
+// This is for the views. The modules in game/ read `life.year`, which is much quicker between
+// ticks, because a live value is compared with its last one whenever it's worked out again.
 pub live year = @life.year
+
 pub live expected = outlook(@year)
 pub live bests = @saved.bests
 

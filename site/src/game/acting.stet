@@ -4,12 +4,12 @@ import ../picture/animation { Animation, Clod }
 import ../rules/digging { Dug }
 import ../sound
 
-pub var animation = Animation(game.year)
+pub var animation = Animation(game.life.year)
 
 task begin_afresh {
   restart on game.take_ups
 
-  @animation = Animation(game.year)
+  @animation = Animation(game.life.year)
 }
 
 pub fn probe() { @animation.errands.push(:probe) }
@@ -23,6 +23,6 @@ pub fn kick(cells: [Dug]) {
 pub fn release_chick(column: Int) { @animation.release_chick(column) }
 
 pub fn advance(seconds: F64) {
-  @animation.advance(seconds, game.year)
+  @animation.advance(seconds, game.life.year)
   if @animation.clods.any(clod => clod.age == 0.0) { sound.play(:scuff) }
 }

@@ -8,19 +8,19 @@ import ../rules/reading { Reading }
 // Until it's shown, it holds the mound as this tick found it, since he may work before he tests.
 type Line = hidden(unworked: Mound) | shown(List<Reading>)
 
-var line = Line.hidden(game.year.mound)
+var line = Line.hidden(game.life.year.mound)
 
 pub live readings: List<Reading>? = if @line is :shown(forecast) { forecast } else { none }
 
 task begin_afresh {
-  restart on game.take_ups, game.year.now
+  restart on game.take_ups, game.life.year.now
 
-  @line = :hidden(game.year.mound)
+  @line = :hidden(game.life.year.mound)
 }
 
 // He has just dug or added leaves. The line appears if there's a dashed one to compare it with.
 pub fn note_work() {
   if @line is :hidden(unworked) and game.expected is not none {
-    @line = :shown(run_ahead(game.year, unworked))
+    @line = :shown(run_ahead(game.life.year, unworked))
   }
 }

@@ -34,7 +34,7 @@ fn stop_on_tick() {
 
 // The save is also what pauses any other tab.
 pub fn toggle() {
-  @is_running = not @is_running and not game.year.is_over()
+  @is_running = not @is_running and not game.life.year.is_over()
   game.save()
 }
 
@@ -58,25 +58,23 @@ task keep_time {
 }
 
 fn pass_time(seconds: F64) {
-  pace = if is_daytime(game.year.now) { day_ticks_per_second } else { night_ticks_per_second }
+  pace = if is_daytime(game.life.year.now) { day_ticks_per_second } else { night_ticks_per_second }
   @tick_share += seconds * pace * (if @is_fast { fast_forward } else { 1.0 })
   while @tick_share >= 1.0 {
     @tick_share -= 1.0
     pass_tick()
-    if stopping_hours.any(hour => strikes(game.year.now, hour)) or game.year.is_over() {
-      stop_on_tick()
-    }
-
-    if not @is_running or game.year.now % ticks_between_saves == 0 { game.save() }
+    now = game.life.year.now
+    if stopping_hours.any(hour => strikes(now, hour)) or game.life.year.is_over() { stop_on_tick() }
+    if not @is_running or now % ticks_between_saves == 0 { game.save() }
   }
 }
 
 fn pass_tick() {
-  stages = game.year.clutch.eggs.map(egg => egg.stage)
+  stages = game.life.year.clutch.eggs.map(egg => egg.stage)
   game.change(life => life.pass_tick())
-  if game.year.clutch.eggs.size > stages.size { sound.play(:boom) }
+  if game.life.year.clutch.eggs.size > stages.size { sound.play(:boom) }
   for number, before in stages {
-    egg = game.year.clutch.eggs[number]
+    egg = game.life.year.clutch.eggs[number]
     if egg.stage == before or (before is :digging(_) and egg.stage != :away) { continue }
     notice.announce(words.describe_egg(egg))
     sound.play(if egg.has_hatched() { :peep } else { :sigh })

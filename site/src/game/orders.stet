@@ -28,7 +28,7 @@ pub fn kick(aimed: Move) { dig(:kick(aimed), words.explain(:no_sand)) }
 
 // `excuse` is what to say if there isn't even one cell to move.
 fn dig(bout: Bout, excuse: Str) {
-  if game.year.obstacle(1) is some(refusal) { return refuse(refusal) }
+  if game.life.year.obstacle(1) is some(refusal) { return refuse(refusal) }
   cells = game.change(life => life.dig(bout))
   if cells.is_empty() { return notice.announce(excuse) }
   acting.kick(cells)

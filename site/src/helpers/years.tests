@@ -1,4 +1,5 @@
 // Ways to bring a year to a later time: by leaving it alone, by tending it, or by holding its heat.
+// The last helper digs a mound that has no year.
 import ../rules/calendar { Tick, at, strikes }
 import ../rules/chores { Chore }
 import ../rules/heat { Heat }
